@@ -1,0 +1,15 @@
+# Notes
+
+## Open questions about the spec
+- **Which box is "responsible" when several share a row that's too narrow?** An overflow names both the container and one box in it. That box is the largest one whose size comes from its contents, followed down to a label. So a translated label is blamed ahead of a wider logo of fixed size.
+- **Should screens survive a restart?** The spec doesn't ask for it, and the designers' tool has the originals, so they're kept in memory only.
+- **Who may connect?** The spec has no accounts, so anyone who can reach the port may read, replace or delete any screen.
+- **Do columns and labels wrap?** Only rows do. A label is one measured rectangle, so text that may break is sent as a wrapping row of words.
+
+## Rules that must always hold
+1. No pixel is lost or invented: flexible boxes fill their row or column exactly, whenever their limits allow it.
+2. No box is ever smaller than its minimum.
+3. With the same labels, right-to-left is the exact mirror image of left-to-right, except inside marked boxes, where nothing changes places.
+4. A sweep reports on the version of the screen that it began with, whatever is uploaded or deleted meanwhile.
+5. A sweep misses nothing and invents nothing: its spans cover exactly the widths at which a preview shows that overflow.
+6. A preview never waits for a sweep to finish.
