@@ -1,0 +1,47 @@
+// A screen as the designers' tool sends it. Each value's range is checked as it's read, and
+// screen.stet checks that the values make sense together.
+import json { Json }
+
+pub type Name = Text where 1 <= it.size <= 200
+pub type Pixels = Int where 0 <= it <= 100_000
+pub type Weight = Int where 0 <= it <= 1000
+
+// How a box arranges its children.
+pub type Flow = row | column
+
+// Where children go along a row or a column, if they leave some of it empty.
+pub type Justify = start | center | end | between
+
+// Where each child goes across a row or a column.
+pub type Align = stretch | start | center | end
+
+// `start` is the side where reading begins.
+pub data Padding { start: Pixels = 0, end: Pixels = 0, top: Pixels = 0, bottom: Pixels = 0 }
+
+// A box, with everything inside it.
+pub data Element {
+  id: Name,
+  label: Name? = none,
+  children: List<Element> = [],
+  flow: Flow = :row,
+  width: Pixels? = none,
+  min_width: Pixels = 0,
+  max_width: Pixels? = none,
+  height: Pixels? = none,
+  min_height: Pixels = 0,
+  max_height: Pixels? = none,
+  grow: Weight = 0,
+  shrink: Weight = 0,
+  padding: Padding = Padding {},
+  gap: Pixels = 0,
+  justify: Justify = :start,
+  align: Align = :stretch,
+}
+
+pub data LabelSize { width: Pixels, height: Pixels }
+
+// One language's measurements.
+pub data Edition { labels: Map<Text, LabelSize> = Map() }
+
+pub Element is Json
+pub Edition is Json

@@ -1,0 +1,27 @@
+// The messages on the wire. Each is one line of JSON, whose "type" says what it is.
+import json { Json }
+import ./design { Edition, Element, Name }
+import ./refusal { Refusal }
+
+pub type Request = put(Put)
+
+pub data Put { screen: Name, root: Element, editions: Map<Text, Edition> }
+
+pub Request is Json { tag = :member("type") }
+
+// What the server sends.
+pub type Message = stored(ScreenVersion) | error(Refusal) | goodbye(Goodbye)
+
+pub data ScreenVersion { screen: Text, version: Int }
+pub data Goodbye { reason: GoodbyeReason }
+pub type GoodbyeReason = full | idle | line_too_long | shutting_down
+
+pub Message is Json { tag = :member("type") }
+
+pub fn parse(line: [u8]) -> Request {
+  json.decode_strict<Request>(line) catch e {
+    fail Refusal(if e.cause is :not_json { :not_json } else { :bad_request }, e.public_message())
+  }
+}
+
+pub fn Message.line(self) -> Text { json.encode(self) + "\n" }

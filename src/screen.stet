@@ -1,0 +1,135 @@
+// A screen that has been checked, with its tree flattened into a list.
+import ./design { Align, Edition, Element, Flow, Justify, Name, Pixels, Weight }
+import ./refusal { Refusal }
+
+const max_boxes = 10_000
+
+// What the designer asked of a box on one axis. The sizes include the padding.
+pub data Sizing {
+  stated: Pixels?,
+  minimum: Pixels,
+  maximum: Pixels?,
+  padding_before: Pixels,
+  padding_after: Pixels,
+} where are_in_order(minimum, stated, maximum)
+
+fn are_in_order(minimum: Pixels, stated: Pixels?, maximum: Pixels?) -> Bool {
+  size = stated else minimum
+  minimum <= size <= (maximum else size)
+}
+
+// One box. Its parent and children are positions in the screen's `nodes`.
+pub data Node {
+  id: Name,
+  parent: Size?,
+  children: List<Size>,
+  label: Name?,
+  flow: Flow,
+  horizontal: Sizing,
+  vertical: Sizing,
+  grow: Weight,
+  shrink: Weight,
+  gap: Pixels,
+  justify: Justify,
+  align: Align,
+}
+
+// The nodes are in the order that they were written, so the root is first, and each box comes
+// before its children.
+pub type Screen { pub readonly nodes: List<Node>, pub readonly editions: Map<Text, Edition> }
+
+pub fn Screen.new(root: Element, take editions: Map<Text, Edition>) -> Screen {
+  var nodes = List<Node>()
+  flatten(root, none, edit nodes)
+  check_ids(nodes)
+  check_editions(nodes, editions)
+  Screen { nodes, editions }
+}
+
+// The JSON reader has already limited how deep this goes.
+fn flatten(element: Element, parent: Size?, edit nodes: List<Node>) fails Refusal {
+  index = nodes.size
+  if index >= max_boxes {
+    fail Refusal(:bad_screen, "a screen can have at most {max_boxes} boxes")
+  }
+
+  nodes.push(childless_node(element, parent))
+  for child in element.children {
+    child_index = nodes.size
+    nodes[index].children.push(child_index)
+    flatten(child, index, edit nodes)
+  }
+}
+
+fn childless_node(element: Element, parent: Size?) -> Node {
+  Element { id, label, flow, grow, shrink, padding, gap, justify, align, .. } = element
+  if label is not none and not element.children.is_empty() {
+    fail Refusal(:bad_screen, "box {id} has both a label and children")
+  }
+
+  if not are_in_order(element.min_width, element.width, element.max_width) {
+    fail Refusal(:bad_screen, "box {id} needs min_width <= width <= max_width")
+  }
+
+  if not are_in_order(element.min_height, element.height, element.max_height) {
+    fail Refusal(:bad_screen, "box {id} needs min_height <= height <= max_height")
+  }
+
+  horizontal = Sizing {
+    stated: element.width,
+    minimum: element.min_width,
+    maximum: element.max_width,
+    padding_before: padding.start,
+    padding_after: padding.end,
+  }
+
+  vertical = Sizing {
+    stated: element.height,
+    minimum: element.min_height,
+    maximum: element.max_height,
+    padding_before: padding.top,
+    padding_after: padding.bottom,
+  }
+
+  Node {
+    id,
+    parent,
+    children: [],
+    label,
+    flow,
+    horizontal,
+    vertical,
+    grow,
+    shrink,
+    gap,
+    justify,
+    align,
+  }
+}
+
+fn check_ids(nodes: [Node]) {
+  var seen = Set<Text>()
+  for node in nodes {
+    if not seen.add(node.id) { fail Refusal(:bad_screen, "two boxes have the id {node.id}") }
+  }
+}
+
+// A label that wasn't measured would seem to fit everywhere, so every edition needs all of them.
+fn check_editions(nodes: [Node], editions: Map<Text, Edition>) {
+  if editions.is_empty() {
+    fail Refusal(:bad_screen, "a screen needs at least one edition")
+  }
+
+  labels = Set.of(nodes.filter_map(node => node.label))
+  for name, edition in editions {
+    if Name.of(name) is none {
+      fail Refusal(:bad_screen, "an edition's name is empty or too long")
+    }
+
+    for label in labels {
+      if not edition.labels.has(label) {
+        fail Refusal(:bad_screen, "edition {name} has no size for label {label}")
+      }
+    }
+  }
+}
