@@ -1,0 +1,113 @@
+// Shares out whole pixels in proportion to weights.
+//
+// Pixels are dealt in rounds. The heaviest taker gets one in every round, and the others get theirs
+// less often. Dealing more pixels only carries on from the same point, so a box never loses one as
+// the screen widens. Rounding each exact share would let that happen, and a sweep's spans would
+// flicker.
+import ./design { Weight }
+
+// `limit` is the most pixels that it can take.
+pub data Taker { weight: Weight, limit: Size }
+
+// Returns each taker's pixels. If they run out during a round, the earlier takers get the last
+// ones.
+pub fn share(pixels: Size, takers: [Taker]) -> List<Int> {
+  claim result.size == takers.size
+  claim every i in 0..takers.size { 0 <= result[i] <= takers[i].capacity() }
+
+  // No pixel is left over while someone can take it, and none is invented.
+  claim result.sum() == min(pixels, takers.sum(taker => taker.capacity()))
+
+  capacity = takers.sum(taker => taker.capacity())
+  if capacity <= pixels { return takers.map(taker => taker.capacity()) }
+
+  var heaviest: Heaviest = 1
+  for taker in takers { heaviest = max(heaviest, taker.weight) }
+
+  // Search for the round in which the pixels run out.
+  var affordable: Size = 0, too_many: Size = capacity * heaviest
+  proof first_and_last_rounds(takers, capacity, heaviest)
+  while too_many - affordable > 1 {
+    invariant affordable <= too_many
+    invariant total_held(takers, affordable, heaviest) <= pixels
+    invariant total_held(takers, too_many, heaviest) > pixels
+
+    middle = (affordable + too_many) / 2
+    if total_dealt(takers, middle, heaviest) <= pixels {
+      affordable = middle
+    } else {
+      too_many = middle
+    }
+  }
+
+  var shares = List<Int>(), left = pixels - total_dealt(takers, affordable, heaviest)
+  for at, taker in takers {
+    invariant shares.size == at and left >= 0
+    invariant every i in 0..at { 0 <= shares[i] <= takers[i].capacity() }
+    invariant shares.sum() + left + total_held(takers[at..], affordable, heaviest) == pixels
+    invariant left == 0 or shares.sum() + total_held(takers[at..], too_many, heaviest) > pixels
+
+    proof rounds_only_add(taker, affordable, too_many, heaviest)
+    before = taker.dealt(affordable, heaviest)
+    extra = min(left, taker.dealt(too_many, heaviest) - before)
+    shares.push(before + extra)
+    left -= extra
+  }
+
+  shares
+}
+
+type Heaviest = Int where 1 <= it <= 1000
+
+pub fn Taker.capacity(self) -> Int {
+  if @weight == 0 { 0 } else { @limit }
+}
+
+// What this taker holds after that many whole rounds, to the nearest pixel.
+fn Taker.dealt(self, rounds: Size, heaviest: Heaviest) -> Int {
+  claim result == held(self, rounds, heaviest)
+
+  min(@limit, (rounds * @weight + heaviest / 2) / heaviest)
+}
+
+fn total_dealt(takers: [Taker], rounds: Size, heaviest: Heaviest) -> Int {
+  claim result == total_held(takers, rounds, heaviest)
+
+  var total = 0
+  for taker in takers { total += taker.dealt(rounds, heaviest) }
+  total
+}
+
+// ## For the proof
+
+// These two are `dealt` and `total_dealt` in arithmetic that can't overflow.
+spec fn held(taker: Taker, rounds: Int, heaviest: Heaviest) -> Int {
+  min(taker.limit, (rounds * taker.weight + heaviest / 2) / heaviest)
+}
+
+spec fn total_held(takers: [Taker], rounds: Int, heaviest: Heaviest) -> Int {
+  takers.sum(taker => held(taker, rounds, heaviest))
+}
+
+proof fn rounds_only_add(taker: Taker, fewer: Int, more: Int, heaviest: Heaviest) {
+  require 0 <= fewer <= more
+  claim 0 <= held(taker, fewer, heaviest) <= held(taker, more, heaviest) <= taker.capacity()
+}
+
+proof fn fills_up(taker: Taker, capacity: Int, heaviest: Heaviest) {
+  require taker.capacity() <= capacity
+  claim held(taker, capacity * heaviest, heaviest) == taker.capacity()
+}
+
+proof fn first_and_last_rounds(takers: [Taker], capacity: Int, heaviest: Heaviest) {
+  require capacity == takers.sum(taker => taker.capacity())
+  claim total_held(takers, 0, heaviest) == 0
+  claim total_held(takers, capacity * heaviest, heaviest) == capacity
+
+  prove every taker in takers { held(taker, 0, heaviest) == 0 }
+  prove every taker in takers {
+    held(taker, capacity * heaviest, heaviest) == taker.capacity()
+  } by {
+    fills_up(taker, capacity, heaviest)
+  }
+}
