@@ -1,0 +1,144 @@
+// Arranges boxes end to end on one axis, growing or shrinking them to fit.
+import ./design { Justify, Pixels, Weight }
+import ./sharing { Taker }
+
+// A stretch of one axis. The room inside a box has a negative size if the padding doesn't fit.
+pub data Extent { start: Int, size: Int }
+
+pub fn Extent.end(self) -> Int { @start + @size }
+
+// What a box asks for on one axis, counting its contents.
+pub data Demand { minimum: Size, preferred: Size, maximum: Size?, grow: Weight, shrink: Weight }
+  where minimum <= preferred <= (maximum else preferred)
+
+// The least that a box will take in a line.
+pub fn Demand.smallest(self) -> Size {
+  if @shrink == 0 { @preferred } else { @minimum }
+}
+
+// How many of the spare pixels a box could take.
+pub spec fn headroom(demand: Demand, spare: Int) -> Int {
+  if demand.grow == 0 { return 0 }
+  if demand.maximum is some(maximum) { maximum - demand.preferred } else { spare }
+}
+
+// Whether the boxes' limits let them add up to exactly this size.
+pub spec fn can_fill(demands: [Demand], room: Int) -> Bool {
+  spare = room - demands.sum(demand => demand.preferred)
+  if spare >= 0 {
+    spare <= demands.sum(demand => headroom(demand, spare))
+  } else {
+    demands.sum(demand => demand.smallest()) <= room
+  }
+}
+
+// The pixels that the gaps between this many boxes take.
+pub fn gaps(count: Size, gap: Pixels) -> Int { max(count - 1, 0) * gap }
+
+// Boxes that can't shrink enough run past the end of the room, and never past its start.
+pub fn arrange(demands: [Demand], room: Extent, gap: Pixels, justify: Justify) -> List<Extent> {
+  claim result.size == demands.size
+  claim every i in 0..demands.size { result[i].size >= demands[i].minimum }
+
+  // Neighbors never overlap.
+  claim every i in 1..result.size {
+    result[i].start >= result[i - 1].start + result[i - 1].size + gap
+  }
+
+  // Boxes that can fill the room go from its first pixel to its last, with just the gaps between.
+  claim if demands.size > 0 and can_fill(demands, room.size - (demands.size - 1) * gap) {
+    result[0].start == room.start
+      and result[result.size - 1].start + result[result.size - 1].size == room.start + room.size
+      and every i in 1..result.size {
+        result[i].start == result[i - 1].start + result[i - 1].size + gap
+      }
+  }
+
+  available = room.size - gaps(demands.size, gap)
+  sizes = flexed_sizes(demands, available)
+  unused: Size = max(available - sizes.sum(), 0)
+
+  var extents = List<Extent>(), packed_start = room.start
+  for at, size in sizes {
+    invariant extents.size == at
+    invariant packed_start == room.start + sizes[..at].sum() + at * gap
+    invariant every i in 0..at { extents[i].size == sizes[i] }
+    invariant if at > 0 {
+      extents[at - 1].start + extents[at - 1].size + gap
+        == packed_start + unused_before(at - 1, sizes.size, unused, justify)
+    }
+
+    invariant every i in 1..at {
+      extents[i].start >= extents[i - 1].start + extents[i - 1].size + gap
+    }
+
+    invariant if unused == 0 and at > 0 { extents[0].start == room.start }
+    invariant if unused == 0 {
+      every i in 1..at {
+        extents[i].start == extents[i - 1].start + extents[i - 1].size + gap
+      }
+    }
+
+    extents.push(Extent {
+      start: packed_start + unused_before(at, sizes.size, unused, justify),
+      size,
+    })
+
+    packed_start += size + gap
+  }
+
+  extents
+}
+
+// How many of a line's unused pixels come before the box at this position.
+fn unused_before(position: Size, count: Size, unused: Size, justify: Justify) -> Int {
+  match justify {
+    :start => 0
+    :center => unused / 2
+    :end => unused
+    :between => if count > 1 { unused * position / (count - 1) } else { 0 }
+  }
+}
+
+fn flexed_sizes(demands: [Demand], room: Int) -> List<Int> {
+  claim result.size == demands.size
+  claim every i in 0..demands.size { result[i] >= demands[i].minimum }
+  claim if can_fill(demands, room) { result.sum() == room }
+
+  spare = room - demands.sum(demand => demand.preferred)
+  if spare >= 0 { grown(demands, spare) } else { shrunk(demands, -spare) }
+}
+
+fn grown(demands: [Demand], spare: Size) -> List<Int> {
+  claim result.size == demands.size
+  claim every i in 0..demands.size { result[i] >= demands[i].preferred }
+  claim result.sum()
+    == demands.sum(demand => demand.preferred)
+      + min(spare, demands.sum(demand => headroom(demand, spare)))
+
+  takers = demands.map(demand => Taker {
+    weight: demand.grow,
+    limit: if demand.maximum is some(maximum) { maximum - demand.preferred } else { spare },
+  })
+
+  shares = sharing.share(spare, takers)
+  var sizes = List<Int>()
+  for at, demand in demands { sizes.push(demand.preferred + shares[at]) }
+  sizes
+}
+
+fn shrunk(demands: [Demand], shortage: Size) -> List<Int> {
+  claim result.size == demands.size
+  claim every i in 0..demands.size { result[i] >= demands[i].minimum }
+  claim result.sum() == max(
+    demands.sum(demand => demand.preferred) - shortage,
+    demands.sum(demand => demand.smallest()),
+  )
+
+  takers =
+    demands.map(demand => Taker { weight: demand.shrink, limit: demand.preferred - demand.minimum })
+  shares = sharing.share(shortage, takers)
+  var sizes = List<Int>()
+  for at, demand in demands { sizes.push(demand.preferred - shares[at]) }
+  sizes
+}
