@@ -4,6 +4,8 @@ import ./refusal { Refusal }
 
 const max_boxes = 10_000
 
+pub type Axis = horizontal | vertical
+
 // What the designer asked of a box on one axis. The sizes include the padding.
 pub data Sizing {
   stated: Pixels?,
@@ -16,6 +18,13 @@ pub data Sizing {
 fn are_in_order(minimum: Pixels, stated: Pixels?, maximum: Pixels?) -> Bool {
   size = stated else minimum
   minimum <= size <= (maximum else size)
+}
+
+pub fn Sizing.padding(self) -> Int { @padding_before + @padding_after }
+
+// The box's stated size, or else the nearest to `wanted` that its limits allow.
+pub fn Sizing.resolve(self, wanted: Int) -> Size {
+  @stated else max(@minimum, min(wanted, @maximum else wanted))
 }
 
 // One box. Its parent and children are positions in the screen's `nodes`.
@@ -32,6 +41,21 @@ pub data Node {
   gap: Pixels,
   justify: Justify,
   align: Align,
+}
+
+pub fn Node.sizing(self, axis: Axis) -> read Sizing {
+  match axis {
+    :horizontal => @horizontal
+    :vertical => @vertical
+  }
+}
+
+// Whether the children follow one another on this axis. On the other, they're side by side.
+pub fn Node.runs_along(self, axis: Axis) -> Bool {
+  match @flow {
+    :row => axis is :horizontal
+    :column => axis is :vertical
+  }
 }
 
 // The nodes are in the order that they were written, so the root is first, and each box comes

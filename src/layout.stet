@@ -1,0 +1,62 @@
+// Lays out one edition of a screen at one size. Each list here has an item for each of its nodes.
+import ./design { LabelSize, Pixels }
+import ./flex { Demand, Extent }
+import ./measure
+import ./place { asks_for_minimums, keeps_minimums }
+import ./refusal { Refusal }
+import ./screen { Screen }
+
+// The part of the work that's the same at every size.
+pub type Plan {
+  pub readonly screen: Frozen<Screen>,
+  pub readonly labels: List<LabelSize?>,
+  pub readonly widths: List<Demand>,
+}
+  claim asks_for_minimums(@widths, @screen.nodes, :horizontal)
+
+pub fn Plan.new(screen: Frozen<Screen>, edition_name: Str) -> Plan {
+  edition = screen.editions.get(edition_name)
+    else fail Refusal(:no_such_edition, "the screen has no edition {edition_name}")
+  labels = screen.nodes.map(node => node.label.map(label => edition.labels[label]))
+  Plan { screen, labels, widths: measure.demands(screen.nodes, labels, :horizontal) }
+}
+
+// With no height, the screen scrolls, and so it's as tall as it needs to be.
+pub data Viewport { width: Pixels, height: Pixels? = none }
+
+// Where the boxes go when they're read from left to right.
+pub data Layout { horizontal: List<Extent>, vertical: List<Extent> }
+
+pub fn Plan.lay_out(self, viewport: Viewport) -> Layout {
+  claim keeps_minimums(result.horizontal, @screen.nodes, :horizontal)
+  claim keeps_minimums(result.vertical, @screen.nodes, :vertical)
+
+  nodes = @screen.nodes
+  horizontal = place.extents(nodes, @widths, :horizontal, viewport.width)
+  heights = measure.demands(nodes, @labels, :vertical)
+  vertical = place.extents(nodes, heights, :vertical, viewport.height)
+  Layout { horizontal, vertical }
+}
+
+// x and y are measured from the screen's top left corner.
+pub data Rectangle { id: Text, x: Int, y: Int, width: Int, height: Int }
+
+pub fn Plan.rectangles(self, viewport: Viewport) -> List<Rectangle> {
+  claim result.size == @screen.nodes.size
+
+  // No box is ever smaller than its minimum.
+  claim every i, node in @screen.nodes {
+    result[i].id == node.id
+      and result[i].width >= node.horizontal.minimum
+      and result[i].height >= node.vertical.minimum
+  }
+
+  Layout { horizontal, vertical } = @lay_out(viewport)
+  List.filled_by(@screen.nodes.size, at => Rectangle {
+    id: @screen.nodes[at].id,
+    x: horizontal[at].start,
+    y: vertical[at].start,
+    width: horizontal[at].size,
+    height: vertical[at].size,
+  })
+}

@@ -1,0 +1,71 @@
+// Works out what each box asks for on one axis, from the labels up to the root.
+import ./design { LabelSize }
+import ./flex { Demand }
+import ./screen { Axis, Node }
+
+// The room that a box's contents would like, and the least that they fit in.
+data Contents { least: Int, preferred: Int }
+
+// `labels` has an item for each node, and so does the result.
+pub fn demands(nodes: [Node], labels: [LabelSize?], axis: Axis) -> List<Demand> {
+  claim result.size == nodes.size
+  claim every i in 0..nodes.size { result[i].minimum >= nodes[i].sizing(axis).minimum }
+
+  unmeasured = Demand { minimum: 0, preferred: 0, maximum: none, grow: 0, shrink: 0 }
+  var measured = List.filled(nodes.size, unmeasured)
+  for at in reverse 0..nodes.size {
+    invariant measured.size == nodes.size
+    invariant every i in at..nodes.size { measured[i].minimum >= nodes[i].sizing(axis).minimum }
+
+    node = nodes[at]
+    contents = if labels[at] is some(label) {
+      Contents { least: label_size(label, axis), preferred: label_size(label, axis) }
+    } else if node.runs_along(axis) {
+      end_to_end(node, measured)
+    } else {
+      side_by_side(node.children, nodes, measured, axis)
+    }
+
+    measured[at] = demand(node, axis, contents)
+  }
+
+  measured
+}
+
+pub fn label_size(label: LabelSize, axis: Axis) -> Int {
+  match axis {
+    :horizontal => label.width
+    :vertical => label.height
+  }
+}
+
+// The least that a box fits in across its parent, where its `shrink` doesn't apply.
+pub fn least_across(node: Node, demand: Demand, axis: Axis) -> Int {
+  node.sizing(axis).stated else demand.minimum
+}
+
+// A box stops shrinking when its contents would stop fitting, so that its neighbors give way first.
+fn demand(node: Node, axis: Axis, contents: Contents) -> Demand {
+  sizing = node.sizing(axis)
+  preferred = sizing.resolve(contents.preferred + sizing.padding())
+  minimum = max(sizing.minimum, min(contents.least + sizing.padding(), preferred))
+  Demand { minimum, preferred, maximum: sizing.maximum, grow: node.grow, shrink: node.shrink }
+}
+
+fn end_to_end(node: Node, measured: [Demand]) -> Contents {
+  gaps = flex.gaps(node.children.size, node.gap)
+  Contents {
+    least: gaps + node.children.sum(child => measured[child].smallest()),
+    preferred: gaps + node.children.sum(child => measured[child].preferred),
+  }
+}
+
+fn side_by_side(boxes: [Size], nodes: [Node], measured: [Demand], axis: Axis) -> Contents {
+  var least = 0, preferred = 0
+  for at in boxes {
+    least = max(least, least_across(nodes[at], measured[at], axis))
+    preferred = max(preferred, measured[at].preferred)
+  }
+
+  Contents { least, preferred }
+}
