@@ -30,3 +30,7 @@ pub fn Catalog.put(edit self, name: Str, screen: Frozen<Screen>) -> Int {
   @latest.put(name, Version { number: @last_number, screen })
   @last_number
 }
+
+pub fn Catalog.find(self, name: Str) -> Version {
+  @latest.get(name) else fail Refusal(:no_such_screen, "there's no screen {name}")
+}

@@ -2,6 +2,7 @@
 import shared_state
 import server/config
 import ./catalog { Screens }
+import ./layout { Plan, Viewport }
 import ./protocol { Message, Request }
 import ./refusal { Refusal }
 import ./screen { Screen }
@@ -9,6 +10,7 @@ import ./screen { Screen }
 pub fn run(request: Request) -> Message {
   match request {
     :put(upload) => :stored(put(upload))
+    :preview(asked) => :layout(preview(asked))
   }
 }
 
@@ -17,6 +19,18 @@ fn put(upload: protocol.Put) -> protocol.ScreenVersion {
   checked = Frozen.of(Screen(upload.root, upload.editions))
   version = shared_state.change(Screens, (screens, _) => screens.put(upload.screen, checked))
   protocol.ScreenVersion { screen: upload.screen, version }
+}
+
+fn preview(asked: protocol.Preview) -> protocol.Layout {
+  (version, plan) = latest_plan(asked.screen, asked.edition)
+  viewport = Viewport { width: asked.width, height: asked.height }
+  protocol.Layout { version, boxes: plan.rectangles(viewport) }
+}
+
+// Returns the number of a screen's latest version, and the plan for one edition of that version.
+fn latest_plan(name: Str, edition: Str) -> (Int, Plan) {
+  version = shared_state.read(Screens, screens => screens.find(name))
+  (version.number, Plan(version.screen, edition))
 }
 
 fn check_memory() {

@@ -23,6 +23,10 @@ fn put_home(title_width: Int) -> Text {
     + "{title_width}}}}}}"
 }
 
+fn preview_home(width: Int) -> Text {
+  `{"type":"preview","screen":"home","edition":"en","width":` + "{width}}"
+}
+
 fn number_in(line: Str, field: Str) -> Int {
   json.parse(line).at(field).int() catch _ { panic("the field is missing") }
 }
@@ -38,6 +42,33 @@ test "clients that upload at once each get a different version" {
   with_server(() => {
     replies = simulate(only: [], () => tasks.map_index(3, i => send("client-{i}", [put_home(i)])))
     expect replies.map(lines => number_in(lines[0], "version")).sorted() == [1, 2, 3]
+  })
+}
+
+test "any client can preview the latest version" {
+  with_server(() => {
+    _ = send("a", [put_home(50), put_home(60)])
+    expect send("b", [preview_home(320)]) == [
+      `{"type":"layout","version":2,"boxes":[{"id":"bar","x":0,"y":0,"width":320,"height":20},`
+        + `{"id":"logo","x":0,"y":0,"width":40,"height":20},`
+        + `{"id":"title","x":40,"y":0,"width":60,"height":20}]}`,
+    ]
+  })
+}
+
+test "an unknown screen or edition is refused" {
+  with_server(() => {
+    replies = send("a", [preview_home(9), put_home(60), preview_home(9).replace(`"en"`, `"fr"`)])
+    expect replies[0].contains(`"code":"no_such_screen"`)
+    expect replies[2].contains(`"code":"no_such_edition"`)
+  })
+}
+
+test "a refused upload leaves the last version in place" {
+  with_server(() => {
+    replies = send("a", [put_home(60), put_home(70).replace("logo", "bar"), preview_home(320)])
+    expect replies[1].contains(`"code":"bad_screen"`)
+    expect number_in(replies[2], "version") == 1
   })
 }
 

@@ -1,18 +1,21 @@
 // The messages on the wire. Each is one line of JSON, whose "type" says what it is.
 import json { Json }
-import ./design { Edition, Element, Name }
+import ./design { Edition, Element, Name, Pixels }
+import ./layout { Rectangle }
 import ./refusal { Refusal }
 
-pub type Request = put(Put)
+pub type Request = put(Put) | preview(Preview)
 
 pub data Put { screen: Name, root: Element, editions: Map<Text, Edition> }
+pub data Preview { screen: Name, edition: Name, width: Pixels, height: Pixels? = none }
 
 pub Request is Json { tag = :member("type") }
 
 // What the server sends.
-pub type Message = stored(ScreenVersion) | error(Refusal) | goodbye(Goodbye)
+pub type Message = stored(ScreenVersion) | layout(Layout) | error(Refusal) | goodbye(Goodbye)
 
 pub data ScreenVersion { screen: Text, version: Int }
+pub data Layout { version: Int, boxes: List<Rectangle> }
 pub data Goodbye { reason: GoodbyeReason }
 pub type GoodbyeReason = full | idle | line_too_long | shutting_down
 
