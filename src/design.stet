@@ -6,8 +6,8 @@ pub type Name = Text where 1 <= it.size <= 200
 pub type Pixels = Int where 0 <= it <= 100_000
 pub type Weight = Int where 0 <= it <= 1000
 
-// How a box arranges its children.
-pub type Flow = row | column
+// How a box arranges its children. `wrap` is a row that starts a new line when it runs out of room.
+pub type Flow = row | column | wrap
 
 // Where children go along a row or a column, if they leave some of it empty.
 pub type Justify = start | center | end | between

@@ -5,6 +5,7 @@ import ./measure
 import ./place { asks_for_minimums, keeps_minimums }
 import ./refusal { Refusal }
 import ./screen { Screen }
+import ./wrapping { WrappedRows }
 
 // The part of the work that's the same at every size.
 pub type Plan {
@@ -18,7 +19,7 @@ pub fn Plan.new(screen: Frozen<Screen>, edition_name: Str) -> Plan {
   edition = screen.editions.get(edition_name)
     else fail Refusal(:no_such_edition, "the screen has no edition {edition_name}")
   labels = screen.nodes.map(node => node.label.map(label => edition.labels[label]))
-  Plan { screen, labels, widths: measure.demands(screen.nodes, labels, :horizontal) }
+  Plan { screen, labels, widths: measure.demands(screen.nodes, labels, :horizontal, Map()) }
 }
 
 // With no height, the screen scrolls, and so it's as tall as it needs to be.
@@ -32,9 +33,10 @@ pub fn Plan.lay_out(self, viewport: Viewport) -> Layout {
   claim keeps_minimums(result.vertical, @screen.nodes, :vertical)
 
   nodes = @screen.nodes
-  horizontal = place.extents(nodes, @widths, :horizontal, viewport.width)
-  heights = measure.demands(nodes, @labels, :vertical)
-  vertical = place.extents(nodes, heights, :vertical, viewport.height)
+  var wrapped: WrappedRows = Map()
+  horizontal = place.extents(nodes, @widths, :horizontal, viewport.width, edit wrapped)
+  heights = measure.demands(nodes, @labels, :vertical, wrapped)
+  vertical = place.extents(nodes, heights, :vertical, viewport.height, edit wrapped)
   Layout { horizontal, vertical }
 }
 

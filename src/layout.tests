@@ -56,3 +56,26 @@ test "the root keeps its minimum on a screen that's too small" {
   root = Element { id: "page", min_width: 320, min_height: 200 }
   expect drawn(plan_of(root), 0, 0) == ["page 0,0 320x200"]
 }
+
+fn tags() -> Element {
+  children = [label("a", 40), Element { ..label("b", 40, 20), grow: 1 }, label("c", 30)]
+  Element { id: "tags", flow: :wrap, gap: 5, children }
+}
+
+test "a row wraps as soon as it's one pixel short, and pushes down what's below it" {
+  plan = plan_of(Element { id: "page", flow: :column, children: [tags(), label("foot", 9)] })
+  expect drawn(plan, 120)[2..]
+    == ["a 0,0 40x20", "b 45,0 40x20", "c 90,0 30x20", "foot 0,20 120x10"]
+  expect drawn(plan, 119)[2..]
+    == ["a 0,0 40x20", "b 45,0 74x20", "c 0,25 30x10", "foot 0,35 119x10"]
+}
+
+test "a wrapping row can shrink to its widest child" {
+  bar = Element { id: "bar", children: [Element { ..tags(), shrink: 1 }] }
+  expect drawn(plan_of(bar), 10)[1..]
+    == ["tags 0,0 40x50", "a 0,0 40x10", "b 0,15 40x20", "c 0,40 30x10"]
+}
+
+test "lines share their row's spare height" {
+  expect drawn(plan_of(tags()), 85, 46)[1..] == ["a 0,0 40x26", "b 45,0 40x26", "c 0,31 30x15"]
+}

@@ -1,13 +1,20 @@
 // Works out what each box asks for on one axis, from the labels up to the root.
-import ./design { LabelSize }
+import ./design { LabelSize, Pixels }
 import ./flex { Demand }
 import ./screen { Axis, Node }
+import ./wrapping { WrappedRows }
 
 // The room that a box's contents would like, and the least that they fit in.
 data Contents { least: Int, preferred: Int }
 
-// `labels` has an item for each node, and so does the result.
-pub fn demands(nodes: [Node], labels: [LabelSize?], axis: Axis) -> List<Demand> {
+// `labels` has an item for each node, and so does the result. Heights depend on how the rows have
+// wrapped, so the widths have to be settled first.
+pub fn demands(
+  nodes: [Node],
+  labels: [LabelSize?],
+  axis: Axis,
+  wrapped: WrappedRows,
+) -> List<Demand> {
   claim result.size == nodes.size
   claim every i in 0..nodes.size { result[i].minimum >= nodes[i].sizing(axis).minimum }
 
@@ -20,8 +27,12 @@ pub fn demands(nodes: [Node], labels: [LabelSize?], axis: Axis) -> List<Demand> 
     node = nodes[at]
     contents = if labels[at] is some(label) {
       Contents { least: label_size(label, axis), preferred: label_size(label, axis) }
+    } else if node.flow is :wrap and axis is :horizontal {
+      wrapping_row(node.children.map(child => measured[child]), node.gap)
     } else if node.runs_along(axis) {
-      end_to_end(node, measured)
+      end_to_end(node.children.map(child => measured[child]), node.gap)
+    } else if node.flow is :wrap and wrapped.get(at) is some(lines) {
+      end_to_end(line_heights(lines, nodes, measured), node.gap)
     } else {
       side_by_side(node.children, nodes, measured, axis)
     }
@@ -52,12 +63,27 @@ fn demand(node: Node, axis: Axis, contents: Contents) -> Demand {
   Demand { minimum, preferred, maximum: sizing.maximum, grow: node.grow, shrink: node.shrink }
 }
 
-fn end_to_end(node: Node, measured: [Demand]) -> Contents {
-  gaps = flex.gaps(node.children.size, node.gap)
+// The lines of a wrapped row share its height equally, as far as their boxes allow.
+pub fn line_heights(lines: [List<Size>], nodes: [Node], heights: [Demand]) -> List<Demand> {
+  lines.map(line => {
+    Contents { least, preferred } = side_by_side(line, nodes, heights, :vertical)
+    Demand { minimum: least, preferred, maximum: none, grow: 1, shrink: 1 }
+  })
+}
+
+fn end_to_end(parts: [Demand], gap: Pixels) -> Contents {
+  gaps = flex.gaps(parts.size, gap)
   Contents {
-    least: gaps + node.children.sum(child => measured[child].smallest()),
-    preferred: gaps + node.children.sum(child => measured[child].preferred),
+    least: gaps + parts.sum(part => part.smallest()),
+    preferred: gaps + parts.sum(part => part.preferred),
   }
+}
+
+// A wrapping row would like to be one line, but can put each box on a line of its own.
+fn wrapping_row(parts: [Demand], gap: Pixels) -> Contents {
+  var least = 0
+  for part in parts { least = max(least, part.smallest()) }
+  Contents { ..end_to_end(parts, gap), least }
 }
 
 fn side_by_side(boxes: [Size], nodes: [Node], measured: [Demand], axis: Axis) -> Contents {

@@ -1,7 +1,9 @@
 // Gives each box its extent on one axis, from the root down, reading from left to right.
 import ./design { Align, Pixels }
 import ./flex { Demand, Extent }
+import ./measure
 import ./screen { Axis, Node, Sizing }
+import ./wrapping { WrappedRows }
 
 pub spec fn keeps_minimums(placed: [Extent], nodes: [Node], axis: Axis) -> Bool {
   placed.size == nodes.size
@@ -13,8 +15,15 @@ pub spec fn asks_for_minimums(demands: [Demand], nodes: [Node], axis: Axis) -> B
     and every i in 0..nodes.size { demands[i].minimum >= nodes[i].sizing(axis).minimum }
 }
 
-// With no `screen_size`, the screen is as large as the root would like.
-pub fn extents(nodes: [Node], demands: [Demand], axis: Axis, screen_size: Pixels?) -> List<Extent> {
+// With no `screen_size`, the screen is as large as the root would like. The horizontal pass fills
+// in `wrapped`, and the vertical one reads it.
+pub fn extents(
+  nodes: [Node],
+  demands: [Demand],
+  axis: Axis,
+  screen_size: Pixels?,
+  edit wrapped: WrappedRows,
+) -> List<Extent> {
   proved require asks_for_minimums(demands, nodes, axis)
   claim keeps_minimums(result, nodes, axis)
 
@@ -28,8 +37,24 @@ pub fn extents(nodes: [Node], demands: [Demand], axis: Axis, screen_size: Pixels
 
     if node.children.is_empty() { continue }
     room = room_inside(placed[at], node.sizing(axis))
-    if node.runs_along(axis) {
+    if node.flow is :wrap and axis is :horizontal {
+      lines = wrapping.lines(node.children, demands, room.size, node.gap)
+      for line in lines {
+        invariant keeps_minimums(placed, nodes, axis)
+
+        along(line, room, node, demands, edit placed)
+      }
+
+      if lines.size > 1 { wrapped[at] = lines }
+    } else if node.runs_along(axis) {
       along(node.children, room, node, demands, edit placed)
+    } else if node.flow is :wrap and wrapped.get(at) is some(lines) {
+      bands = flex.arrange(measure.line_heights(lines, nodes, demands), room, node.gap, :start)
+      for number, line in lines {
+        invariant keeps_minimums(placed, nodes, axis)
+
+        across(line, bands[number], node.align, nodes, demands, axis, edit placed)
+      }
     } else {
       across(node.children, room, node.align, nodes, demands, axis, edit placed)
     }

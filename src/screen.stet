@@ -53,7 +53,7 @@ pub fn Node.sizing(self, axis: Axis) -> read Sizing {
 // Whether the children follow one another on this axis. On the other, they're side by side.
 pub fn Node.runs_along(self, axis: Axis) -> Bool {
   match @flow {
-    :row => axis is :horizontal
+    :row | :wrap => axis is :horizontal
     :column => axis is :vertical
   }
 }
