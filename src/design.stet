@@ -36,12 +36,15 @@ pub data Element {
   gap: Pixels = 0,
   justify: Justify = :start,
   align: Align = :stretch,
+  never_mirror: Bool = false,
 }
 
 pub data LabelSize { width: Pixels, height: Pixels }
 
-// One language's measurements.
-pub data Edition { labels: Map<Text, LabelSize> = Map() }
+pub type Direction = ltr | rtl
+
+// One language's reading direction and measurements.
+pub data Edition { direction: Direction, labels: Map<Text, LabelSize> = Map() }
 
 pub Element is Json
 pub Edition is Json

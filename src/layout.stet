@@ -1,7 +1,8 @@
 // Lays out one edition of a screen at one size. Each list here has an item for each of its nodes.
-import ./design { LabelSize, Pixels }
+import ./design { Direction, LabelSize, Pixels }
 import ./flex { Demand, Extent }
 import ./measure
+import ./mirror { is_inside_mark }
 import ./place { asks_for_minimums, keeps_minimums }
 import ./refusal { Refusal }
 import ./screen { Screen }
@@ -10,6 +11,7 @@ import ./wrapping { WrappedRows }
 // The part of the work that's the same at every size.
 pub type Plan {
   pub readonly screen: Frozen<Screen>,
+  pub readonly direction: Direction,
   pub readonly labels: List<LabelSize?>,
   pub readonly widths: List<Demand>,
 }
@@ -19,7 +21,8 @@ pub fn Plan.new(screen: Frozen<Screen>, edition_name: Str) -> Plan {
   edition = screen.editions.get(edition_name)
     else fail Refusal(:no_such_edition, "the screen has no edition {edition_name}")
   labels = screen.nodes.map(node => node.label.map(label => edition.labels[label]))
-  Plan { screen, labels, widths: measure.demands(screen.nodes, labels, :horizontal, Map()) }
+  widths = measure.demands(screen.nodes, labels, :horizontal, Map())
+  Plan { screen, direction: edition.direction, labels, widths }
 }
 
 // With no height, the screen scrolls, and so it's as tall as it needs to be.
@@ -53,12 +56,33 @@ pub fn Plan.rectangles(self, viewport: Viewport) -> List<Rectangle> {
       and result[i].height >= node.vertical.minimum
   }
 
-  Layout { horizontal, vertical } = @lay_out(viewport)
+  layout = @lay_out(viewport)
+  horizontal = match @direction {
+    :ltr => layout.horizontal
+    :rtl => mirror.flip(@screen.value, layout.horizontal, viewport.width)
+  }
+
   List.filled_by(@screen.nodes.size, at => Rectangle {
     id: @screen.nodes[at].id,
     x: horizontal[at].start,
-    y: vertical[at].start,
+    y: layout.vertical[at].start,
     width: horizontal[at].size,
-    height: vertical[at].size,
+    height: layout.vertical[at].size,
   })
+}
+
+// Right-to-left is the exact mirror image of left-to-right, except that a box inside a marked one
+// keeps its place in its parent.
+pub proof fn directions_mirror_each_other(ltr: Plan, rtl: Plan, viewport: Viewport) {
+  require ltr.direction is :ltr and identical(rtl, Plan { ..ltr, direction: :rtl })
+  claim if ltr.rectangles(viewport) returns left and rtl.rectangles(viewport) returns right {
+    every i, node in ltr.screen.nodes {
+      right[i] == Rectangle { ..left[i], x: right[i].x }
+        and if is_inside_mark(ltr.screen.value, i) and node.parent is some(parent) {
+          right[i].x - right[parent].x == left[i].x - left[parent].x
+        } else {
+          right[i].x == viewport.width - left[i].x - left[i].width
+        }
+    }
+  }
 }

@@ -79,3 +79,40 @@ test "a wrapping row can shrink to its widest child" {
 test "lines share their row's spare height" {
   expect drawn(plan_of(tags()), 85, 46)[1..] == ["a 0,0 40x26", "b 45,0 40x26", "c 0,31 30x15"]
 }
+
+test "right to left, even the padding and the odd pixel change sides" {
+  children = [Element { id: "a", grow: 1 }, Element { id: "b", grow: 1 }]
+  bar = Element { id: "bar", padding: Padding { start: 10 }, children }
+  expect drawn(plan_of(bar, :ltr), 111)[1..] == ["a 10,0 51x0", "b 61,0 50x0"]
+  expect drawn(plan_of(bar, :rtl), 111)[1..] == ["a 50,0 51x0", "b 0,0 50x0"]
+}
+
+test "a marked box changes sides, but nothing in it does, even inside a second mark" {
+  keys = Element {
+    id: "keys",
+    never_mirror: each(false, true),
+    children: [label("play", 10), label("next", 20)],
+  }
+
+  player = Element {
+    id: "player",
+    never_mirror: true,
+    padding: Padding { start: 3 },
+    children: [label("back", 7), keys],
+  }
+
+  bar = Element { id: "bar", children: [player, label("title", 25)] }
+  expect drawn(plan_of(bar, :rtl), 100)[1..] == [
+    "player 60,0 40x10",
+    "back 63,0 7x10",
+    "keys 70,0 30x10",
+    "play 70,0 10x10",
+    "next 80,0 20x10",
+    "title 35,0 25x10",
+  ]
+}
+
+test "right to left, what doesn't fit runs off the left edge" {
+  expect drawn(plan_of(Element { id: "bar", children: [label("a", 50)] }, :rtl), 30)[1]
+    == "a -20,0 50x10"
+}

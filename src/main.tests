@@ -19,7 +19,7 @@ fn send(connection: Str, requests: [Text]) -> List<Text> {
 fn put_home(title_width: Int) -> Text {
   `{"type":"put","screen":"home","root":{"id":"bar","children":[`
     + `{"id":"logo","width":40},{"id":"title","label":"hello"}]},`
-    + `"editions":{"en":{"labels":{"hello":{"height":20,"width":`
+    + `"editions":{"en":{"direction":"ltr","labels":{"hello":{"height":20,"width":`
     + "{title_width}}}}}}"
 }
 
@@ -53,6 +53,14 @@ test "any client can preview the latest version" {
         + `{"id":"logo","x":0,"y":0,"width":40,"height":20},`
         + `{"id":"title","x":40,"y":0,"width":60,"height":20}]}`,
     ]
+  })
+}
+
+test "an edition is previewed in its own direction" {
+  with_server(() => {
+    replies = send("a", [put_home(60).replace("ltr", "rtl"), preview_home(320)])
+    expect replies[1].contains(`{"id":"logo","x":280,`)
+    expect replies[1].contains(`{"id":"title","x":220,`)
   })
 }
 

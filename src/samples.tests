@@ -1,5 +1,5 @@
 // Screens for the other tests to use.
-import ./design { Edition, Element, LabelSize, Name, Pixels }
+import ./design { Direction, Edition, Element, LabelSize, Name, Pixels }
 import ./layout { Plan }
 import ./screen { Screen }
 
@@ -17,9 +17,9 @@ fn measure_labels(element: Element, edit labels: Map<Text, LabelSize>) {
   for child in element.children { measure_labels(child, edit labels) }
 }
 
-pub fn plan_of(root: Element) -> Plan {
+pub fn plan_of(root: Element, direction: Direction = :ltr) -> Plan {
   var labels = Map<Text, LabelSize>()
   measure_labels(root, edit labels)
-  editions = Map<Text, Edition>.of_pairs([("sample", Edition { labels })])
+  editions = Map<Text, Edition>.of_pairs([("sample", Edition { direction, labels })])
   Plan(Frozen.of(Screen(root, editions)), "sample")
 }

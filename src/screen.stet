@@ -41,6 +41,7 @@ pub data Node {
   gap: Pixels,
   justify: Justify,
   align: Align,
+  never_mirror: Bool,
 }
 
 pub fn Node.sizing(self, axis: Axis) -> read Sizing {
@@ -61,6 +62,13 @@ pub fn Node.runs_along(self, axis: Axis) -> Bool {
 // The nodes are in the order that they were written, so the root is first, and each box comes
 // before its children.
 pub type Screen { pub readonly nodes: List<Node>, pub readonly editions: Map<Text, Edition> }
+  claim parents_come_first(@nodes)
+
+pub spec fn parents_come_first(nodes: [Node]) -> Bool {
+  every at in 0..nodes.size {
+    if nodes[at].parent is some(parent) { parent < at }
+  }
+}
 
 pub fn Screen.new(root: Element, take editions: Map<Text, Edition>) -> Screen {
   var nodes = List<Node>()
@@ -72,6 +80,9 @@ pub fn Screen.new(root: Element, take editions: Map<Text, Edition>) -> Screen {
 
 // The JSON reader has already limited how deep this goes.
 fn flatten(element: Element, parent: Size?, edit nodes: List<Node>) fails Refusal {
+  proved require parents_come_first(nodes) and (parent else -1) < nodes.size
+  claim parents_come_first(nodes) and nodes.size >= (old nodes).size
+
   index = nodes.size
   if index >= max_boxes {
     fail Refusal(:bad_screen, "a screen can have at most {max_boxes} boxes")
@@ -79,6 +90,8 @@ fn flatten(element: Element, parent: Size?, edit nodes: List<Node>) fails Refusa
 
   nodes.push(childless_node(element, parent))
   for child in element.children {
+    invariant parents_come_first(nodes) and index < nodes.size
+
     child_index = nodes.size
     nodes[index].children.push(child_index)
     flatten(child, index, edit nodes)
@@ -86,7 +99,8 @@ fn flatten(element: Element, parent: Size?, edit nodes: List<Node>) fails Refusa
 }
 
 fn childless_node(element: Element, parent: Size?) -> Node {
-  Element { id, label, flow, grow, shrink, padding, gap, justify, align, .. } = element
+  Element { id, label, flow, grow, shrink, padding, gap, justify, align, never_mirror, .. } =
+    element
   if label is not none and not element.children.is_empty() {
     fail Refusal(:bad_screen, "box {id} has both a label and children")
   }
@@ -128,6 +142,7 @@ fn childless_node(element: Element, parent: Size?) -> Node {
     gap,
     justify,
     align,
+    never_mirror,
   }
 }
 

@@ -1,6 +1,6 @@
 import json
 
-fn read_screen(root: Str, editions: Str = `{"en":{}}`) -> Screen {
+fn read_screen(root: Str, editions: Str = `{"en":{"direction":"ltr"}}`) -> Screen {
   Screen(json.decode_strict<Element>(root), json.decode_strict<Map<Text, Edition>>(editions))
 }
 
@@ -20,12 +20,13 @@ test "a box that contradicts itself is refused" {
     `"label":"ok","children":[{"id":"b"}]`,
     `"children":[{"id":"a"}]`,
   )
-  editions = `{"en":{"labels":{"ok":{"width":1,"height":1}}}}`
+  editions = `{"en":{"direction":"ltr","labels":{"ok":{"width":1,"height":1}}}}`
   expect read_screen("\{\"id\":\"a\",{fields}}", editions) fails Refusal { code: :bad_screen, .. }
 }
 
 test "every edition has to measure every label" {
-  editions = `{"en":{"labels":{"ok":{"width":1,"height":1}}},"fr":{}}`
+  editions =
+    `{"en":{"direction":"ltr","labels":{"ok":{"width":1,"height":1}}},"fr":{"direction":"ltr"}}`
   expect read_screen(`{"id":"a","label":"ok"}`, editions) fails Refusal {
     message: "edition fr has no size for label ok",
     ..,
@@ -33,11 +34,14 @@ test "every edition has to measure every label" {
 }
 
 test "a screen needs an edition that can be asked for" {
-  expect read_screen(`{"id":"a"}`, each(`{}`, `{"":{}}`)) fails Refusal { code: :bad_screen, .. }
+  expect read_screen(`{"id":"a"}`, each(`{}`, `{"":{"direction":"ltr"}}`)) fails Refusal {
+    code: :bad_screen,
+    ..,
+  }
 }
 
 test "a screen can have 10,000 boxes and no more" {
-  editions = Map<Text, Edition>.of_pairs([("en", Edition {})])
+  editions = Map<Text, Edition>.of_pairs([("en", Edition { direction: :ltr })])
   var root = Element { id: "root", children: List.filled_by(9999, i => Element { id: "{i}" }) }
   expect Screen(root, editions).nodes.size == 10_000
   root.children.push(Element { id: "extra" })

@@ -16,7 +16,7 @@ fn main() {
 
   var clients = List<net.Conn>(), versions = List<Int>()
   for _ in 0..100 { clients.push(net.connect("127.0.0.1", port)) }
-  put = `{"type":"put","screen":"home","root":{"id":"a"},"editions":{"en":{}}}`
+  put = `{"type":"put","screen":"home","root":{"id":"a"},"editions":{"en":{"direction":"ltr"}}}`
   for client in clients { client.add("{put}\n".bytes) }
   for client in clients {
     versions.push(json.parse(client.next() else []).at("version").int())

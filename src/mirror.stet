@@ -1,0 +1,54 @@
+// Turns a left-to-right layout into a right-to-left one. Flipping the finished layout, instead of
+// laying it out again from the right, means that every rounded pixel is mirrored too.
+import ./flex { Extent }
+import ./screen { Screen }
+
+// Whether any of the boxes around this one is marked `never_mirror`.
+pub spec fn is_inside_mark(screen: Screen, at: Int) -> Bool {
+  decreases max(at, 0)
+
+  parent = screen.nodes.get(at)?.parent else return false
+  screen.nodes[parent].never_mirror or is_inside_mark(screen, parent)
+}
+
+// A marked box moves to its mirrored place, and carries its contents with it.
+pub fn flip(screen: Screen, extents: [Extent], screen_width: Int) -> List<Extent> {
+  claim result.size == screen.nodes.size
+  claim every i in 0..result.size { is_flipped(screen, extents, result, screen_width, i) }
+
+  var flipped = List<Extent>(), is_protecting = List<Bool>()
+  for at, node in screen.nodes {
+    invariant flipped.size == at and is_protecting.size == at
+    invariant every i in 0..at {
+      is_protecting[i] == (screen.nodes[i].never_mirror or is_inside_mark(screen, i))
+    }
+
+    invariant every i in 0..at { is_flipped(screen, extents, flipped, screen_width, i) }
+
+    Extent { start, size } = extents[at]
+    if node.parent is some(parent) and is_protecting[parent] {
+      flipped.push(Extent { start: flipped[parent].start + (start - extents[parent].start), size })
+      is_protecting.push(true)
+    } else {
+      flipped.push(Extent { start: screen_width - (start + size), size })
+      is_protecting.push(node.never_mirror)
+    }
+  }
+
+  flipped
+}
+
+pub spec fn is_flipped(
+  screen: Screen,
+  before: [Extent],
+  after: [Extent],
+  screen_width: Int,
+  at: Int,
+) -> Bool {
+  if after[at].size != before[at].size { return false }
+  if is_inside_mark(screen, at) and screen.nodes[at].parent is some(parent) {
+    after[at].start - after[parent].start == before[at].start - before[parent].start
+  } else {
+    screen_width - (after[at].start + after[at].size) == before[at].start
+  }
+}
