@@ -3,6 +3,7 @@ import shared_state
 import server/config
 import ./catalog { Screens }
 import ./layout { Plan, Viewport }
+import ./overflow
 import ./protocol { Message, Request }
 import ./refusal { Refusal }
 import ./screen { Screen }
@@ -24,7 +25,12 @@ fn put(upload: protocol.Put) -> protocol.ScreenVersion {
 fn preview(asked: protocol.Preview) -> protocol.Layout {
   (version, plan) = latest_plan(asked.screen, asked.edition)
   viewport = Viewport { width: asked.width, height: asked.height }
-  protocol.Layout { version, boxes: plan.rectangles(viewport) }
+  overflows = overflow.find(plan, viewport).map(found => protocol.Overflow {
+    fault: protocol.name_fault(found.fault, plan.screen.nodes),
+    pixels: found.pixels,
+  })
+
+  protocol.Layout { version, boxes: plan.rectangles(viewport), overflows }
 }
 
 // Returns the number of a screen's latest version, and the plan for one edition of that version.

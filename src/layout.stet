@@ -29,7 +29,12 @@ pub fn Plan.new(screen: Frozen<Screen>, edition_name: Str) -> Plan {
 pub data Viewport { width: Pixels, height: Pixels? = none }
 
 // Where the boxes go when they're read from left to right.
-pub data Layout { horizontal: List<Extent>, vertical: List<Extent> }
+pub data Layout {
+  horizontal: List<Extent>,
+  vertical: List<Extent>,
+  heights: List<Demand>,
+  wrapped: WrappedRows,
+}
 
 pub fn Plan.lay_out(self, viewport: Viewport) -> Layout {
   claim keeps_minimums(result.horizontal, @screen.nodes, :horizontal)
@@ -40,7 +45,7 @@ pub fn Plan.lay_out(self, viewport: Viewport) -> Layout {
   horizontal = place.extents(nodes, @widths, :horizontal, viewport.width, edit wrapped)
   heights = measure.demands(nodes, @labels, :vertical, wrapped)
   vertical = place.extents(nodes, heights, :vertical, viewport.height, edit wrapped)
-  Layout { horizontal, vertical }
+  Layout { horizontal, vertical, heights, wrapped }
 }
 
 // x and y are measured from the screen's top left corner.

@@ -51,7 +51,7 @@ test "any client can preview the latest version" {
     expect send("b", [preview_home(320)]) == [
       `{"type":"layout","version":2,"boxes":[{"id":"bar","x":0,"y":0,"width":320,"height":20},`
         + `{"id":"logo","x":0,"y":0,"width":40,"height":20},`
-        + `{"id":"title","x":40,"y":0,"width":60,"height":20}]}`,
+        + `{"id":"title","x":40,"y":0,"width":60,"height":20}],"overflows":[]}`,
     ]
   })
 }
@@ -61,6 +61,13 @@ test "an edition is previewed in its own direction" {
     replies = send("a", [put_home(60).replace("ltr", "rtl"), preview_home(320)])
     expect replies[1].contains(`{"id":"logo","x":280,`)
     expect replies[1].contains(`{"id":"title","x":220,`)
+  })
+}
+
+test "a preview names what doesn't fit" {
+  with_server(() => {
+    expect send("a", [put_home(60), preview_home(97)])[1]
+      .ends_with(`"overflows":[{"box":"title","container":"bar","axis":"horizontal","pixels":3}]}`)
   })
 }
 

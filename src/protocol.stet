@@ -1,8 +1,11 @@
 // The messages on the wire. Each is one line of JSON, whose "type" says what it is.
+import format { Flat }
 import json { Json }
 import ./design { Edition, Element, Name, Pixels }
 import ./layout { Rectangle }
+import ./overflow { Fault }
 import ./refusal { Refusal }
+import ./screen { Axis, Node }
 
 pub type Request = put(Put) | preview(Preview)
 
@@ -15,7 +18,9 @@ pub Request is Json { tag = :member("type") }
 pub type Message = stored(ScreenVersion) | layout(Layout) | error(Refusal) | goodbye(Goodbye)
 
 pub data ScreenVersion { screen: Text, version: Int }
-pub data Layout { version: Int, boxes: List<Rectangle> }
+pub data Layout { version: Int, boxes: List<Rectangle>, overflows: List<Overflow> }
+pub data Overflow { fault: Flat<NamedFault>, pixels: Int }
+pub data NamedFault { box: Text, container: Text?, axis: Axis }
 pub data Goodbye { reason: GoodbyeReason }
 pub type GoodbyeReason = full | idle | line_too_long | shutting_down
 
@@ -28,3 +33,8 @@ pub fn parse(line: [u8]) -> Request {
 }
 
 pub fn Message.line(self) -> Text { json.encode(self) + "\n" }
+
+pub fn name_fault(fault: Fault, nodes: [Node]) -> Flat<NamedFault> {
+  container: Text? = fault.container.map(at => nodes[at].id)
+  Flat(NamedFault { box: nodes[fault.box].id, container, axis: fault.axis })
+}

@@ -1,0 +1,81 @@
+import ./design { Element, Padding, Pixels }
+import ./samples { label, plan_of }
+
+fn reports(root: Element, width: Pixels, height: Pixels? = none) -> List<Text> {
+  plan = plan_of(root)
+  find(plan, Viewport { width, height }).map(found => {
+    container = found.fault.container.map(at => plan.screen.nodes[at].id) else "the screen"
+    "{plan.screen.nodes[found.fault.box].id} in {container}: {found.pixels} {found.fault.axis}"
+  })
+}
+
+fn row(id: Str, take children: List<Element>) -> Element { Element { id, children } }
+
+fn column(id: Str, take children: List<Element>) -> Element {
+  Element { id, flow: :column, children }
+}
+
+test "an exact fit isn't an overflow, and one pixel less is" {
+  bar = Element {
+    ..row("bar", [label("long", 60), label("short", 30)]),
+    gap: 4,
+    padding: Padding { start: 1, end: 5 },
+  }
+
+  expect reports(bar, 100).is_empty()
+  expect reports(bar, 99) == ["long in bar: 1 horizontal"]
+}
+
+test "a label is blamed through the boxes around it, ahead of a wider logo" {
+  logo =
+    each(Element { id: "logo", width: 80 }, Element { id: "logo", padding: Padding { start: 80 } })
+  button = row("button", [Element { id: "icon", width: 10 }, label("text", 30)])
+  expect reports(row("bar", [logo, button]), 100) == ["text in bar: 20 horizontal"]
+}
+
+test "with only fixed boxes, the first of the largest is blamed" {
+  children = List.filled_by(3, i => Element { id: "icon{i}", width: if i == 0 { 5 } else { 20 } })
+  expect reports(row("bar", children), 40) == ["icon1 in bar: 5 horizontal"]
+}
+
+test "a column's widest row is followed, though another has a longer label" {
+  card =
+    column("card", [label("heading", 100), row("buttons", [label("yes", 50), label("no", 60)])])
+  expect reports(row("page", [card]), 105) == ["no in page: 5 horizontal"]
+}
+
+test "a squeezed column is held open by what can't wrap" {
+  words = Element { id: "words", flow: :wrap, children: [label("a", 50), label("b", 60)] }
+  card = column("card", [words, label("heading", 80)])
+  expect reports(row("page", [card]), 70) == ["b in page: 40 horizontal"]
+  expect reports(row("page", [Element { ..card, shrink: 1 }]), 70)
+    == ["heading in page: 10 horizontal"]
+}
+
+test "each row of a page is reported by itself" {
+  page =
+    column("page", [row("top", [label("a", 70)]), label("b", 80), Element { id: "c", width: 90 }])
+  expect reports(page, 60)
+    == ["c in page: 30 horizontal", "a in top: 10 horizontal", "b in b: 20 horizontal"]
+}
+
+test "a box that's too small for its own label is responsible" {
+  button = Element { ..label("button", 50, 24), max_width: 45, height: 20 }
+  expect reports(row("bar", [button]), 500)
+    == ["button in button: 5 horizontal", "button in button: 4 vertical"]
+}
+
+test "a row that wraps is responsible for the height that it adds" {
+  tags = Element { id: "tags", flow: :wrap, children: [label("a", 40), label("b", 40)] }
+  page = column("page", [tags, label("foot", 10)])
+  expect reports(page, 80, 25).is_empty()
+  expect reports(page, 79).is_empty()
+  expect reports(page, 79, 25) == ["tags in page: 5 vertical"]
+  expect reports(tags, 39, 15)
+    == ["a in tags: 1 horizontal", "b in tags: 1 horizontal", "tags in tags: 5 vertical"]
+}
+
+test "a root that's larger than the screen overflows it" {
+  expect reports(Element { id: "page", min_width: 320, height: 50 }, 300, 40)
+    == ["page in the screen: 20 horizontal", "page in the screen: 10 vertical"]
+}
