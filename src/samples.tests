@@ -1,5 +1,8 @@
 // Screens for the other tests to use.
-import ./design { Direction, Edition, Element, LabelSize, Name, Pixels }
+import random
+import ./design {
+  Align, Direction, Edition, Element, Flow, Justify, LabelSize, Name, Padding, Pixels,
+}
 import ./layout { Plan }
 import ./screen { Screen }
 
@@ -22,4 +25,54 @@ pub fn plan_of(root: Element, direction: Direction = :ltr) -> Plan {
   measure_labels(root, edit labels)
   editions = Map<Text, Edition>.of_pairs([("sample", Edition { direction, labels })])
   Plan(Frozen.of(Screen(root, editions)), "sample")
+}
+
+// A tree that uses every feature, with sizes so small that ties and exact fits are common.
+pub fn random_tree(seed: u64) -> Element {
+  var rng = random.new(seed)
+  random_element(edit rng, "r", levels: 3)
+}
+
+fn random_element(edit rng: random.Rng, id: Str, levels: Int) -> Element {
+  var element = Element { id }
+  if levels > 0 and rng.below(4) <= levels {
+    for i in 0..1 + rng.below(4) {
+      element.children.push(random_element(edit rng, "{id}{i}", levels - 1))
+    }
+  } else if rng.below(5) > 0 {
+    element = label(id, rng.below(25), rng.below(12))
+  }
+
+  (min_width, width, max_width) = random_sizes(edit rng)
+  (min_height, height, max_height) = random_sizes(edit rng)
+  Element {
+    ..element,
+    flow: Flow.all[rng.below(3)],
+    width,
+    min_width,
+    max_width,
+    height,
+    min_height,
+    max_height,
+    grow: rng.below(4),
+    shrink: rng.below(4),
+    padding: Padding {
+      start: rng.below(3),
+      end: rng.below(3),
+      top: rng.below(2),
+      bottom: rng.below(2),
+    },
+    gap: rng.below(3),
+    justify: Justify.all[rng.below(4)],
+    align: Align.all[rng.below(4)],
+    never_mirror: rng.below(6) == 0,
+  }
+}
+
+// Returns a minimum, a stated size and a maximum.
+fn random_sizes(edit rng: random.Rng) -> (Pixels, Pixels?, Pixels?) {
+  minimum: Pixels = if rng.below(5) == 0 { rng.below(30) } else { 0 }
+  stated: Pixels? = if rng.below(6) == 0 { minimum + rng.below(30) } else { none }
+  maximum: Pixels? = if rng.below(6) == 0 { (stated else minimum) + rng.below(40) } else { none }
+  (minimum, stated, maximum)
 }
