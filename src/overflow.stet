@@ -79,6 +79,8 @@ fn Side.is_one_line(self, at: Size) -> Bool {
 // The box that's responsible for this one being as large as `size`.
 fn Side.blame(self, at: Size, size: Int) -> Size {
   if not @is_sized_by_contents(at, size) { return at }
+
+  // allow(may-not-terminate): each round goes down one level of a tree whose depth is limited.
   @blame_inside(at, is_squeezed: size < @demands[at].preferred)
 }
 

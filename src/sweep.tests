@@ -1,0 +1,79 @@
+import ./design { Element }
+import ./samples { label, plan_of, random_tree }
+
+fn all_spans(
+  plan: Plan,
+  from: Pixels,
+  to: Pixels,
+  height: Pixels? = none,
+  batch: Size = 7,
+) -> List<Span> {
+  var sweep = Sweep(plan, from, to, height), spans = List<Span>()
+  while not sweep.is_done() { spans.append(sweep.advance(batch)) }
+  spans
+}
+
+fn described(root: Element, from: Pixels, to: Pixels) -> List<Text> {
+  plan = plan_of(root)
+  all_spans(plan, from, to)
+    .map(span => "{plan.screen.nodes[span.fault.box].id} {span.from}-{span.to} by {span.pixels}")
+}
+
+test "a span stops at the ends of the range, which are both tried" {
+  expect described(label("a", 50), 0, 99) == ["a 0-49 by 50"]
+  expect described(label("a", 50), 30, 40) == ["a 30-40 by 20"]
+  expect described(label("a", 50), 49, 49) == ["a 49-49 by 1"]
+  expect described(label("a", 50), 50, 99).is_empty()
+  expect described(label("a", 100_000), 99_998, 100_000) == ["a 99998-99999 by 2"]
+}
+
+test "a label that fits on a narrow screen can overflow on a wider one" {
+  // Once the logo leaves the field any room at all, the field moves up beside it.
+  field = Element { ..label("field", 30), width: 10, grow: 1 }
+  bar = Element {
+    id: "bar",
+    flow: :wrap,
+    children: [Element { id: "logo", width: 50, shrink: 1 }, field],
+  }
+
+  expect described(bar, 20, 200) == ["field 20-29 by 10", "field 60-79 by 20"]
+}
+
+test "a span is given out as soon as it ends" {
+  var sweep = Sweep(plan_of(label("a", 50)), 40, 1000, none)
+  expect sweep.advance(10).is_empty()
+  expect sweep.advance(1).map(span => span.to) == [49]
+}
+
+test "spans cover exactly the widths where a preview overflows" (
+  seed: u64,
+  a: u8,
+  b: u8,
+  height: u8?,
+  batch: u8,
+) {
+  plan = plan_of(random_tree(seed))
+  (from, to) = (Pixels(min(a, b)), Pixels(max(a, b)))
+  screen_height = height.map(n => Pixels(n))
+  var previewed = Map<(Fault, Int), Int>()
+  for width in from..=to {
+    for found in overflow.find(plan, Viewport { width, height: screen_height }) {
+      previewed[(found.fault, width)] = found.pixels
+    }
+  }
+
+  var covered = Set<(Fault, Int)>()
+  for span in all_spans(plan, from, to, screen_height, Int(batch) + 1) {
+    var worst = 0
+    for width in span.from..=span.to {
+      expect covered.add((span.fault, width))
+      worst = max(worst, previewed[(span.fault, width)])
+    }
+
+    expect span.pixels == worst
+    expect not previewed.has((span.fault, span.from - 1))
+    expect not previewed.has((span.fault, span.to + 1))
+  }
+
+  expect covered.size == previewed.size
+}
