@@ -1,17 +1,20 @@
 // Carries out requests. Nothing here waits, so each one is answered at once.
 import shared_state
 import server/config
+import ./background { Background }
 import ./catalog { Screens }
 import ./layout { Plan, Viewport }
 import ./overflow
 import ./protocol { Message, Request }
 import ./refusal { Refusal }
 import ./screen { Screen }
+import ./sweep { Sweep }
 
-pub fn run(request: Request) -> Message {
+pub fn run(request: Request, edit sweeps: Background) -> Message {
   match request {
     :put(upload) => :stored(put(upload))
     :preview(asked) => :layout(preview(asked))
+    :sweep(asked) => :started(start_sweep(asked, edit sweeps))
   }
 }
 
@@ -31,6 +34,13 @@ fn preview(asked: protocol.Preview) -> protocol.Layout {
   })
 
   protocol.Layout { version, boxes: plan.rectangles(viewport), overflows }
+}
+
+fn start_sweep(asked: protocol.Sweep, edit sweeps: Background) -> protocol.Started {
+  check_memory()
+  (version, plan) = latest_plan(asked.screen, asked.edition)
+  number = sweeps.start(version, Sweep(plan, asked.from, asked.to, asked.height))
+  protocol.Started { sweep: number, version }
 }
 
 // Returns the number of a screen's latest version, and the plan for one edition of that version.

@@ -1,7 +1,7 @@
 // These tests run the real main on a simulated network and clock.
 import json
 import tasks
-import server/scenarios { checkpoint, send_sigterm, write_bytes }
+import server/scenarios { checkpoint, send_sigterm, wait, write_bytes }
 
 with scenarios
 
@@ -12,8 +12,10 @@ fn with_server(scenario: fn()) {
 // Sends requests together on the named connection, and returns the lines that then arrive.
 fn send(connection: Str, requests: [Text]) -> List<Text> {
   text = requests.map(request => request + "\n").join("")
-  write_bytes(connection, text, 1s).bytes().utf8_lossy().lines().map(line => copy line)
+  lines_of(write_bytes(connection, text, 1s).bytes().utf8_lossy())
 }
+
+fn lines_of(text: Str) -> List<Text> { text.lines().map(line => copy line) }
 
 // A request to store the screen "home": a bar with a logo of 40 pixels, and a title.
 fn put_home(title_width: Int) -> Text {
@@ -25,6 +27,14 @@ fn put_home(title_width: Int) -> Text {
 
 fn preview_home(width: Int) -> Text {
   `{"type":"preview","screen":"home","edition":"en","width":` + "{width}}"
+}
+
+fn sweep_home(from: Int, to: Int) -> Text {
+  `{"type":"sweep","screen":"home","edition":"en",` + "\"from\":{from},\"to\":{to}}"
+}
+
+fn of_type(lines: [Text], name: Str) -> List<Text> {
+  lines.filter(line => line.starts_with("\{\"type\":\"{name}\""))
 }
 
 fn number_in(line: Str, field: Str) -> Int {
@@ -84,6 +94,118 @@ test "a refused upload leaves the last version in place" {
     replies = send("a", [put_home(60), put_home(70).replace("logo", "bar"), preview_home(320)])
     expect replies[1].contains(`"code":"bad_screen"`)
     expect number_in(replies[2], "version") == 1
+  })
+}
+
+test "a sweep streams its spans, and says when it's done" {
+  with_server(() => {
+    expect send("a", [put_home(60), sweep_home(90, 20_000)])[1..] == [
+      `{"type":"started","sweep":1,"version":1}`,
+      `{"type":"span","sweep":1,"from":90,"to":99,"box":"title","container":"bar",`
+        + `"axis":"horizontal","pixels":10}`,
+      `{"type":"progress","sweep":1,"width":13423}`,
+      `{"type":"done","sweep":1,"version":1,"spans":1}`,
+    ]
+  })
+}
+
+test "a sweep can be given the screen's height" {
+  with_server(() => {
+    lines = send("a", [put_home(60), sweep_home(200, 300).replace("}", `,"height":15}`)])
+    expect lines[2].ends_with(
+      `"from":200,"to":300,"box":"title","container":"title","axis":"vertical","pixels":5}`
+    )
+  })
+}
+
+test "a sweep keeps its version, while later requests are answered from the new one" {
+  with_server(() => {
+    lines = send("a", [
+      put_home(60),
+      sweep_home(0, 500),
+      put_home(70),
+      preview_home(9),
+      sweep_home(0, 500),
+    ])
+    expect lines[3].starts_with(`{"type":"layout","version":2,`)
+    expect of_type(lines, "span").map(line => number_in(line, "to")) == [99, 109]
+    expect of_type(lines, "done").map(line => number_in(line, "version")) == [1, 2]
+  })
+}
+
+test "sweeps that race with uploads each report on one version" {
+  with_server(() => {
+    // Each title stops overflowing in its sweep's second batch.
+    replies = simulate(only: [], () => tasks.map_index(2, i => {
+      send("client-{i}", [put_home(13_400 + i), sweep_home(0, 13_500)])
+    }))
+
+    for lines in replies {
+      version = number_in(of_type(lines, "started")[0], "version")
+      author = replies.find_where(other => number_in(other[0], "version") == version)
+        else panic("nobody uploaded that version")
+      expect of_type(lines, "span")
+          .map(line => (number_in(line, "from"), number_in(line, "to"), number_in(line, "pixels")))
+        == [(0, 13_439 + author, 13_440 + author)]
+      expect number_in(of_type(lines, "done")[0], "version") == version
+    }
+  })
+}
+
+// Starts a sweep of 400 labels, 1 to 400 pixels wide, and doesn't read its output. Their ids are so
+// long that the connection fills up, which holds the sweep partway through.
+fn start_held_sweep(connection: Str) {
+  widths = List.filled_by(400, i => i + 1)
+  boxes = widths.map(n => "\{\"id\":\"{n.zero_pad(200)}\",\"label\":\"{n}\"}").join(",")
+  labels = widths.map(n => "\"{n}\":\{\"width\":{n},\"height\":1}").join(",")
+  put = `{"type":"put","screen":"home","root":{"id":"page","flow":"column","children":[`
+    + boxes
+    + `]},"editions":{"en":{"direction":"ltr","labels":{`
+    + labels
+    + "}}}}"
+  _ = send(connection, [put])
+  expect write_bytes(connection, "{sweep_home(0, 500)}\n", 0ms).bytes().is_empty()
+  wait(1s)
+}
+
+// A sweep that's let go takes no time here, so only test/run.stet can send a request into the
+// middle of one on the same connection.
+test "an upload in the middle of a sweep doesn't reach it, and previews don't wait for it" {
+  with_server(() => {
+    start_held_sweep("a")
+    expect send("b", [put_home(60), preview_home(9)])[1].starts_with(`{"type":"layout","version":2`)
+
+    lines = send("a", [])
+    expect of_type(lines, "span").map(line => number_in(line, "to")) == List.filled_by(400, i => i)
+    expect lines.last() == `{"type":"done","sweep":1,"version":1,"spans":400}`
+  })
+}
+
+test "a client isn't idle until its sweeps are done" {
+  with_server(() => {
+    start_held_sweep("a")
+    wait(45s)
+    expect of_type(send("a", []), "done").size == 1
+    wait(45s)
+    expect send("a", []).is_empty()
+    wait(20s)
+    expect send("a", []) == [`{"type":"goodbye","reason":"idle"}`]
+  })
+}
+
+test "a short sweep doesn't wait for a long one" {
+  with_server(() => {
+    lines = send("a", [put_home(60), sweep_home(0, 30_000), sweep_home(0, 10)])
+    expect of_type(lines, "done").map(line => number_in(line, "sweep")) == [2, 1]
+  })
+}
+
+test "a backward range is refused, and so is a 65th sweep" {
+  with_server(() => {
+    expect send("a", [put_home(60), sweep_home(2, 1)])[1].contains(`"code":"bad_request"`)
+    lines = send("a", List.filled(65, sweep_home(0, 1)))
+    expect lines[64].contains(`"code":"too_many_sweeps"`)
+    expect of_type(lines, "done").size == 64
   })
 }
 

@@ -7,20 +7,35 @@ import ./overflow { Fault }
 import ./refusal { Refusal }
 import ./screen { Axis, Node }
 
-pub type Request = put(Put) | preview(Preview)
+pub type Request = put(Put) | preview(Preview) | sweep(Sweep)
 
 pub data Put { screen: Name, root: Element, editions: Map<Text, Edition> }
 pub data Preview { screen: Name, edition: Name, width: Pixels, height: Pixels? = none }
 
+pub data Sweep { screen: Name, edition: Name, from: Pixels, to: Pixels, height: Pixels? = none }
+  where from <= to, "needs from <= to"
+
 pub Request is Json { tag = :member("type") }
 
 // What the server sends.
-pub type Message = stored(ScreenVersion) | layout(Layout) | error(Refusal) | goodbye(Goodbye)
+pub type Message =
+  | stored(ScreenVersion)
+  | layout(Layout)
+  | started(Started)
+  | span(Span)
+  | progress(Progress)
+  | done(Done)
+  | error(Refusal)
+  | goodbye(Goodbye)
 
 pub data ScreenVersion { screen: Text, version: Int }
 pub data Layout { version: Int, boxes: List<Rectangle>, overflows: List<Overflow> }
 pub data Overflow { fault: Flat<NamedFault>, pixels: Int }
 pub data NamedFault { box: Text, container: Text?, axis: Axis }
+pub data Started { sweep: Int, version: Int }
+pub data Span { sweep: Int, from: Int, to: Int, fault: Flat<NamedFault>, pixels: Int }
+pub data Progress { sweep: Int, width: Int }
+pub data Done { sweep: Int, version: Int, spans: Int }
 pub data Goodbye { reason: GoodbyeReason }
 pub type GoodbyeReason = full | idle | line_too_long | shutting_down
 
