@@ -30,6 +30,14 @@ pub fn Background.start(edit self, version: Int, take sweep: Sweep) -> Int {
   @last_number
 }
 
+pub fn Background.cancel(edit self, number: Int) {
+  if not @jobs.any(job => job.number == number) {
+    fail Refusal(:no_such_sweep, "sweep {number} isn't running on this connection")
+  }
+
+  @jobs.retain(job => job.number != number)
+}
+
 // Runs the next batch on a helper thread, and returns what to tell the client. Returns none if this
 // task was canceled, and then the sweep is lost.
 pub fn Background.run_batch(edit self) -> List<Message>? {

@@ -34,3 +34,10 @@ pub fn Catalog.put(edit self, name: Str, screen: Frozen<Screen>) -> Int {
 pub fn Catalog.find(self, name: Str) -> Version {
   @latest.get(name) else fail Refusal(:no_such_screen, "there's no screen {name}")
 }
+
+pub fn Catalog.delete(edit self, name: Str) {
+  _ = @find(name)
+  @latest.remove(name)
+}
+
+pub fn Catalog.names(self) -> List<Text> { @latest.keys().sorted() }

@@ -15,6 +15,15 @@ pub fn run(request: Request, edit sweeps: Background) -> Message {
     :put(upload) => :stored(put(upload))
     :preview(asked) => :layout(preview(asked))
     :sweep(asked) => :started(start_sweep(asked, edit sweeps))
+    :cancel(asked) => {
+      sweeps.cancel(asked.sweep)
+      :canceled(asked)
+    }
+    :list => :screens(list())
+    :delete(asked) => {
+      shared_state.change(Screens, (screens, _) => screens.delete(asked.screen))
+      :deleted(asked)
+    }
   }
 }
 
@@ -41,6 +50,14 @@ fn start_sweep(asked: protocol.Sweep, edit sweeps: Background) -> protocol.Start
   (version, plan) = latest_plan(asked.screen, asked.edition)
   number = sweeps.start(version, Sweep(plan, asked.from, asked.to, asked.height))
   protocol.Started { sweep: number, version }
+}
+
+fn list() -> protocol.Listing {
+  listed = shared_state.read(Screens, screens => screens.names().map(name => {
+    protocol.ScreenVersion { screen: name, version: screens.find(name).number }
+  }))
+
+  protocol.Listing { screens: listed }
 }
 
 // Returns the number of a screen's latest version, and the plan for one edition of that version.

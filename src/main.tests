@@ -209,6 +209,38 @@ test "a backward range is refused, and so is a 65th sweep" {
   })
 }
 
+test "a canceled sweep says no more, and the others carry on" {
+  with_server(() => {
+    cancel = `{"type":"cancel","sweep":1}`
+    lines = send("a", [put_home(60), sweep_home(0, 500), sweep_home(200, 500), cancel, cancel])
+    expect lines[3] == `{"type":"canceled","sweep":1}`
+    expect lines[4].contains(`"code":"no_such_sweep"`)
+    expect lines[5..] == [`{"type":"done","sweep":2,"version":1,"spans":0}`]
+  })
+}
+
+const delete_home = `{"type":"delete","screen":"home"}`
+
+test "another client can't stop a sweep, even by deleting its screen" {
+  with_server(() => {
+    start_held_sweep("a")
+    replies = send("b", [`{"type":"cancel","sweep":1}`, delete_home])
+    expect replies[0].contains(`"code":"no_such_sweep"`)
+    expect replies[1] == `{"type":"deleted","screen":"home"}`
+    expect send("a", []).last() == `{"type":"done","sweep":1,"version":1,"spans":400}`
+  })
+}
+
+test "a deleted screen is gone, and its version's number isn't used again" {
+  with_server(() => {
+    put_about = put_home(60).replace("home", "about")
+    lines = send("a", [put_home(60), delete_home, delete_home, preview_home(9)])
+    expect lines[2..].all(line => line.contains(`"code":"no_such_screen"`))
+    expect send("a", [put_home(60), put_about, `{"type":"list"}`])[2]
+      == `{"type":"screens","screens":[{"screen":"about","version":3},{"screen":"home","version":2}]}`
+  })
+}
+
 test "a bad request says what's wrong, and the connection carries on" {
   with_server(() => {
     misspelled = put_home(60).replace(`"width":40`, `"widht":40`)

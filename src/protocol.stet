@@ -7,13 +7,22 @@ import ./overflow { Fault }
 import ./refusal { Refusal }
 import ./screen { Axis, Node }
 
-pub type Request = put(Put) | preview(Preview) | sweep(Sweep)
+pub type Request =
+  | put(Put)
+  | preview(Preview)
+  | sweep(Sweep)
+  | cancel(SweepNumber)
+  | list
+  | delete(ScreenName)
 
 pub data Put { screen: Name, root: Element, editions: Map<Text, Edition> }
 pub data Preview { screen: Name, edition: Name, width: Pixels, height: Pixels? = none }
 
 pub data Sweep { screen: Name, edition: Name, from: Pixels, to: Pixels, height: Pixels? = none }
   where from <= to, "needs from <= to"
+
+pub data SweepNumber { sweep: Int }
+pub data ScreenName { screen: Name }
 
 pub Request is Json { tag = :member("type") }
 
@@ -25,6 +34,9 @@ pub type Message =
   | span(Span)
   | progress(Progress)
   | done(Done)
+  | canceled(SweepNumber)
+  | screens(Listing)
+  | deleted(ScreenName)
   | error(Refusal)
   | goodbye(Goodbye)
 
@@ -36,6 +48,7 @@ pub data Started { sweep: Int, version: Int }
 pub data Span { sweep: Int, from: Int, to: Int, fault: Flat<NamedFault>, pixels: Int }
 pub data Progress { sweep: Int, width: Int }
 pub data Done { sweep: Int, version: Int, spans: Int }
+pub data Listing { screens: List<ScreenVersion> }
 pub data Goodbye { reason: GoodbyeReason }
 pub type GoodbyeReason = full | idle | line_too_long | shutting_down
 

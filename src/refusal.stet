@@ -7,6 +7,7 @@ pub type Code =
   | bad_screen
   | no_such_screen
   | no_such_edition
+  | no_such_sweep
   | too_many_sweeps
   | full
 
