@@ -1,5 +1,4 @@
 // The sweeps that one connection has running. They take turns, one short batch of widths each.
-import cores
 import ./layout { Plan }
 import ./protocol { Message }
 import ./refusal { Refusal }
@@ -7,17 +6,15 @@ import ./sweep { Span, Sweep }
 
 const max_running = 64
 
-// This is a few milliseconds of work, which is all that a request on the connection waits for.
+// This is a few milliseconds of work, so spans are sent promptly and sweeps take short turns.
 const boxes_per_batch = 40_000
 
-data Job { number: Int, version: Int, sweep: Sweep, span_count: Int = 0 }
+pub type Job { number: Int, version: Int, sweep: Sweep, span_count: Int = 0 }
 
 pub type Background { jobs: Deque<Job> = Deque(), last_number: Int = 0 }
   claim @jobs.size <= max_running
 
 pub fn Background.new() -> Background { Background {} }
-
-pub fn Background.has_work(self) -> Bool { @jobs.size > 0 }
 
 // Returns the sweep's number.
 pub fn Background.start(edit self, version: Int, take sweep: Sweep) -> Int {
@@ -38,23 +35,32 @@ pub fn Background.cancel(edit self, number: Int) {
   @jobs.retain(job => job.number != number)
 }
 
-// Runs the next batch on a helper thread, and returns what to tell the client. Returns none if this
-// task was canceled, and then the sweep is lost.
-pub fn Background.run_batch(edit self) -> List<Message>? {
-  var job = @jobs.pop_front() else panic("there's no sweep to run")
-  (advanced, spans) = try cores.compute(() => after_batch(copy job.sweep))
-  job.sweep = advanced
+// The job whose turn it is. Its batch runs on a copy, so requests can be answered meanwhile.
+pub fn Background.next_job(self) -> Job? { @jobs.first() }
+
+// A job after its turn, and the spans that ended during it.
+pub type Batch { job: Job, spans: List<Span> }
+
+pub fn Job.run_batch(self) -> Batch uses nothing {
+  // A job keeps the version that it began with.
+  claim result.job.version == @version and identical(result.job.sweep.plan, @sweep.plan)
+
+  var job = self
+  spans = job.sweep.advance(boxes_per_batch.ceil_div(@sweep.plan.screen.nodes.size))
   job.span_count += spans.size
+  Batch { job, spans }
+}
+
+// Ends a job's turn, and returns what to tell the client, which is nothing if it has been canceled.
+pub fn Background.finish(edit self, take batch: Batch) -> List<Message> {
+  Batch { job, spans } = take batch
+  if @jobs.first()?.number != job.number { return [] }
+  _ = @jobs.pop_front()
 
   var messages = spans.map(span => job.span_message(span))
   messages.push(job.status_message())
   if not job.sweep.is_done() { @jobs.push_back(job) }
   messages
-}
-
-fn after_batch(take sweep: Sweep) -> (Sweep, List<Span>) {
-  spans = sweep.advance(boxes_per_batch.ceil_div(sweep.plan.screen.nodes.size))
-  (sweep, spans)
 }
 
 fn Job.span_message(self, span: Span) -> Message {

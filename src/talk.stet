@@ -1,18 +1,15 @@
-// Handles one connection. It answers each request as it arrives, and runs the connection's sweeps
-// whenever none is waiting. So a client that stops reading only pauses its own sweeps.
+// Handles one connection. It answers each request as it arrives, while a helper thread works on the
+// connection's sweeps. Only this task writes, so a client that stops reading pauses its own sweeps.
+import cores
 import net
 import tasks
 import server/listener
-import ./background { Background }
-import ./catalog { Screens }
+import ./background { Background, Batch, Job }
 import ./commands
 import ./protocol { Goodbye, GoodbyeReason, Message }
 
 const max_line_size = 4 << 20
 const messages_per_write = 256
-
-// Only its own task gives a connection work, so nothing has to wake it.
-const never_woken = tasks.Notify.new()
 
 pub const options: listener.Options = listener.Options {
   shutdown_timeout: 4s,
@@ -21,50 +18,101 @@ pub const options: listener.Options = listener.Options {
   limits: tasks.Limits { cpu: :per_slice(10s), memory: 512 << 20 },
 }
 
+// Tells a connection's task that the batch running beside it has ended.
+shared port BatchEnded = Flag { raise, is_raised }
+
+type Flag { wake: tasks.Notify, is_up: Bool = false }
+
+fn Flag.raise(edit self) {
+  @is_up = true
+  @wake.wake_all()
+}
+
+fn Flag.is_raised(self) -> Bool { @is_up }
+
+// The client sent a line that isn't JSON, so it may be speaking some other protocol.
+type WrongProtocol {}
+
 pub fn handle_connection(edit connection: listener.Connection) {
   var sweeps = Background()
   serve_requests(edit connection, edit sweeps) catch :closed {
     // The client may have closed only its sending side. If it has gone, a write soon fails.
-    while sweeps.has_work() {
+    while sweeps.next_job() is some(job) {
       connection.mark_idle()
       if listener.is_draining() { fail listener.EndReason.draining }
-      stream_batch(edit connection, edit sweeps)
+      send_all(edit connection, sweeps.finish(compute_batch(job)))
     }
   }
 }
 
 fn serve_requests(edit connection: listener.Connection, edit sweeps: Background) {
+  wake = tasks.Notify.new()
   loop {
-    connection.mark_idle()  // A shutdown doesn't wait for a connection that is between requests.
-    line = next_line(edit connection, may_wait: not sweeps.has_work()) else {
-      stream_batch(edit connection, edit sweeps)
-      continue
+    {
+      if sweeps.next_job() is some(job) {
+        batch = answer_during_batch(edit connection, edit sweeps, job, wake)
+        send_all(edit connection, sweeps.finish(batch))
+      } else {
+        connection.idle_timeout = options.idle_timeout
+        connection.mark_idle()  // A shutdown doesn't wait for a connection between requests.
+        line = connection.read_line(max_line_size)
+        answer(edit connection, edit sweeps, line)
+      }
+    } catch WrongProtocol(_) {
+      return
     }
-
-    reply = commands.run(protocol.parse(line), edit sweeps) catch refusal { Message.error(refusal) }
-    connection.send(reply.line())
-
-    // The client may be speaking some other protocol.
-    if reply is :error(refusal) and refusal.code is :not_json { return }
   }
 }
 
-fn next_line(edit connection: listener.Connection, may_wait: Bool) -> List<u8>? {
-  // A client that's waiting for a sweep isn't idle, however long it takes.
-  connection.idle_timeout = if may_wait { options.idle_timeout } else { forever }
-  if may_wait { return connection.read_line(max_line_size) }
-  connection.read_line_or(max_line_size, never_woken, () => true)
+fn answer_during_batch(
+  edit connection: listener.Connection,
+  edit sweeps: Background,
+  job: Job,
+  wake: tasks.Notify,
+) -> Batch {
+  connection.idle_timeout = forever  // A client that's waiting for a sweep isn't idle.
+  with BatchEnded = Flag { wake } {
+    (_, batch) = tasks.all(
+      () => answer_until_batch_ends(edit connection, edit sweeps, wake),
+      () => {
+        computed = compute_batch(job)
+        BatchEnded.raise()
+        computed
+      },
+    )
+    batch
+  }
 }
 
-fn stream_batch(edit connection: listener.Connection, edit sweeps: Background) {
-  // A sweep that has begun never looks at the catalog again.
-  claim never uses Screens
+fn answer_until_batch_ends(
+  edit connection: listener.Connection,
+  edit sweeps: Background,
+  wake: tasks.Notify,
+) {
+  loop {
+    connection.mark_idle()
+    line = connection.read_line_or(max_line_size, wake, () => BatchEnded.is_raised()) else return
+    answer(edit connection, edit sweeps, line)
+  }
+}
 
-  connection.flush()
-  messages = sweeps.run_batch() else fail listener.EndReason.aborted
+fn answer(edit connection: listener.Connection, edit sweeps: Background, line: [u8]) {
+  reply = commands.run(protocol.parse(line), edit sweeps) catch refusal { Message.error(refusal) }
+  connection.send(reply.line())
+  if reply is :error(refusal) and refusal.code is :not_json { fail WrongProtocol {} }
+}
+
+// This fails only if it's canceled, and then the job is still waiting for its turn.
+fn compute_batch(job: Job) -> Batch {
+  cores.compute(() => job.run_batch()) else fail listener.EndReason.aborted
+}
+
+fn send_all(edit connection: listener.Connection, messages: [Message]) {
   for chunk in messages.chunks(messages_per_write) {
     connection.send(chunk.map(message => message.line()).join(""))
   }
+
+  connection.flush()
 }
 
 // The listener calls this whenever a connection ends, unless handle_connection returned normally.
