@@ -1,10 +1,122 @@
-// Checks the built server, for what a simulation can't show: real sockets, speed and memory.
-// PROGRAM is the server's path, and PORT is a free port.
+// Checks the built server, for what a simulation can't show: real sockets, the largest sizes, and
+// sweeps that take time. PROGRAM is the server's path, and PORT is a free port.
 import exec
 import json
 import net
 import settings
-import unix
+
+type Client { socket: net.Conn, unread: List<u8> = [] }
+
+fn Client.new(port: net.Port) -> Client { Client { socket: net.connect("127.0.0.1", port) } }
+
+fn Client.send(self, request: Str) { @socket.add("{request}\n".bytes) }
+
+fn Client.receive(edit self) -> Text {
+  while not @unread.has('\n') {
+    @unread.extend(@socket.next() else panic("the server hung up"))
+  }
+
+  end = @unread.find_or_end('\n')
+  line = @unread[..end].utf8_lossy()
+  @unread.remove_range(0, end + 1)
+  line
+}
+
+// Skips what sweeps stream, and checks the message that follows.
+fn Client.wait_for(edit self, expected: Str) -> Text {
+  loop {
+    line = @receive()
+    if line.contains(expected) { return line }
+    kind = json.parse(line).at("type").text()
+    if kind != "span" and kind != "progress" {
+      Log.line("expected {expected}, but got {line.first_bytes(200)}")
+      panic("an unexpected message")
+    }
+  }
+}
+
+fn Client.ask(edit self, request: Str, expected: Str) {
+  @send(request)
+  _ = @wait_for(expected)
+}
+
+fn put(root: Str, label_width: Int) -> Text {
+  `{"type":"put","screen":"s","root":`
+    + root
+    + `,"editions":{"ar":{"direction":"rtl","labels":{"word":{"height":100000,"width":`
+    + "{label_width}}}}}}"
+}
+
+// A row with as many boxes as a screen can have, and the longest ids.
+fn largest_row() -> Text {
+  children = List.filled_by(
+    9999,
+    i => `{"label":"word","grow":1000,"shrink":999,"id":"` + i.zero_pad(200) + `"}`,
+  )
+  `{"id":"row","children":[` + children.join(",") + "]}"
+}
+
+fn nested(depth: Size) -> Text {
+  List.filled_by(depth, i => `{"id":"` + "{i}" + `","children":[`).join("") + "]}".repeat(depth)
+}
+
+fn sweep(from: Int, to: Int) -> Text {
+  `{"type":"sweep","screen":"s","edition":"ar",` + "\"from\":{from},\"to\":{to}}"
+}
+
+const preview = `{"type":"preview","screen":"s","edition":"ar","width":100000}`
+
+fn check_many_clients(port: net.Port) {
+  var clients = List<Client>(), versions = List<Int>()
+  for _ in 0..100 { clients.push(Client(port)) }
+  for client in clients { client.send(put(nested(1), 1)) }
+  for edit client in clients {
+    versions.push(json.parse(client.receive()).at("version").int())
+  }
+
+  if versions.sorted() != List.filled_by(100, i => i + 1) { panic("wrong versions") }
+}
+
+fn check_limits(port: net.Port) {
+  var client = Client(port)
+  client.ask(put(nested(256), 1), `"stored"`)
+  client.ask(preview, `"overflows":[]`)
+  client.ask(put(nested(257), 1), "nested too deeply")
+  client.ask(put(nested(100_000), 1), `"error"`)
+
+  client = Client(port)
+  client.ask(put(largest_row(), 100_000).pad_end(4 << 20), `"stored"`)
+  client.ask(preview, `"pixels":999800000}]`)
+  client.ask(preview.pad_end((4 << 20) + 1), `"line_too_long"`)
+}
+
+// The sweep would take minutes, so these requests all arrive in the middle of it.
+fn check_requests_during_a_sweep(port: net.Port) {
+  var client = Client(port)
+  client.ask(put(largest_row(), 1), `"stored"`)
+  client.ask(sweep(0, 100_000), `"started"`)
+  _ = client.wait_for(`"progress"`)
+  client.ask(preview, `"overflows":[]`)
+  client.ask(put(largest_row(), 2), `"stored"`)
+  _ = client.wait_for(`"progress"`)
+  client.ask(`{"type":"cancel","sweep":1}`, `"canceled"`)
+
+  // The batch that was running when the sweep was canceled mustn't be reported.
+  client.send(sweep(50_000, 50_000))
+  for _ in 0..2 {
+    if not client.receive().contains(`"sweep":2`) { panic("a canceled sweep carried on") }
+  }
+}
+
+fn check_half_closed_client(port: net.Port) {
+  var client = Client(port)
+  client.ask(put(largest_row(), 1), `"stored"`)
+  client.send(sweep(9900, 10_100) + "\n" + preview)
+  _ = Net.shutdown(client.socket)
+  for expected in [`"started"`, `"layout"`, `"from":9900,"to":9998,`, `"spans":1}`] {
+    _ = client.wait_for(expected)
+  }
+}
 
 fn main() {
   program = Env.get("PROGRAM") else panic("PROGRAM isn't set")
@@ -14,19 +126,16 @@ fn main() {
     else panic("the server didn't start")
   if Exec.stream(server, :output)?.next() is none { panic("the server didn't start") }
 
-  var clients = List<net.Conn>(), versions = List<Int>()
-  for _ in 0..100 { clients.push(net.connect("127.0.0.1", port)) }
-  put = `{"type":"put","screen":"home","root":{"id":"a"},"editions":{"en":{"direction":"ltr"}}}`
-  for client in clients { client.add("{put}\n".bytes) }
-  for client in clients {
-    versions.push(json.parse(client.next() else []).at("version").int())
-  }
+  check_many_clients(port)
+  check_limits(port)
+  check_requests_during_a_sweep(port)
+  check_half_closed_client(port)
 
-  if versions.sorted() != List.filled_by(100, i => i + 1) { panic("wrong versions") }
-
-  // On Windows, :term is a kill.
-  stopped = exec.stop(server, :term, 10s)
-  if stopped is not :exited(0) and Process.system() is not :windows {
-    panic("the server didn't stop cleanly")
-  }
+  // A shutdown doesn't wait for sweeps, and says why they stopped.
+  var sweepers = [Client(port), Client(port)]
+  for edit client in sweepers { client.ask(sweep(0, 100_000), `"started"`) }
+  _ = Net.shutdown(sweepers[0].socket)
+  _ = sweepers[0].wait_for(`"progress"`)
+  if exec.stop(server, :term, 10s) is not :exited(0) { panic("the server didn't stop cleanly") }
+  for edit client in sweepers { _ = client.wait_for(`"shutting_down"`) }
 }
