@@ -91,3 +91,12 @@ pub proof fn directions_mirror_each_other(ltr: Plan, rtl: Plan, viewport: Viewpo
     }
   }
 }
+
+// So that rule covers any two editions that measure their labels alike.
+pub proof fn same_labels_make_the_same_plan(screen: Frozen<Screen>, a: Str, b: Str) {
+  require screen.editions.has(a) and screen.editions.has(b)
+  require screen.editions[a].labels == screen.editions[b].labels
+  claim if Plan(screen, a) returns first and Plan(screen, b) returns second {
+    identical(second, Plan { ..first, direction: screen.editions[b].direction })
+  }
+}
