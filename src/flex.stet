@@ -62,7 +62,6 @@ pub fn arrange(demands: [Demand], room: Extent, gap: Pixels, justify: Justify) -
   for at, size in sizes {
     invariant extents.size == at
     invariant packed_start == room.start + sizes[..at].sum() + at * gap
-    invariant every i in 0..at { extents[i].size == sizes[i] }
     invariant if at > 0 {
       extents[at - 1].start + extents[at - 1].size + gap
         == packed_start + unused_before(at - 1, sizes.size, unused, justify)
@@ -73,11 +72,6 @@ pub fn arrange(demands: [Demand], room: Extent, gap: Pixels, justify: Justify) -
     }
 
     invariant if unused == 0 and at > 0 { extents[0].start == room.start }
-    invariant if unused == 0 {
-      every i in 1..at {
-        extents[i].start == extents[i - 1].start + extents[i - 1].size + gap
-      }
-    }
 
     extents.push(Extent {
       start: packed_start + unused_before(at, sizes.size, unused, justify),

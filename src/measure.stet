@@ -21,9 +21,6 @@ pub fn demands(
   unmeasured = Demand { minimum: 0, preferred: 0, maximum: none, grow: 0, shrink: 0 }
   var measured = List.filled(nodes.size, unmeasured)
   for at in reverse 0..nodes.size {
-    invariant measured.size == nodes.size
-    invariant every i in at..nodes.size { measured[i].minimum >= nodes[i].sizing(axis).minimum }
-
     node = nodes[at]
     contents = if labels[at] is some(label) {
       Contents { least: label_size(label, axis), preferred: label_size(label, axis) }

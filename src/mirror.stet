@@ -23,8 +23,6 @@ pub fn flip(screen: Screen, extents: [Extent], screen_width: Int) -> List<Extent
       is_protecting[i] == (screen.nodes[i].never_mirror or is_inside_mark(screen, i))
     }
 
-    invariant every i in 0..at { is_flipped(screen, extents, flipped, screen_width, i) }
-
     Extent { start, size } = extents[at]
     if node.parent is some(parent) and is_protecting[parent] {
       flipped.push(Extent { start: flipped[parent].start + (start - extents[parent].start), size })

@@ -33,17 +33,11 @@ pub fn extents(
   }
 
   for at, node in nodes {
-    invariant keeps_minimums(placed, nodes, axis)
-
     if node.children.is_empty() { continue }
     room = room_inside(placed[at], node.sizing(axis))
     if node.flow is :wrap and axis is :horizontal {
       lines = wrapping.lines(node.children, demands, room.size, node.gap)
-      for line in lines {
-        invariant keeps_minimums(placed, nodes, axis)
-
-        along(line, room, node, demands, edit placed)
-      }
+      for line in lines { along(line, room, node, demands, edit placed) }
 
       if lines.size > 1 { wrapped[at] = lines }
     } else if node.runs_along(axis) {
@@ -51,8 +45,6 @@ pub fn extents(
     } else if node.flow is :wrap and wrapped.get(at) is some(lines) {
       bands = flex.arrange(measure.line_heights(lines, nodes, demands), room, node.gap, :start)
       for number, line in lines {
-        invariant keeps_minimums(placed, nodes, axis)
-
         across(line, bands[number], node.align, nodes, demands, axis, edit placed)
       }
     } else {

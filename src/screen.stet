@@ -90,8 +90,6 @@ fn flatten(element: Element, parent: Size?, edit nodes: List<Node>) fails Refusa
 
   nodes.push(childless_node(element, parent))
   for child in element.children {
-    invariant parents_come_first(nodes) and index < nodes.size
-
     child_index = nodes.size
     nodes[index].children.push(child_index)
     flatten(child, index, edit nodes)

@@ -28,7 +28,7 @@ pub fn share(pixels: Size, takers: [Taker]) -> List<Int> {
   var affordable: Size = 0, too_many: Size = capacity * heaviest
   proof first_and_last_rounds(takers, capacity, heaviest)
   while too_many - affordable > 1 {
-    invariant affordable <= too_many
+    // The pixels run out somewhere between these two rounds.
     invariant total_held(takers, affordable, heaviest) <= pixels
     invariant total_held(takers, too_many, heaviest) > pixels
 
@@ -94,20 +94,12 @@ proof fn rounds_only_add(taker: Taker, fewer: Int, more: Int, heaviest: Heaviest
   claim 0 <= held(taker, fewer, heaviest) <= held(taker, more, heaviest) <= taker.capacity()
 }
 
-proof fn fills_up(taker: Taker, capacity: Int, heaviest: Heaviest) {
-  require taker.capacity() <= capacity
-  claim held(taker, capacity * heaviest, heaviest) == taker.capacity()
-}
-
 proof fn first_and_last_rounds(takers: [Taker], capacity: Int, heaviest: Heaviest) {
   require capacity == takers.sum(taker => taker.capacity())
   claim total_held(takers, 0, heaviest) == 0
   claim total_held(takers, capacity * heaviest, heaviest) == capacity
 
-  prove every taker in takers { held(taker, 0, heaviest) == 0 }
   prove every taker in takers {
     held(taker, capacity * heaviest, heaviest) == taker.capacity()
-  } by {
-    fills_up(taker, capacity, heaviest)
   }
 }

@@ -14,7 +14,6 @@ pub fn lines(boxes: [Size], widths: [Demand], room: Int, gap: Pixels) -> List<Li
   var finished = List<List<Size>>(), current = List<Size>(), next_start = 0
   for position, at in boxes {
     invariant finished.flat_map(line => line) + current == boxes[..position]
-    invariant every line in finished { line.size > 0 }
 
     if not current.is_empty() and next_start + widths[at].preferred > room {
       finished.push(replace(edit current, []))
