@@ -13,3 +13,16 @@
 4. A sweep reports on the version of the screen that it began with, whatever is uploaded or deleted meanwhile.
 5. A sweep misses nothing and invents nothing: its spans cover exactly the widths at which a preview shows that overflow.
 6. A preview never waits for a sweep to finish.
+
+## Other rules
+- When equal boxes can't share evenly, the earlier ones grow or shrink by the odd pixels. Centering leaves the odd pixel after the box.
+- Shrinking goes by weight alone, and isn't scaled by size as it is in CSS.
+- What doesn't fit runs past the end of its container, however it's justified or aligned. In a right-to-left edition that can make `x` negative.
+- A marked box's own padding isn't mirrored, and a mark inside another mark changes nothing.
+- Of equally large boxes, the first is blamed. If the blame moves to another box as the width changes, a new span begins.
+- A box with no label or children never overflows, even if it's smaller than its padding.
+- An unknown field is refused, and so is a size outside the box's own limits. A blank line isn't JSON.
+- All screens take their version numbers from one counter, which starts again when the server does.
+- A connection's sweeps take turns, and end with it. They still finish if the client closes only its sending side.
+- A client that stops reading pauses its own sweeps, and is disconnected after a minute.
+- When memory is short, uploads and new sweeps are refused as `full`, but previews and deletions still work.
