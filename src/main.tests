@@ -152,6 +152,21 @@ test "sweeps that race with uploads each report on one version" {
   })
 }
 
+// This one is cheap, so that the simulation can try many more orders.
+test "short sweeps that race with uploads each report on the version that they name" {
+  with_server(() => {
+    replies = simulate(only: [], () => tasks.map_index(3, i => send("client-{i}", [
+      put_home(i),
+      sweep_home(0, 0),
+    ])))
+    for lines in replies {
+      author = number_in(lines[2], "pixels") - 40
+      expect number_in(lines[1], "version") == number_in(replies[author][0], "version")
+      expect number_in(lines[3], "version") == number_in(lines[1], "version")
+    }
+  })
+}
+
 // Starts a sweep of 400 labels, 1 to 400 pixels wide, and doesn't read its output. Their ids are so
 // long that the connection fills up, which holds the sweep partway through.
 fn start_held_sweep(connection: Str) {
