@@ -25,4 +25,4 @@
 - All screens take their version numbers from one counter, which starts again when the server does.
 - A connection's sweeps take turns, and end with it. They still finish if the client closes only its sending side.
 - A client that stops reading pauses its own sweeps, and is disconnected after a minute.
-- When memory is short, uploads and new sweeps are refused as `full`, but previews and deletions still work.
+- When memory is short, uploads and new sweeps are refused as `full`, but previews and deletions still work. Up to 64 MB is kept free for them. A request that needs more than is left has its connection reset.

@@ -1,4 +1,5 @@
 // Carries out requests. Nothing here waits, so each one is answered at once.
+import runtime
 import shared_state
 import server/config
 import ./background { Background }
@@ -66,6 +67,14 @@ fn latest_plan(name: Str, edition: Str) -> (Int, Plan) {
   (version.number, Plan(version.screen, edition))
 }
 
+// Reading or previewing the largest screen takes tens of megabytes for a moment. If what's stored
+// left no room for that, the connection would be reset with no reply.
+const working_memory = 64 << 20
+
 fn check_memory() {
-  if not config.has_memory_for_growth() { fail Refusal(:full, "the server is short of memory") }
+  // A small server can't spare it all.
+  kept_free = min(working_memory, (runtime.read(:memory_limit) else 0) / 4)
+  if not config.has_memory_for_growth(kept_free) {
+    fail Refusal(:full, "the server is short of memory")
+  }
 }

@@ -1,5 +1,6 @@
 // These tests run the real main on a simulated network and clock.
 import json
+import runtime
 import tasks
 import server/scenarios { checkpoint, send_sigterm, wait, write_bytes }
 
@@ -253,6 +254,23 @@ test "a deleted screen is gone, and its version's number isn't used again" {
     expect lines[2..].all(line => line.contains(`"code":"no_such_screen"`))
     expect send("a", [put_home(60), put_about, `{"type":"list"}`])[2]
       == `{"type":"screens","screens":[{"screen":"about","version":3},{"screen":"home","version":2}]}`
+  })
+}
+
+// test/run.stet does this with real memory, and the largest screens.
+test "when memory is short, uploads and sweeps are refused, but previews and deletions work" {
+  with_server(() => {
+    _ = send("a", [put_home(60)])
+    runtime.simulate_memory_shortage(true)
+    replies = send("a", [put_home(70), sweep_home(0, 9), preview_home(9), delete_home])
+    expect replies[..2].all(line => line.starts_with(`{"type":"error","code":"full",`))
+    expect replies[2].starts_with(`{"type":"layout","version":1,`)
+    expect replies[3..] == [`{"type":"deleted","screen":"home"}`]
+
+    // The refused requests used up no numbers.
+    runtime.simulate_memory_shortage(false)
+    expect send("a", [put_home(60), sweep_home(0, 9)])[1]
+      == `{"type":"started","sweep":1,"version":2}`
   })
 }
 

@@ -118,14 +118,63 @@ fn check_half_closed_client(port: net.Port) {
   }
 }
 
-fn main() {
-  program = Env.get("PROGRAM") else panic("PROGRAM isn't set")
-  port = settings.port("PORT") else panic("PORT isn't set")
-  command = exec.any_program(program, ["--listen", "127.0.0.1:{port}"])
-  :started(server) = exec.start(command, exec.Start { output: :pipe, error: :inherit })
-    else panic("the server didn't start")
-  if Exec.stream(server, :output)?.next() is none { panic("the server didn't start") }
+// Stores copies of a screen under new names until one is refused, and returns their names.
+fn Client.fill_memory(edit self, prefix: Str, root: Str) -> List<Text> {
+  var names = List<Text>()
+  loop {
+    name = "\"{prefix}{names.size}\""
+    @send(put(root, 1).replace(`"s"`, name))
+    reply = @receive()
+    if reply.contains("short of memory") { return names }
+    if not reply.contains(`"stored"`) { panic("an unexpected message") }
+    names.push(name)
+  }
+}
 
+// The runtime's measure of memory wobbles by a megabyte, so one refusal here doesn't promise the
+// next. src/main.tests checks exactly which requests are refused.
+fn check_short_memory(port: net.Port) {
+  server = start_server(port, [exec.EnvVar { name: "STET_MEMORY", value: "256M" }])
+  var client = Client(port)
+
+  // Every label here overflows on both axes, which makes for a very long preview.
+  client.ask(put(largest_row().replace(`"grow":1000`, `"width":0,"height":0`), 1), `"stored"`)
+  large = client.fill_memory("large", largest_row())
+  if large.size < 15 {
+    panic("an upload was refused while there was plenty of memory")
+  }
+
+  _ = client.fill_memory("small", nested(200))
+
+  client.ask(preview, `"type":"layout","version":1,`)
+  for name in large[..5] {
+    client.ask(`{"type":"delete","screen":` + name + "}", `"deleted"`)
+  }
+
+  client.ask(put(largest_row(), 1), `"stored"`)
+  client.ask(sweep(0, 0), `"started"`)
+  _ = client.wait_for(`"done"`)
+  if exec.stop(server, :term, 10s) is not :exited(0) { panic("the server didn't stop cleanly") }
+}
+
+fn start_server(port: net.Port, take variables: List<exec.EnvVar> = []) -> exec.Child {
+  program = Env.get("PROGRAM") else panic("PROGRAM isn't set")
+  command = exec.any_program(program, ["--listen", "127.0.0.1:{port}"])
+  :started(server) = exec.start(command, exec.Start {
+    output: :pipe,
+    error: :inherit,
+    settings: variables,
+  }) else panic("the server didn't start")
+
+  if Exec.stream(server, :output)?.next() is none { panic("the server didn't start") }
+  server
+}
+
+fn main() {
+  port = settings.port("PORT") else panic("PORT isn't set")
+  check_short_memory(port + 1)
+
+  server = start_server(port)
   check_many_clients(port)
   check_limits(port)
   check_requests_during_a_sweep(port)
