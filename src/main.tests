@@ -209,6 +209,30 @@ test "a client isn't idle until its sweeps are done" {
   })
 }
 
+test "a client that stops reading pauses its own sweeps, and loses nothing if it comes back" {
+  with_server(() => {
+    start_held_sweep("a")
+    expect of_type(send("b", [sweep_home(400, 500)]), "done").size == 1
+    wait(55s)
+
+    // Had the sweep run on into a buffer, it would be too late to cancel.
+    lines = send("a", [`{"type":"cancel","sweep":1}`])
+    ends = of_type(lines, "span").map(line => number_in(line, "to"))
+    expect ends.size > 0 and ends == List.filled_by(ends.size, i => i)
+    expect lines.last() == `{"type":"canceled","sweep":1}`
+  })
+}
+
+test "a client that stops reading is disconnected after a minute, and isn't told that it's done" {
+  with_server(() => {
+    start_held_sweep("a")
+    wait(61s)
+    reply = write_bytes("a", "", 1s)
+    expect reply.is_closed() and not reply.bytes().contains(`"done"`)
+    expect send("b", [preview_home(9)])[0].starts_with(`{"type":"layout","version":1,`)
+  })
+}
+
 test "a short sweep doesn't wait for a long one" {
   with_server(() => {
     lines = send("a", [put_home(60), sweep_home(0, 30_000), sweep_home(0, 10)])
