@@ -170,11 +170,46 @@ fn flexed(wants: [Want], room: Int, parent: Element) -> List<(Int, Int)> {
   })
 }
 
-// `crowded` has the containers that something sticks out of, and the most that anything does.
-data Drawing { boxes: List<Rectangle> = [], crowded: Map<Text, Int> = Map() }
+fn wanted(box: Element, is_width: Bool, width: Int) -> Want {
+  if is_width { width_wanted(box) } else { height_wanted(box, width) }
+}
 
-fn note_excess(edit crowded: Map<Text, Int>, key: Str, pixels: Int) {
-  if pixels > (crowded.get(key) else 0) { crowded[key] = pixels }
+// Whether the box would be this large with nothing in it.
+fn is_fixed(box: Element, is_width: Bool, size: Int) -> Bool {
+  empty = want(box, is_width, 0, 0)
+  size == empty.preferred or size == empty.least
+}
+
+// The box that makes this one as large as `size`.
+fn culprit(box: Element, is_width: Bool, width: Int, size: Int) -> Text {
+  if is_fixed(box, is_width, size) { return box.id }
+  culprit_inside(box, is_width, width, is_squeezed: size < wanted(box, is_width, width).preferred)
+}
+
+fn culprit_inside(box: Element, is_width: Bool, width: Int, is_squeezed: Bool) -> Text {
+  lines = lines_of(box, width)
+  if lines.is_empty() or (box.flow is :wrap and not is_width and lines.size > 1) { return box.id }
+
+  is_along = (box.flow is :column) != is_width
+  sized = lines.flat_map(line => line).map(slot => {
+    asked = wanted(slot.child, is_width, slot.width)
+    least = if is_along { asked.squeezed() } else { limited(slot.child, is_width, asked.least) }
+    (slot, if is_squeezed { least } else { asked.preferred })
+  })
+
+  // A wrapping row that's squeezed has each box on its own line.
+  is_end_to_end = is_along and not (is_squeezed and box.flow is :wrap)
+  by_contents = sized.filter(((slot, size)) => not is_fixed(slot.child, is_width, size))
+  suspects = if is_end_to_end and not by_contents.is_empty() { by_contents } else { sized }
+  (slot, size) = suspects.sorted_by(((_, each)) => -each)[0]
+  culprit(slot.child, is_width, slot.width, size)
+}
+
+data Drawing { boxes: List<Rectangle> = [], overflows: List<Text> = [] }
+
+fn Drawing.note(edit self, box: Str, container: Str, is_width: Bool, pixels: Int) {
+  axis = if is_width { "horizontal" } else { "vertical" }
+  if pixels > 0 { @overflows.push("{box} in {container}: {pixels} {axis}") }
 }
 
 fn Drawing.draw(edit self, box: Element, at: Rectangle, is_parent_mirrored: Bool) {
@@ -182,17 +217,17 @@ fn Drawing.draw(edit self, box: Element, at: Rectangle, is_parent_mirrored: Bool
   is_mirrored = is_parent_mirrored and not box.never_mirror
   inner_width = at.width - box.padding.start - box.padding.end
   inner_height = at.height - box.padding.top - box.padding.bottom
-  if label_part(box, 0) is some(width) {
-    note_excess(edit @crowded, "{box.id} horizontal", width - inner_width)
-  }
-
-  if label_part(box, 1) is some(height) {
-    note_excess(edit @crowded, "{box.id} vertical", height - inner_height)
-  }
+  if label_part(box, 0) is some(width) { @note(box.id, box.id, true, width - inner_width) }
+  if label_part(box, 1) is some(height) { @note(box.id, box.id, false, height - inner_height) }
 
   lines = lines_of(box, at.width)
   var bands = flexed(lines.map(line => line_wanted(box, line)), inner_height, box)
   if box.flow is not :column and lines.size == 1 { bands = [(0, inner_height)] }
+
+  // Children that are end to end overflow together, and others each overflow by themselves.
+  is_one_row = box.flow is :row
+  is_stack = box.flow is :column or lines.size > 1
+  var right = 0, bottom = 0
   for number, line in lines {
     (top, band) = bands[number]
     for slot in line {
@@ -203,13 +238,30 @@ fn Drawing.draw(edit self, box: Element, at: Rectangle, is_parent_mirrored: Bool
         aligned(box, child, false, height_wanted(child, width).preferred, band)
       }
 
-      note_excess(edit @crowded, "{box.id} horizontal", offset + width - inner_width)
-      note_excess(edit @crowded, "{box.id} vertical", top + drop + height - inner_height)
+      right = max(right, offset + width)
+      bottom = max(bottom, top + drop + height)
+      if not is_one_row {
+        blamed = if box.flow is :wrap { culprit(child, true, width, width) } else { child.id }
+        @note(blamed, box.id, true, offset + width - inner_width)
+      }
+
+      if not is_stack { @note(child.id, box.id, false, drop + height - inner_height) }
+
       inset = box.padding.start + offset
       x = if is_mirrored { at.x + at.width - inset - width } else { at.x + inset }
       y = at.y + box.padding.top + top + drop
       @draw(child, Rectangle { id: child.id, x, y, width, height }, is_mirrored)
     }
+  }
+
+  if lines.is_empty() { return }
+  if is_one_row {
+    @note(culprit_inside(box, true, at.width, is_squeezed: true), box.id, true, right - inner_width)
+  }
+
+  if is_stack {
+    blamed = culprit_inside(box, false, at.width, is_squeezed: true)
+    @note(blamed, box.id, false, bottom - inner_height)
   }
 }
 
@@ -218,34 +270,41 @@ fn drawing_of(root: Element, viewport: Viewport, is_mirrored: Bool) -> Drawing {
   width = limited(root, true, viewport.width)
   screen_height = viewport.height.map(n => Int(n)) else height_wanted(root, width).preferred
   height = limited(root, false, screen_height)
-  note_excess(edit drawing.crowded, "screen horizontal", width - viewport.width)
-  note_excess(edit drawing.crowded, "screen vertical", height - screen_height)
+  drawing.note(root.id, "screen", true, width - viewport.width)
+  drawing.note(root.id, "screen", false, height - screen_height)
   x = if is_mirrored { viewport.width - width } else { 0 }
   drawing.draw(root, Rectangle { id: root.id, x, y: 0, width, height }, is_mirrored)
   drawing
 }
 
-test "rectangles and overflows agree with the model" (
+fn compare_with_model(root: Element, direction: Direction, viewport: Viewport) {
+  plan = plan_of(root, direction)
+  expected = drawing_of(root, viewport, is_mirrored: direction is :rtl)
+  expect plan.rectangles(viewport) == expected.boxes
+
+  reported = overflow.find(plan, viewport).map(found => {
+    container = found.fault.container.map(at => plan.screen.nodes[at].id) else "screen"
+    "{plan.screen.nodes[found.fault.box].id} in {container}: {found.pixels} {found.fault.axis}"
+  })
+
+  expect reported.sorted() == expected.overflows.sorted()
+}
+
+test "rectangles, overflows and blame agree with the model" (
   seed: u64,
   direction: Direction,
   width: u8,
   height: u8?,
 ) {
-  root = random_tree(seed)
-  plan = plan_of(root, direction)
   viewport = Viewport { width, height: height.map(n => Pixels(n)) }
-  expected = drawing_of(root, viewport, is_mirrored: direction is :rtl)
-  expect plan.rectangles(viewport) == expected.boxes
+  compare_with_model(random_tree(seed), direction, viewport)
+}
 
-  var crowded = Map<Text, Int>()
-  for found in overflow.find(plan, viewport) {
-    container = found.fault.container.map(at => plan.screen.nodes[at].id)
-    note_excess(edit crowded, "{container else "screen"} {found.fault.axis}", found.pixels)
-    expect found.pixels > 0
-
-    // A random box's id begins with its parent's, so this says that the blamed box is inside.
-    expect plan.screen.nodes[found.fault.box].id.starts_with(container else "r")
+// Some rules of blame only decide in one crowded screen out of hundreds.
+test "they agree on many screens that are too small" {
+  set_time_limit(120s)
+  for seed in 0..2000 {
+    viewport = Viewport { width: seed % 60, height: seed % 23 }
+    compare_with_model(random_tree(u64(seed)), :ltr, viewport)
   }
-
-  expect crowded == expected.crowded
 }
