@@ -8,7 +8,7 @@
 
 ## Rules that must always hold
 1. No pixel is lost or invented: flexible boxes fill their row or column exactly, whenever their limits allow it.
-2. No box is ever smaller than its minimum.
+2. No box is ever smaller than its minimum, or larger than its maximum.
 3. With the same labels, right-to-left is the exact mirror image of left-to-right, except inside marked boxes, where nothing changes places.
 4. A sweep reports on the version of the screen that it began with, whatever is uploaded or deleted meanwhile.
 5. A sweep misses nothing and invents nothing: its spans cover exactly the widths at which a preview shows that overflow.

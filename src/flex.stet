@@ -16,6 +16,8 @@ pub fn Demand.smallest(self) -> Size {
   if @shrink == 0 { @preferred } else { @minimum }
 }
 
+pub spec fn Demand.allows(self, size: Int) -> Bool { @minimum <= size <= (@maximum else size) }
+
 // How many of the spare pixels a box could take.
 pub spec fn headroom(demand: Demand, spare: Int) -> Int {
   if demand.grow == 0 { return 0 }
@@ -38,7 +40,7 @@ pub fn gaps(count: Size, gap: Pixels) -> Int { max(count - 1, 0) * gap }
 // Boxes that can't shrink enough run past the end of the room, and never past its start.
 pub fn arrange(demands: [Demand], room: Extent, gap: Pixels, justify: Justify) -> List<Extent> {
   claim result.size == demands.size
-  claim every i in 0..demands.size { result[i].size >= demands[i].minimum }
+  claim every i in 0..demands.size { demands[i].allows(result[i].size) }
 
   // Neighbors never overlap.
   claim every i in 1..result.size {
@@ -96,7 +98,7 @@ fn unused_before(position: Size, count: Size, unused: Size, justify: Justify) ->
 
 fn flexed_sizes(demands: [Demand], room: Int) -> List<Int> {
   claim result.size == demands.size
-  claim every i in 0..demands.size { result[i] >= demands[i].minimum }
+  claim every i in 0..demands.size { demands[i].allows(result[i]) }
   claim if can_fill(demands, room) { result.sum() == room }
 
   spare = room - demands.sum(demand => demand.preferred)
@@ -105,7 +107,10 @@ fn flexed_sizes(demands: [Demand], room: Int) -> List<Int> {
 
 fn grown(demands: [Demand], spare: Size) -> List<Int> {
   claim result.size == demands.size
-  claim every i in 0..demands.size { result[i] >= demands[i].preferred }
+  claim every i in 0..demands.size {
+    demands[i].allows(result[i]) and result[i] >= demands[i].preferred
+  }
+
   claim result.sum()
     == demands.sum(demand => demand.preferred)
       + min(spare, demands.sum(demand => headroom(demand, spare)))
@@ -123,7 +128,7 @@ fn grown(demands: [Demand], spare: Size) -> List<Int> {
 
 fn shrunk(demands: [Demand], shortage: Size) -> List<Int> {
   claim result.size == demands.size
-  claim every i in 0..demands.size { result[i] >= demands[i].minimum }
+  claim every i in 0..demands.size { demands[i].allows(result[i]) }
   claim result.sum() == max(
     demands.sum(demand => demand.preferred) - shortage,
     demands.sum(demand => demand.smallest()),

@@ -1,9 +1,9 @@
 // Lays out one edition of a screen at one size. Each list here has an item for each of its nodes.
 import ./design { Direction, LabelSize, Pixels }
 import ./flex { Demand, Extent }
-import ./measure
+import ./measure { speaks_for }
 import ./mirror { is_inside_mark }
-import ./place { asks_for_minimums, keeps_minimums }
+import ./place { keeps_limits }
 import ./refusal { Refusal }
 import ./screen { Screen }
 import ./wrapping { WrappedRows }
@@ -15,7 +15,7 @@ pub type Plan {
   pub readonly labels: List<LabelSize?>,
   pub readonly widths: List<Demand>,
 }
-  claim asks_for_minimums(@widths, @screen.nodes, :horizontal)
+  claim speaks_for(@widths, @screen.nodes, :horizontal)
 
 pub fn Plan.new(screen: Frozen<Screen>, edition_name: Str) -> Plan {
   edition = screen.editions.get(edition_name)
@@ -37,8 +37,8 @@ pub data Layout {
 }
 
 pub fn Plan.lay_out(self, viewport: Viewport) -> Layout {
-  claim keeps_minimums(result.horizontal, @screen.nodes, :horizontal)
-  claim keeps_minimums(result.vertical, @screen.nodes, :vertical)
+  claim keeps_limits(result.horizontal, @screen.nodes, :horizontal)
+  claim keeps_limits(result.vertical, @screen.nodes, :vertical)
 
   nodes = @screen.nodes
   var wrapped: WrappedRows = Map()
@@ -54,11 +54,11 @@ pub data Rectangle { id: Text, x: Int, y: Int, width: Int, height: Int }
 pub fn Plan.rectangles(self, viewport: Viewport) -> List<Rectangle> {
   claim result.size == @screen.nodes.size
 
-  // No box is ever smaller than its minimum.
+  // No box is ever smaller than its minimum, or larger than its maximum.
   claim every i, node in @screen.nodes {
     result[i].id == node.id
-      and result[i].width >= node.horizontal.minimum
-      and result[i].height >= node.vertical.minimum
+      and node.horizontal.allows(result[i].width)
+      and node.vertical.allows(result[i].height)
   }
 
   layout = @lay_out(viewport)

@@ -7,6 +7,16 @@ import ./wrapping { WrappedRows }
 // The room that a box's contents would like, and the least that they fit in.
 data Contents { least: Int, preferred: Int }
 
+// Each box's demand has the designer's weights and limits. Its contents can only raise the minimum.
+pub spec fn speaks_for(demands: [Demand], nodes: [Node], axis: Axis) -> Bool {
+  demands.size == nodes.size and every i, node in nodes {
+    demands[i].minimum >= node.sizing(axis).minimum
+      and demands[i].maximum == node.sizing(axis).maximum
+      and demands[i].grow == node.grow
+      and demands[i].shrink == node.shrink
+  }
+}
+
 // `labels` has an item for each node, and so does the result. Heights depend on how the rows have
 // wrapped, so the widths have to be settled first.
 pub fn demands(
@@ -15,8 +25,7 @@ pub fn demands(
   axis: Axis,
   wrapped: WrappedRows,
 ) -> List<Demand> {
-  claim result.size == nodes.size
-  claim every i in 0..nodes.size { result[i].minimum >= nodes[i].sizing(axis).minimum }
+  claim speaks_for(result, nodes, axis)
 
   unmeasured = Demand { minimum: 0, preferred: 0, maximum: none, grow: 0, shrink: 0 }
   var measured = List.filled(nodes.size, unmeasured)

@@ -1,18 +1,13 @@
 // Gives each box its extent on one axis, from the root down, reading from left to right.
 import ./design { Align, Pixels }
 import ./flex { Demand, Extent }
-import ./measure
+import ./measure { speaks_for }
 import ./screen { Axis, Node, Sizing }
 import ./wrapping { WrappedRows }
 
-pub spec fn keeps_minimums(placed: [Extent], nodes: [Node], axis: Axis) -> Bool {
+pub spec fn keeps_limits(placed: [Extent], nodes: [Node], axis: Axis) -> Bool {
   placed.size == nodes.size
-    and every i in 0..nodes.size { placed[i].size >= nodes[i].sizing(axis).minimum }
-}
-
-pub spec fn asks_for_minimums(demands: [Demand], nodes: [Node], axis: Axis) -> Bool {
-  demands.size == nodes.size
-    and every i in 0..nodes.size { demands[i].minimum >= nodes[i].sizing(axis).minimum }
+    and every i in 0..nodes.size { nodes[i].sizing(axis).allows(placed[i].size) }
 }
 
 // With no `screen_size`, the screen is as large as the root would like. The horizontal pass fills
@@ -24,8 +19,8 @@ pub fn extents(
   screen_size: Pixels?,
   edit wrapped: WrappedRows,
 ) -> List<Extent> {
-  proved require asks_for_minimums(demands, nodes, axis)
-  claim keeps_minimums(result, nodes, axis)
+  proved require speaks_for(demands, nodes, axis)
+  claim keeps_limits(result, nodes, axis)
 
   var placed = demands.map(demand => Extent { start: 0, size: demand.preferred })
   if screen_size is some(size) {
@@ -63,7 +58,7 @@ pub fn room_inside(extent: Extent, sizing: Sizing) -> Extent {
 fn along(boxes: [Size], room: Extent, parent: Node, demands: [Demand], edit placed: [Extent]) {
   proved require demands.size == placed.size
   claim every i in 0..placed.size {
-    placed[i] == (old placed)[i] or placed[i].size >= demands[i].minimum
+    placed[i] == (old placed)[i] or demands[i].allows(placed[i].size)
   }
 
   line = flex.arrange(boxes.map(at => demands[at]), room, parent.gap, parent.justify)
@@ -80,8 +75,8 @@ fn across(
   axis: Axis,
   edit placed: [Extent],
 ) {
-  proved require keeps_minimums(placed, nodes, axis)
-  claim keeps_minimums(placed, nodes, axis)
+  proved require keeps_limits(placed, nodes, axis)
+  claim keeps_limits(placed, nodes, axis)
 
   for at in boxes {
     wanted = if align is :stretch { room.size } else { min(room.size, demands[at].preferred) }

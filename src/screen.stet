@@ -20,6 +20,8 @@ fn are_in_order(minimum: Pixels, stated: Pixels?, maximum: Pixels?) -> Bool {
   minimum <= size <= (maximum else size)
 }
 
+pub spec fn Sizing.allows(self, size: Int) -> Bool { @minimum <= size <= (@maximum else size) }
+
 pub fn Sizing.padding(self) -> Int { @padding_before + @padding_after }
 
 // The box's stated size, or else the nearest to `wanted` that its limits allow.
