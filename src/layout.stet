@@ -1,11 +1,11 @@
 // Lays out one edition of a screen at one size. Each list here has an item for each of its nodes.
-import ./design { Direction, LabelSize, Pixels }
+import ./design { Direction, Edition, Element, LabelSize, Pixels }
 import ./flex { Demand, Extent }
 import ./measure { speaks_for }
 import ./mirror { is_inside_mark }
 import ./place { keeps_limits }
 import ./refusal { Refusal }
-import ./screen { Screen }
+import ./screen { Screen, as_written }
 import ./wrapping { WrappedRows }
 
 // The part of the work that's the same at every size.
@@ -18,6 +18,20 @@ pub type Plan {
   claim speaks_for(@widths, @screen.nodes, :horizontal)
 
 pub fn Plan.new(screen: Frozen<Screen>, edition_name: Str) -> Plan {
+  claim fails == not screen.editions.has(edition_name)
+  claim if succeeds { identical(result.screen, screen) }
+  claim if succeeds { result.direction == screen.editions[edition_name].direction }
+  claim if succeeds {
+    every i, node in screen.nodes {
+      if node.label is some(label) {
+        result.labels.get(i) is some(some(size))
+          and screen.editions[edition_name].labels.get(label) == size
+      } else {
+        result.labels.get(i) is some(none)
+      }
+    }
+  }
+
   edition = screen.editions.get(edition_name)
     else fail Refusal(:no_such_edition, "the screen has no edition {edition_name}")
   labels = screen.nodes.map(node => node.label.map(label => edition.labels[label]))
@@ -74,6 +88,25 @@ pub fn Plan.rectangles(self, viewport: Viewport) -> List<Rectangle> {
     width: horizontal[at].size,
     height: layout.vertical[at].size,
   })
+}
+
+// From upload to preview, each box that was sent gets a rectangle within the limits that it was
+// sent with.
+pub proof fn limits_hold_as_sent(
+  root: Element,
+  editions: Map<Text, Edition>,
+  edition: Str,
+  viewport: Viewport,
+) {
+  claim if Screen(root, editions) returns stored
+      and Plan(Frozen.of(stored), edition) returns plan
+      and plan.rectangles(viewport) returns drawn {
+    drawn.size == as_written(root).size and every i, box in as_written(root) {
+      drawn[i].id == box.id
+        and box.min_width <= drawn[i].width <= (box.max_width else drawn[i].width)
+        and box.min_height <= drawn[i].height <= (box.max_height else drawn[i].height)
+    }
+  }
 }
 
 // Right-to-left is the exact mirror image of left-to-right, except that a box inside a marked one

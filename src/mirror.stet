@@ -3,12 +3,12 @@
 import ./flex { Extent }
 import ./screen { Screen }
 
-// Whether any of the boxes around this one is marked `never_mirror`.
+// Whether any of the boxes around this one was sent with `never_mirror`.
 pub spec fn is_inside_mark(screen: Screen, at: Int) -> Bool {
   decreases max(at, 0)
 
   parent = screen.nodes.get(at)?.parent else return false
-  screen.nodes[parent].never_mirror or is_inside_mark(screen, parent)
+  screen.nodes[parent].sent.never_mirror or is_inside_mark(screen, parent)
 }
 
 // A marked box moves to its mirrored place, and carries its contents with it.

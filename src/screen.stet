@@ -44,6 +44,7 @@ pub data Node {
   justify: Justify,
   align: Align,
   never_mirror: Bool,
+  sent: ProofOnly<Element>,
 }
 
 pub fn Node.sizing(self, axis: Axis) -> read Sizing {
@@ -65,6 +66,9 @@ pub fn Node.runs_along(self, axis: Axis) -> Bool {
 // before its children.
 pub type Screen { pub readonly nodes: List<Node>, pub readonly editions: Map<Text, Edition> }
   claim parents_come_first(@nodes)
+  claim @nodes.size > 0 and @nodes[0].parent is none
+  claim every at in 1..@nodes.size { is_a_child(@nodes, at) }
+  claim every at in 0..@nodes.size { @nodes[at].is_as_sent() and has_its_children(@nodes, at) }
 
 pub spec fn parents_come_first(nodes: [Node]) -> Bool {
   every at in 0..nodes.size {
@@ -72,7 +76,62 @@ pub spec fn parents_come_first(nodes: [Node]) -> Bool {
   }
 }
 
+// This box's children are the ones that it was sent with, in order, and each has it as its parent.
+pub spec fn has_its_children(nodes: [Node], at: Int) -> Bool {
+  node = nodes.get(at) else return false
+  node.children.size == node.sent.children.size
+    and is_ascending(node.children)
+    and every position, child in node.children {
+      at < child < nodes.size
+        and nodes[child].parent == at
+        and nodes[child].sent == node.sent.children[position]
+    }
+}
+
+pub spec fn is_ascending(boxes: [Size]) -> Bool {
+  every later in 0..boxes.size {
+    every earlier in 0..later { boxes[earlier] < boxes[later] }
+  }
+}
+
+// Whether this box is among its parent's children.
+pub spec fn is_a_child(nodes: [Node], at: Int) -> Bool {
+  parent = nodes.get(at)?.parent else return false
+  parent < nodes.size and nodes[parent].children.has(at)
+}
+
+// A box and all those inside it, in the order that they were written.
+pub spec fn as_written(element: Element) -> [Element] {
+  [element] + element.children.flat_map(child => as_written(child))
+}
+
+pub spec fn Node.is_as_sent(self) -> Bool {
+  @id == @sent.id
+    and @label == @sent.label
+    and @flow == @sent.flow
+    and @horizontal.stated == @sent.width
+    and @horizontal.minimum == @sent.min_width
+    and @horizontal.maximum == @sent.max_width
+    and @horizontal.padding_before == @sent.padding.start
+    and @horizontal.padding_after == @sent.padding.end
+    and @vertical.stated == @sent.height
+    and @vertical.minimum == @sent.min_height
+    and @vertical.maximum == @sent.max_height
+    and @vertical.padding_before == @sent.padding.top
+    and @vertical.padding_after == @sent.padding.bottom
+    and @grow == @sent.grow
+    and @shrink == @sent.shrink
+    and @gap == @sent.gap
+    and @justify == @sent.justify
+    and @align == @sent.align
+    and @never_mirror == @sent.never_mirror
+}
+
 pub fn Screen.new(root: Element, take editions: Map<Text, Edition>) -> Screen {
+  // The screen has just the boxes and the editions that were sent.
+  claim if succeeds { result.nodes.map(node => node.sent) == as_written(root) }
+  claim if succeeds { identical(result.editions, editions) }
+
   var nodes = List<Node>()
   flatten(root, none, edit nodes)
   check_ids(nodes)
@@ -83,7 +142,27 @@ pub fn Screen.new(root: Element, take editions: Map<Text, Edition>) -> Screen {
 // The JSON reader has already limited how deep this goes.
 fn flatten(element: Element, parent: Size?, edit nodes: List<Node>) fails Refusal {
   proved require parents_come_first(nodes) and (parent else -1) < nodes.size
-  claim parents_come_first(nodes) and nodes.size >= (old nodes).size
+  spec first = (old nodes).size
+  claim parents_come_first(nodes) and nodes.size >= first
+  claim if succeeds {
+    nodes.size > first and nodes[first].parent == parent and nodes[first].sent == element
+  }
+
+  claim if succeeds {
+    every at in 0..first { nodes[at] == (old nodes)[at] }
+  }
+
+  claim if succeeds {
+    nodes.map(node => node.sent) == (old nodes).map(node => node.sent) + as_written(element)
+  }
+
+  claim if succeeds {
+    every at in first..nodes.size { nodes[at].is_as_sent() and has_its_children(nodes, at) }
+  }
+
+  claim if succeeds {
+    every at in first + 1..nodes.size { is_a_child(nodes, at) }
+  }
 
   index = nodes.size
   if index >= max_boxes {
@@ -91,7 +170,27 @@ fn flatten(element: Element, parent: Size?, edit nodes: List<Node>) fails Refusa
   }
 
   nodes.push(childless_node(element, parent))
-  for child in element.children {
+  for position, child in element.children {
+    invariant nodes.size > index and parents_come_first(nodes)
+    invariant every at in 0..index { nodes[at] == (old nodes)[at] }
+    invariant nodes[index].parent == parent
+      and nodes[index].sent == element
+      and nodes[index].is_as_sent()
+    invariant nodes[index].children.size == position and is_ascending(nodes[index].children)
+    invariant every k, at in nodes[index].children {
+      index < at < nodes.size
+        and nodes[at].parent == index
+        and nodes[at].sent == element.children[k]
+    }
+
+    invariant every at in index + 1..nodes.size { nodes[at].is_as_sent() }
+    invariant every at in index + 1..nodes.size { has_its_children(nodes, at) }
+    invariant every at in index + 1..nodes.size { is_a_child(nodes, at) }
+    invariant nodes.map(node => node.sent)
+      == (old nodes).map(node => node.sent)
+        + [element]
+        + element.children[..position].flat_map(each => as_written(each))
+
     child_index = nodes.size
     nodes[index].children.push(child_index)
     flatten(child, index, edit nodes)
@@ -99,6 +198,9 @@ fn flatten(element: Element, parent: Size?, edit nodes: List<Node>) fails Refusa
 }
 
 fn childless_node(element: Element, parent: Size?) -> Node {
+  claim if succeeds { result.sent == element and result.is_as_sent() }
+  claim if succeeds { result.parent == parent and result.children.is_empty() }
+
   Element { id, label, flow, grow, shrink, padding, gap, justify, align, never_mirror, .. } =
     element
   if label is not none and not element.children.is_empty() {
@@ -143,6 +245,7 @@ fn childless_node(element: Element, parent: Size?) -> Node {
     justify,
     align,
     never_mirror,
+    sent: proof_only(element),
   }
 }
 
