@@ -18,6 +18,10 @@ pub fn Demand.smallest(self) -> Size {
 
 pub spec fn Demand.allows(self, size: Int) -> Bool { @minimum <= size <= (@maximum else size) }
 
+pub spec fn Demand.is_full_grown(self, size: Int) -> Bool {
+  if @grow == 0 { size == @preferred } else { @maximum is some(maximum) and size == maximum }
+}
+
 // How many of the spare pixels a box could take.
 pub spec fn headroom(demand: Demand, spare: Int) -> Int {
   if demand.grow == 0 { return 0 }
@@ -34,6 +38,29 @@ pub spec fn can_fill(demands: [Demand], room: Int) -> Bool {
   }
 }
 
+// The boxes begin at the room's first pixel, and have just the gaps between them.
+pub spec fn is_packed(line: [Extent], start: Int, gap: Pixels) -> Bool {
+  line.size > 0
+    and line[0].start == start
+    and every i in 1..line.size { line[i].start == line[i - 1].start + line[i - 1].size + gap }
+}
+
+// No pixel is lost or invented. The boxes fill the room exactly, unless they all have grown as far
+// as they may and leave some of it empty, or all have shrunk as far as they may and run past its
+// end.
+pub spec fn fills(line: [Extent], demands: [Demand], start: Int, end: Int, gap: Pixels) -> Bool {
+  opaque
+  if line.size != demands.size { return false }
+  last = line.last() else return true
+  excess = last.start + last.size - end
+  is_in_order = line[0].start >= start
+    and every i in 1..line.size { line[i].start >= line[i - 1].start + line[i - 1].size + gap }
+  is_grown = every i, demand in demands { demand.is_full_grown(line[i].size) }
+  is_shrunk = every i, demand in demands { line[i].size == demand.smallest() }
+  (is_packed(line, start, gap) and (excess == 0 or (excess > 0 and is_shrunk)))
+    or (is_in_order and excess <= 0 and is_grown)
+}
+
 // The pixels that the gaps between this many boxes take.
 pub fn gaps(count: Size, gap: Pixels) -> Int { max(count - 1, 0) * gap }
 
@@ -41,6 +68,8 @@ pub fn gaps(count: Size, gap: Pixels) -> Int { max(count - 1, 0) * gap }
 pub fn arrange(demands: [Demand], room: Extent, gap: Pixels, justify: Justify) -> List<Extent> {
   claim result.size == demands.size
   claim every i in 0..demands.size { demands[i].allows(result[i].size) }
+
+  claim fills(result, demands, room.start, room.start + room.size, gap)
 
   // Neighbors never overlap.
   claim every i in 1..result.size {
@@ -63,6 +92,8 @@ pub fn arrange(demands: [Demand], room: Extent, gap: Pixels, justify: Justify) -
   var extents = List<Extent>(), packed_start = room.start
   for at, size in sizes {
     invariant extents.size == at
+    invariant every i in 0..at { extents[i].size == sizes[i] }
+    invariant if unused == 0 and at > 0 { is_packed(extents, room.start, gap) }
     invariant packed_start == room.start + sizes[..at].sum() + at * gap
     invariant if at > 0 {
       extents[at - 1].start + extents[at - 1].size + gap
@@ -74,6 +105,7 @@ pub fn arrange(demands: [Demand], room: Extent, gap: Pixels, justify: Justify) -
     }
 
     invariant if unused == 0 and at > 0 { extents[0].start == room.start }
+    invariant if at > 0 { extents[0].start >= room.start }
 
     extents.push(Extent {
       start: packed_start + unused_before(at, sizes.size, unused, justify),
@@ -83,11 +115,28 @@ pub fn arrange(demands: [Demand], room: Extent, gap: Pixels, justify: Justify) -
     packed_start += size + gap
   }
 
+  prove every i in 0..sizes.size { extents[i].size == sizes[i] }
+  prove if sizes.size > 0 {
+    unused_before(sizes.size - 1, sizes.size, unused, justify) <= unused
+  }
+
+  prove if sizes.size > 0 and unused == 0 { is_packed(extents, room.start, gap) }
+  prove if extents.last() is some(last) {
+    last.start + last.size
+      == room.start
+        + room.size
+        + sizes.sum()
+        - available
+        + unused_before(sizes.size - 1, sizes.size, unused, justify)
+  }
+
   extents
 }
 
 // How many of a line's unused pixels come before the box at this position.
 fn unused_before(position: Size, count: Size, unused: Size, justify: Justify) -> Int {
+  claim if position < count { 0 <= result <= unused }
+
   match justify {
     :start => 0
     :center => unused / 2
@@ -100,6 +149,13 @@ fn flexed_sizes(demands: [Demand], room: Int) -> List<Int> {
   claim result.size == demands.size
   claim every i in 0..demands.size { demands[i].allows(result[i]) }
   claim if can_fill(demands, room) { result.sum() == room }
+  claim if result.sum() > room {
+    every i, demand in demands { result[i] == demand.smallest() }
+  }
+
+  claim if result.sum() < room {
+    every i, demand in demands { demand.is_full_grown(result[i]) }
+  }
 
   spare = room - demands.sum(demand => demand.preferred)
   if spare >= 0 { grown(demands, spare) } else { shrunk(demands, -spare) }
@@ -114,6 +170,9 @@ fn grown(demands: [Demand], spare: Size) -> List<Int> {
   claim result.sum()
     == demands.sum(demand => demand.preferred)
       + min(spare, demands.sum(demand => headroom(demand, spare)))
+  claim if result.sum() < demands.sum(demand => demand.preferred) + spare {
+    every i, demand in demands { demand.is_full_grown(result[i]) }
+  }
 
   takers = demands.map(demand => Taker {
     weight: demand.grow,
@@ -133,6 +192,9 @@ fn shrunk(demands: [Demand], shortage: Size) -> List<Int> {
     demands.sum(demand => demand.preferred) - shortage,
     demands.sum(demand => demand.smallest()),
   )
+  claim if result.sum() > demands.sum(demand => demand.preferred) - shortage {
+    every i, demand in demands { result[i] == demand.smallest() }
+  }
 
   takers =
     demands.map(demand => Taker { weight: demand.shrink, limit: demand.preferred - demand.minimum })

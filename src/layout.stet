@@ -3,10 +3,10 @@ import ./design { Direction, Edition, Element, LabelSize, Pixels }
 import ./flex { Demand, Extent }
 import ./measure { speaks_for }
 import ./mirror { is_inside_mark }
-import ./place { keeps_limits }
+import ./place { is_filled, keeps_limits }
 import ./refusal { Refusal }
 import ./screen { Screen, as_written }
-import ./wrapping { WrappedRows }
+import ./wrapping { WrappedRows, has_the_children }
 
 // The part of the work that's the same at every size.
 pub type Plan {
@@ -53,6 +53,15 @@ pub data Layout {
 pub fn Plan.lay_out(self, viewport: Viewport) -> Layout {
   claim keeps_limits(result.horizontal, @screen.nodes, :horizontal)
   claim keeps_limits(result.vertical, @screen.nodes, :vertical)
+
+  // No pixel is lost in any row or column.
+  claim every at in 0..@screen.nodes.size {
+    is_filled(at, result.horizontal, @screen.nodes, @widths, :horizontal, result.wrapped)
+      and is_filled(at, result.vertical, @screen.nodes, result.heights, :vertical, result.wrapped)
+  }
+
+  claim speaks_for(result.heights, @screen.nodes, :vertical)
+  claim has_the_children(result.wrapped, @screen.nodes)
 
   nodes = @screen.nodes
   var wrapped: WrappedRows = Map()

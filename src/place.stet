@@ -2,12 +2,49 @@
 import ./design { Align, Pixels }
 import ./flex { Demand, Extent }
 import ./measure { speaks_for }
-import ./screen { Axis, Node, Sizing }
-import ./wrapping { WrappedRows }
+import ./screen { Axis, Node, Sizing, has_its_children, is_ascending, parents_come_first }
+import ./wrapping { WrappedRows, has_the_children }
 
 pub spec fn keeps_limits(placed: [Extent], nodes: [Node], axis: Axis) -> Bool {
   placed.size == nodes.size
     and every i in 0..nodes.size { nodes[i].sizing(axis).allows(placed[i].size) }
+}
+
+// No pixel is lost in this box, if it's a row or a column that runs along this axis. Each line of a
+// row that has wrapped counts by itself.
+pub spec fn is_filled(
+  at: Size,
+  placed: [Extent],
+  nodes: [Node],
+  demands: [Demand],
+  axis: Axis,
+  wrapped: WrappedRows,
+) -> Bool {
+  opaque
+  node = nodes.get(at) else return false
+  extent = placed.get(at) else return false
+  if (node.flow is :column) != (axis is :vertical) { return true }
+
+  start = extent.start + node.sizing(axis).padding_before
+  end = extent.start + extent.size - node.sizing(axis).padding_after
+  if node.flow is :wrap and wrapped.get(at) is some(lines) {
+    every line in lines { is_line_filled(line, placed, demands, start, end, node.gap) }
+  } else {
+    is_line_filled(node.children, placed, demands, start, end, node.gap)
+  }
+}
+
+pub spec fn is_line_filled(
+  boxes: [Size],
+  placed: [Extent],
+  demands: [Demand],
+  start: Int,
+  end: Int,
+  gap: Pixels,
+) -> Bool {
+  opaque
+  (every at in boxes { at < placed.size and at < demands.size })
+    and flex.fills(boxes.map(at => placed[at]), boxes.map(at => demands[at]), start, end, gap)
 }
 
 // With no `screen_size`, the screen is as large as the root would like. The horizontal pass fills
@@ -20,49 +57,159 @@ pub fn extents(
   edit wrapped: WrappedRows,
 ) -> List<Extent> {
   proved require speaks_for(demands, nodes, axis)
+  proved require parents_come_first(nodes)
+    and every at in 0..nodes.size { has_its_children(nodes, at) }
+  proved require if axis is :horizontal {
+    wrapped.is_empty()
+  } else {
+    has_the_children(wrapped, nodes)
+  }
+
   claim keeps_limits(result, nodes, axis)
+  claim every at in 0..nodes.size { is_filled(at, result, nodes, demands, axis, wrapped) }
+  claim has_the_children(wrapped, nodes)
+  claim if axis is :vertical { identical(wrapped, old wrapped) }
 
   var placed = demands.map(demand => Extent { start: 0, size: demand.preferred })
   if screen_size is some(size) {
     across([0], Extent { start: 0, size }, :stretch, nodes, demands, axis, edit placed)
   }
 
-  for at, node in nodes {
-    if node.children.is_empty() { continue }
-    room = room_inside(placed[at], node.sizing(axis))
-    if node.flow is :wrap and axis is :horizontal {
-      lines = wrapping.lines(node.children, demands, room.size, node.gap)
-      for line in lines { along(line, room, node, demands, edit placed) }
-
-      if lines.size > 1 { wrapped[at] = lines }
-    } else if node.runs_along(axis) {
-      along(node.children, room, node, demands, edit placed)
-    } else if node.flow is :wrap and wrapped.get(at) is some(lines) {
-      bands = flex.arrange(measure.line_heights(lines, nodes, demands), room, node.gap, :start)
-      for number, line in lines {
-        across(line, bands[number], node.align, nodes, demands, axis, edit placed)
-      }
+  for at in 0..nodes.size {
+    invariant keeps_limits(placed, nodes, axis) and has_the_children(wrapped, nodes)
+    invariant if axis is :vertical {
+      identical(wrapped, old wrapped)
     } else {
-      across(node.children, room, node.align, nodes, demands, axis, edit placed)
+      every row, _ in wrapped { row < at }
+    }
+
+    invariant every done in 0..at { is_filled(done, placed, nodes, demands, axis, wrapped) }
+
+    spec before = placed
+    spec wrapped_before = wrapped
+    place_children(at, nodes, demands, axis, edit placed, edit wrapped)
+    prove every done in 0..at { is_filled(done, placed, nodes, demands, axis, wrapped) } by {
+      stays_filled(done, before, placed, nodes, demands, axis, wrapped_before, wrapped)
     }
   }
 
   placed
 }
 
+fn place_children(
+  at: Size,
+  nodes: [Node],
+  demands: [Demand],
+  axis: Axis,
+  edit placed: [Extent],
+  edit wrapped: WrappedRows,
+) {
+  proved require speaks_for(demands, nodes, axis) and keeps_limits(placed, nodes, axis)
+  proved require has_its_children(nodes, at) and has_the_children(wrapped, nodes)
+  proved require axis is :vertical or not wrapped.has(at)
+  claim keeps_limits(placed, nodes, axis)
+  claim has_the_children(wrapped, nodes)
+  claim is_filled(at, placed, nodes, demands, axis, wrapped)
+  claim moves_only(nodes[at].children, old placed, placed)
+  claim every other: Size {
+    other == at or wrapped.get(other) == (old wrapped).get(other)
+  }
+
+  claim if axis is :vertical { identical(wrapped, old wrapped) }
+
+  node = nodes[at]
+  if node.children.is_empty() { return }
+  room = room_inside(placed[at], node.sizing(axis))
+  if node.flow is :wrap and axis is :horizontal {
+    lines = wrapping.lines(node.children, demands, room.size, node.gap)
+    along_lines(lines, room, node, demands, edit placed)
+    if lines.size > 1 { wrapped[at] = lines }
+  } else if node.runs_along(axis) {
+    along(node.children, room, node, demands, edit placed)
+  } else if node.flow is :wrap and wrapped.get(at) is some(lines) {
+    bands = flex.arrange(measure.line_heights(lines, nodes, demands), room, node.gap, :start)
+    for number, line in lines {
+      invariant keeps_limits(placed, nodes, axis) and moves_only(node.children, old placed, placed)
+
+      across(line, bands[number], node.align, nodes, demands, axis, edit placed)
+    }
+  } else {
+    across(node.children, room, node.align, nodes, demands, axis, edit placed)
+  }
+}
+
 pub fn room_inside(extent: Extent, sizing: Sizing) -> Extent {
   Extent { start: extent.start + sizing.padding_before, size: extent.size - sizing.padding() }
 }
 
-// Places boxes that share the room, end to end.
-fn along(boxes: [Size], room: Extent, parent: Node, demands: [Demand], edit placed: [Extent]) {
+// Places lines that each have all of the room.
+fn along_lines(
+  lines: [List<Size>],
+  room: Extent,
+  parent: Node,
+  demands: [Demand],
+  edit placed: [Extent],
+) {
   proved require demands.size == placed.size
+  proved require lines.flat_map(line => line) == parent.children and is_ascending(parent.children)
+  claim moves_only(parent.children, old placed, placed)
   claim every i in 0..placed.size {
     placed[i] == (old placed)[i] or demands[i].allows(placed[i].size)
   }
 
+  claim every line in lines {
+    is_line_filled(line, placed, demands, room.start, room.start + room.size, parent.gap)
+  }
+
+  proof lines_are_apart(lines)
+  for number, line in lines {
+    invariant moves_only(parent.children, old placed, placed)
+    invariant every i in 0..placed.size {
+      placed[i] == (old placed)[i] or demands[i].allows(placed[i].size)
+    }
+
+    invariant every done in 0..number {
+      is_line_filled(lines[done], placed, demands, room.start, room.start + room.size, parent.gap)
+    }
+
+    spec before = placed
+    along(line, room, parent, demands, edit placed)
+    prove every done in 0..number {
+      is_line_filled(lines[done], placed, demands, room.start, room.start + room.size, parent.gap)
+    } by {
+      line_stays_filled(
+        lines[done],
+        before,
+        placed,
+        demands,
+        room.start,
+        room.start + room.size,
+        parent.gap,
+      )
+    }
+  }
+}
+
+// Places boxes that share the room, end to end.
+fn along(boxes: [Size], room: Extent, parent: Node, demands: [Demand], edit placed: [Extent]) {
+  proved require demands.size == placed.size and is_ascending(boxes)
+  claim moves_only(boxes, old placed, placed)
+  claim every i in 0..placed.size {
+    placed[i] == (old placed)[i] or demands[i].allows(placed[i].size)
+  }
+
+  claim is_line_filled(boxes, placed, demands, room.start, room.start + room.size, parent.gap)
+
   line = flex.arrange(boxes.map(at => demands[at]), room, parent.gap, parent.justify)
-  for position, at in boxes { placed[at] = line[position] }
+  for position, at in boxes {
+    invariant every done in 0..position {
+      boxes[done] < placed.size and placed[boxes[done]] == line[done]
+    }
+
+    placed[at] = line[position]
+  }
+
+  prove boxes.map(at => placed[at]) == line
 }
 
 // Places boxes that each have all of the room.
@@ -77,6 +224,7 @@ fn across(
 ) {
   proved require keeps_limits(placed, nodes, axis)
   claim keeps_limits(placed, nodes, axis)
+  claim moves_only(boxes, old placed, placed)
 
   for at in boxes {
     wanted = if align is :stretch { room.size } else { min(room.size, demands[at].preferred) }
@@ -89,5 +237,69 @@ fn across(
     }
 
     placed[at] = Extent { start: room.start + offset, size }
+  }
+}
+
+// ## For the proof
+
+spec fn moves_only(boxes: [Size], before: [Extent], after: [Extent]) -> Bool {
+  before.size == after.size
+    and every at in 0..after.size { boxes.has(at) or after[at] == before[at] }
+}
+
+proof fn lines_are_apart(lines: [List<Size>]) {
+  require is_ascending(lines.flat_map(line => line))
+  claim every line in lines { is_ascending(line) }
+  claim every later in 0..lines.size {
+    every earlier in 0..later {
+      every at in lines[earlier] { not lines[later].has(at) }
+    }
+  }
+}
+
+proof fn line_stays_filled(
+  boxes: [Size],
+  before: [Extent],
+  after: [Extent],
+  demands: [Demand],
+  start: Int,
+  end: Int,
+  gap: Pixels,
+) {
+  require is_line_filled(boxes, before, demands, start, end, gap)
+  require before.size == after.size and every at in boxes { after.get(at) == before.get(at) }
+  claim is_line_filled(boxes, after, demands, start, end, gap)
+
+  prove boxes.map(at => after[at]) == boxes.map(at => before[at])
+}
+
+// Placing other boxes doesn't disturb a box that has been filled.
+proof fn stays_filled(
+  at: Size,
+  before: [Extent],
+  after: [Extent],
+  nodes: [Node],
+  demands: [Demand],
+  axis: Axis,
+  wrapped_before: WrappedRows,
+  wrapped: WrappedRows,
+) {
+  require at < nodes.size and nodes.size == before.size and before.size == after.size
+  require is_filled(at, before, nodes, demands, axis, wrapped_before)
+  require has_the_children(wrapped, nodes) and wrapped.get(at) == wrapped_before.get(at)
+  require after[at] == before[at]
+  require every child in nodes[at].children { after.get(child) == before.get(child) }
+  claim is_filled(at, after, nodes, demands, axis, wrapped)
+
+  node = nodes[at]
+  start = after[at].start + node.sizing(axis).padding_before
+  end = after[at].start + after[at].size - node.sizing(axis).padding_after
+  if (node.flow is :column) != (axis is :vertical) { return }
+  if node.flow is :wrap and wrapped.get(at) is some(lines) {
+    prove every line in lines { is_line_filled(line, after, demands, start, end, node.gap) } by {
+      line_stays_filled(line, before, after, demands, start, end, node.gap)
+    }
+  } else {
+    line_stays_filled(node.children, before, after, demands, start, end, node.gap)
   }
 }

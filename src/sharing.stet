@@ -17,6 +17,9 @@ pub fn share(pixels: Size, takers: [Taker]) -> List<Int> {
 
   // No pixel is left over while someone can take it, and none is invented.
   claim result.sum() == min(pixels, takers.sum(taker => taker.capacity()))
+  claim if result.sum() < pixels {
+    every i, taker in takers { result[i] == taker.capacity() }
+  }
 
   capacity = takers.sum(taker => taker.capacity())
   if capacity <= pixels { return takers.map(taker => taker.capacity()) }

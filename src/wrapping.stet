@@ -1,9 +1,17 @@
 // Breaks a wrapping row into lines.
 import ./design { Pixels }
 import ./flex { Demand }
+import ./screen { Node }
 
 // The boxes on each line, for each row that needed more than one.
 pub type WrappedRows = Map<Size, List<List<Size>>>
+
+// The lines of each row have just its children, in order.
+pub spec fn has_the_children(wrapped: WrappedRows, nodes: [Node]) -> Bool {
+  every at, row in wrapped {
+    at < nodes.size and row.flat_map(line => line) == nodes[at].children
+  }
+}
 
 // Each line takes as many boxes as fit at their preferred widths, and at least one.
 pub fn lines(boxes: [Size], widths: [Demand], room: Int, gap: Pixels) -> List<List<Size>> {
