@@ -84,6 +84,23 @@ pub fn Plan.rectangles(self, viewport: Viewport) -> List<Rectangle> {
       and node.vertical.allows(result[i].height)
   }
 
+  // Each box has its size and place from the layout, counted from where its parent begins reading.
+  claim if @lay_out(viewport) returns laid {
+    every i, node in @screen.nodes {
+      result[i].width == laid.horizontal[i].size
+        and result[i].height == laid.vertical[i].size
+        and result[i].y == laid.vertical[i].start
+        and if node.parent is some(parent) {
+          laid.horizontal[i].start - laid.horizontal[parent].start
+            == if @direction is :ltr or is_inside_mark(@screen.value, i) {
+              result[i].x - result[parent].x
+            } else {
+              result[parent].x + result[parent].width - (result[i].x + result[i].width)
+            }
+        }
+    }
+  }
+
   layout = @lay_out(viewport)
   horizontal = match @direction {
     :ltr => layout.horizontal
@@ -97,6 +114,64 @@ pub fn Plan.rectangles(self, viewport: Viewport) -> List<Rectangle> {
     width: horizontal[at].size,
     height: layout.vertical[at].size,
   })
+}
+
+// What a designer would notice, without `is_filled`: a row or a column has no pixel to spare if one
+// of its children may grow without limit.
+pub proof fn a_growing_child_leaves_nothing_over(
+  plan: Plan,
+  viewport: Viewport,
+  at: Size,
+  grower: Size,
+) {
+  spec nodes = plan.screen.nodes
+
+  require at < nodes.size
+    and grower < nodes.size
+    and nodes[at].children.has(grower)
+    and nodes[grower].sent.grow > 0
+
+  spec box = nodes[at].sent
+  spec gaps = (box.children.size - 1) * box.gap
+  claim if plan.rectangles(viewport) returns drawn
+      and box.flow is :row
+      and nodes[grower].sent.max_width is none {
+    nodes[at].children.sum(child => drawn.get(child)?.width else 0)
+        + gaps
+        + box.padding.start
+        + box.padding.end
+      >= drawn[at].width
+  }
+
+  claim if plan.rectangles(viewport) returns drawn
+      and box.flow is :column
+      and nodes[grower].sent.max_height is none {
+    nodes[at].children.sum(child => drawn.get(child)?.height else 0)
+        + gaps
+        + box.padding.top
+        + box.padding.bottom
+      >= drawn[at].height
+  }
+
+  if plan.rectangles(viewport) returns drawn and plan.lay_out(viewport) returns laid {
+    if box.flow is :row and nodes[grower].sent.max_width is none {
+      place.grower_takes_the_rest(
+        at, grower, laid.horizontal, nodes, plan.widths, :horizontal, laid.wrapped,
+      )
+      prove every child in nodes[at].children {
+        drawn.get(child)?.width == laid.horizontal.get(child)?.size
+      }
+    }
+
+    if box.flow is :column and nodes[grower].sent.max_height is none {
+      place.grower_takes_the_rest(
+        at, grower, laid.vertical, nodes, laid.heights, :vertical, laid.wrapped,
+      )
+      prove every child in nodes[at].children {
+        drawn.get(child)?.height == laid.vertical.get(child)?.size
+      }
+    }
+  }
 }
 
 // From upload to preview, each box that was sent gets a rectangle within the limits that it was

@@ -303,3 +303,41 @@ proof fn stays_filled(
     line_stays_filled(node.children, before, after, demands, start, end, node.gap)
   }
 }
+
+pub proof fn grower_takes_the_rest(
+  at: Size,
+  grower: Size,
+  placed: [Extent],
+  nodes: [Node],
+  demands: [Demand],
+  axis: Axis,
+  wrapped: WrappedRows,
+) {
+  require at < nodes.size and at < placed.size and grower < demands.size
+  require is_filled(at, placed, nodes, demands, axis, wrapped)
+
+  spec node = nodes[at]
+
+  require node.flow == if axis is :vertical { :column } else { :row }
+  require node.children.has(grower) and demands[grower].grow > 0 and demands[grower].maximum is none
+
+  claim node.children.sum(child => placed.get(child)?.size else 0)
+      + (node.children.size - 1) * node.gap
+    >= placed[at].size - node.sizing(axis).padding_before - node.sizing(axis).padding_after
+
+  start = placed[at].start + node.sizing(axis).padding_before
+  end = placed[at].start + placed[at].size - node.sizing(axis).padding_after
+  prove is_line_filled(node.children, placed, demands, start, end, node.gap)
+  line = node.children.map(child => placed[child])
+  prove flex.is_packed(line, start, node.gap)
+    and line[line.size - 1].start + line[line.size - 1].size >= end
+  packed_line_adds_up(line, start, node.gap)
+}
+
+proof fn packed_line_adds_up(line: [Extent], start: Int, gap: Pixels) {
+  require flex.is_packed(line, start, gap)
+  claim line[line.size - 1].start + line[line.size - 1].size
+    == start + line.sum(extent => extent.size) + (line.size - 1) * gap
+
+  if line.size > 1 { packed_line_adds_up(line[..line.size - 1], start, gap) }
+}
