@@ -43,10 +43,10 @@ pub type Batch { job: Job, spans: List<Span> }
 
 pub fn Job.run_batch(self) -> Batch uses nothing {
   // A job keeps the version that it began with.
-  claim result.job.version == @version and identical(result.job.sweep.plan, @sweep.plan)
+  claim result.job.version == @version and identical(result.job.sweep.scope.plan, @sweep.scope.plan)
 
   var job = self
-  spans = job.sweep.advance(boxes_per_batch.ceil_div(@sweep.plan.screen.nodes.size))
+  spans = job.sweep.advance(boxes_per_batch.ceil_div(@sweep.scope.plan.screen.nodes.size))
   job.span_count += spans.size
   Batch { job, spans }
 }
@@ -64,7 +64,7 @@ pub fn Background.finish(edit self, take batch: Batch) -> List<Message> {
 }
 
 fn Job.span_message(self, span: Span) -> Message {
-  fault = protocol.name_fault(span.fault, @sweep.plan.screen.nodes)
+  fault = protocol.name_fault(span.fault, @sweep.scope.plan.screen.nodes)
   :span(protocol.Span { sweep: @number, from: span.from, to: span.to, fault, pixels: span.pixels })
 }
 
