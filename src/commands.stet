@@ -12,6 +12,8 @@ import ./screen { Screen }
 import ./sweep { Sweep }
 
 pub fn run(request: Request, edit sweeps: Background) -> Message {
+  claim sweeps.follows(old sweeps)
+
   match request {
     :put(upload) => :stored(put(upload))
     :preview(asked) => :layout(preview(asked))
@@ -47,6 +49,20 @@ fn preview(asked: protocol.Preview) -> protocol.Layout {
 }
 
 fn start_sweep(asked: protocol.Sweep, edit sweeps: Background) -> protocol.Started {
+  claim sweeps.follows(old sweeps)
+
+  // The sweep is of the widths that were asked for, and of the version that the reply names.
+  claim if succeeds {
+    sweeps.begun.get(result.sweep - 1) is some(terms)
+      and (terms.scope.from, terms.scope.to, terms.scope.height)
+        == (asked.from, asked.to, asked.height)
+      and terms.version == result.version
+      and last catalog.Catalog.find(_, name) returned found
+      and name == asked.screen
+      and found.number == result.version
+      and identical(terms.scope.plan.screen, found.screen)
+  }
+
   check_memory()
   (version, plan) = latest_plan(asked.screen, asked.edition)
   number = sweeps.start(version, Sweep(plan, asked.from, asked.to, asked.height))

@@ -62,7 +62,19 @@ pub fn parse(line: [u8]) -> Request {
 
 pub fn Message.line(self) -> Text { json.encode(self) + "\n" }
 
+pub spec fn names(named: NamedFault, fault: Fault, nodes: [Node]) -> Bool {
+  nodes.get(fault.box)?.id == named.box
+    and named.axis == fault.axis
+    and if fault.container is some(at) {
+      at < nodes.size and named.container == nodes[at].id
+    } else {
+      named.container is none
+    }
+}
+
 pub fn name_fault(fault: Fault, nodes: [Node]) -> Flat<NamedFault> {
+  claim names(result.value, fault, nodes)
+
   container: Text? = fault.container.map(at => nodes[at].id)
   Flat(NamedFault { box: nodes[fault.box].id, container, axis: fault.axis })
 }

@@ -70,6 +70,9 @@ fn answer_during_batch(
   job: Job,
   wake: tasks.Notify,
 ) -> Batch {
+  proved require sweeps.is_current(job)
+  claim if succeeds { sweeps.is_current(result.before) }
+
   connection.idle_timeout = forever  // A client that's waiting for a sweep isn't idle.
   with BatchEnded = Flag { wake } {
     (_, batch) = tasks.all(
@@ -89,7 +92,11 @@ fn answer_until_batch_ends(
   edit sweeps: Background,
   wake: tasks.Notify,
 ) {
+  claim sweeps.follows(old sweeps)
+
   loop {
+    invariant sweeps.follows(old sweeps)
+
     connection.mark_idle()
     line = connection.read_line_or(max_line_size, wake, () => BatchEnded.is_raised()) else return
     answer(edit connection, edit sweeps, line)
@@ -97,6 +104,8 @@ fn answer_until_batch_ends(
 }
 
 fn answer(edit connection: listener.Connection, edit sweeps: Background, line: [u8]) {
+  claim sweeps.follows(old sweeps)
+
   reply = commands.run(protocol.parse(line), edit sweeps) catch refusal { Message.error(refusal) }
   connection.send(reply.line())
   if reply is :error(refusal) and refusal.code is :not_json { fail WrongProtocol {} }
@@ -104,6 +113,8 @@ fn answer(edit connection: listener.Connection, edit sweeps: Background, line: [
 
 // This fails only if it's canceled, and then the job is still waiting for its turn.
 fn compute_batch(job: Job) -> Batch {
+  claim if succeeds { identical(result.before, job) }
+
   cores.compute(() => job.run_batch()) else fail listener.EndReason.aborted
 }
 
