@@ -119,6 +119,27 @@ test "a sweep can be given the screen's height" {
   })
 }
 
+test "previews and sweeps use the edition and the height that were asked for" {
+  with_server(() => {
+    arabic = `"ar":{"direction":"rtl","labels":{"hello":{"width":90,"height":30}}},`
+    _ = send("a", [put_home(60).replace(`"editions":{`, `"editions":{` + arabic)])
+
+    (edition, too_wide, too_tall) = each(("en", 1, 5), ("ar", 31, 15))
+    requests = [preview_home(99), sweep_home(99, 99)].map(
+      request => request.replace(`"en"`, "\"{edition}\",\"height\":15")
+    )
+    lines = send("a", requests)
+    overflows = [
+      `"box":"title","container":"bar","axis":"horizontal","pixels":` + "{too_wide}}",
+      `"box":"title","container":"title","axis":"vertical","pixels":` + "{too_tall}}",
+    ]
+
+    expect lines[0].ends_with(`"overflows":[{` + overflows.join(`,{`) + "]}")
+    expect of_type(lines, "span")
+      == overflows.map(overflow => `{"type":"span","sweep":1,"from":99,"to":99,` + overflow)
+  })
+}
+
 test "a sweep keeps its version, while later requests are answered from the new one" {
   with_server(() => {
     lines = send("a", [
