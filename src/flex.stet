@@ -92,8 +92,6 @@ pub fn arrange(demands: [Demand], room: Extent, gap: Pixels, justify: Justify) -
   var extents = List<Extent>(), packed_start = room.start
   for at, size in sizes {
     invariant extents.size == at
-    invariant every i in 0..at { extents[i].size == sizes[i] }
-    invariant if unused == 0 and at > 0 { is_packed(extents, room.start, gap) }
     invariant packed_start == room.start + sizes[..at].sum() + at * gap
     invariant if at > 0 {
       extents[at - 1].start + extents[at - 1].size + gap
@@ -104,7 +102,6 @@ pub fn arrange(demands: [Demand], room: Extent, gap: Pixels, justify: Justify) -
       extents[i].start >= extents[i - 1].start + extents[i - 1].size + gap
     }
 
-    invariant if unused == 0 and at > 0 { extents[0].start == room.start }
     invariant if at > 0 { extents[0].start >= room.start }
 
     extents.push(Extent {

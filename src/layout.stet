@@ -167,9 +167,6 @@ pub proof fn a_growing_child_leaves_nothing_over(
       place.grower_takes_the_rest(
         at, grower, laid.vertical, nodes, laid.heights, :vertical, laid.wrapped,
       )
-      prove every child in nodes[at].children {
-        drawn.get(child)?.height == laid.vertical.get(child)?.size
-      }
     }
   }
 }

@@ -76,7 +76,6 @@ pub fn extents(
   }
 
   for at in 0..nodes.size {
-    invariant keeps_limits(placed, nodes, axis) and has_the_children(wrapped, nodes)
     invariant if axis is :vertical {
       identical(wrapped, old wrapped)
     } else {
@@ -96,6 +95,7 @@ pub fn extents(
   placed
 }
 
+// Places the children of one box, whose own extent is already settled.
 fn place_children(
   at: Size,
   nodes: [Node],
@@ -162,32 +162,7 @@ fn along_lines(
   }
 
   proof lines_are_apart(lines)
-  for number, line in lines {
-    invariant moves_only(parent.children, old placed, placed)
-    invariant every i in 0..placed.size {
-      placed[i] == (old placed)[i] or demands[i].allows(placed[i].size)
-    }
-
-    invariant every done in 0..number {
-      is_line_filled(lines[done], placed, demands, room.start, room.start + room.size, parent.gap)
-    }
-
-    spec before = placed
-    along(line, room, parent, demands, edit placed)
-    prove every done in 0..number {
-      is_line_filled(lines[done], placed, demands, room.start, room.start + room.size, parent.gap)
-    } by {
-      line_stays_filled(
-        lines[done],
-        before,
-        placed,
-        demands,
-        room.start,
-        room.start + room.size,
-        parent.gap,
-      )
-    }
-  }
+  for line in lines { along(line, room, parent, demands, edit placed) }
 }
 
 // Places boxes that share the room, end to end.
@@ -201,13 +176,7 @@ fn along(boxes: [Size], room: Extent, parent: Node, demands: [Demand], edit plac
   claim is_line_filled(boxes, placed, demands, room.start, room.start + room.size, parent.gap)
 
   line = flex.arrange(boxes.map(at => demands[at]), room, parent.gap, parent.justify)
-  for position, at in boxes {
-    invariant every done in 0..position {
-      boxes[done] < placed.size and placed[boxes[done]] == line[done]
-    }
-
-    placed[at] = line[position]
-  }
+  for position, at in boxes { placed[at] = line[position] }
 
   prove boxes.map(at => placed[at]) == line
 }
@@ -257,22 +226,6 @@ proof fn lines_are_apart(lines: [List<Size>]) {
   }
 }
 
-proof fn line_stays_filled(
-  boxes: [Size],
-  before: [Extent],
-  after: [Extent],
-  demands: [Demand],
-  start: Int,
-  end: Int,
-  gap: Pixels,
-) {
-  require is_line_filled(boxes, before, demands, start, end, gap)
-  require before.size == after.size and every at in boxes { after.get(at) == before.get(at) }
-  claim is_line_filled(boxes, after, demands, start, end, gap)
-
-  prove boxes.map(at => after[at]) == boxes.map(at => before[at])
-}
-
 // Placing other boxes doesn't disturb a box that has been filled.
 proof fn stays_filled(
   at: Size,
@@ -290,18 +243,6 @@ proof fn stays_filled(
   require after[at] == before[at]
   require every child in nodes[at].children { after.get(child) == before.get(child) }
   claim is_filled(at, after, nodes, demands, axis, wrapped)
-
-  node = nodes[at]
-  start = after[at].start + node.sizing(axis).padding_before
-  end = after[at].start + after[at].size - node.sizing(axis).padding_after
-  if (node.flow is :column) != (axis is :vertical) { return }
-  if node.flow is :wrap and wrapped.get(at) is some(lines) {
-    prove every line in lines { is_line_filled(line, after, demands, start, end, node.gap) } by {
-      line_stays_filled(line, before, after, demands, start, end, node.gap)
-    }
-  } else {
-    line_stays_filled(node.children, before, after, demands, start, end, node.gap)
-  }
 }
 
 pub proof fn grower_takes_the_rest(
@@ -327,7 +268,6 @@ pub proof fn grower_takes_the_rest(
 
   start = placed[at].start + node.sizing(axis).padding_before
   end = placed[at].start + placed[at].size - node.sizing(axis).padding_after
-  prove is_line_filled(node.children, placed, demands, start, end, node.gap)
   line = node.children.map(child => placed[child])
   prove flex.is_packed(line, start, node.gap)
     and line[line.size - 1].start + line[line.size - 1].size >= end

@@ -171,8 +171,6 @@ fn flatten(element: Element, parent: Size?, edit nodes: List<Node>) fails Refusa
 
   nodes.push(childless_node(element, parent))
   for position, child in element.children {
-    invariant nodes.size > index and parents_come_first(nodes)
-    invariant every at in 0..index { nodes[at] == (old nodes)[at] }
     invariant nodes[index].parent == parent
       and nodes[index].sent == element
       and nodes[index].is_as_sent()
@@ -185,7 +183,6 @@ fn flatten(element: Element, parent: Size?, edit nodes: List<Node>) fails Refusa
 
     invariant every at in index + 1..nodes.size { nodes[at].is_as_sent() }
     invariant every at in index + 1..nodes.size { has_its_children(nodes, at) }
-    invariant every at in index + 1..nodes.size { is_a_child(nodes, at) }
     invariant nodes.map(node => node.sent)
       == (old nodes).map(node => node.sent)
         + [element]

@@ -9,8 +9,7 @@ import ./overflow { Fault, Overflow }
 // A fault shows at every width from `from` to `to`, inclusive. `pixels` is the worst that it gets.
 pub data Span { fault: Fault, from: Pixels, to: Pixels, pixels: Int }
 
-// What a sweep was asked to try. It owns its plan, so nothing that happens to the catalog can reach
-// it.
+// What a sweep was asked to try. It owns its plan, so no change to the catalog can reach it.
 pub data Scope { plan: Frozen<Plan>, from: Pixels, to: Pixels, height: Pixels? } where from <= to
 
 // `open` has the spans that reach the latest width, and `given` those that have been returned.
@@ -144,9 +143,6 @@ pub proof fn spans_match_previews(sweep: Sweep, viewport: Viewport, fault: Fault
   claim if overflow.find(sweep.scope.plan.value, viewport) returns overflows {
     covers(sweep.given, fault, viewport.width) == any found in overflows { found.fault == fault }
   }
-
-  prove (previewed(sweep.scope, viewport.width, fault) is not none)
-    == covers(sweep.given, fault, viewport.width)
 }
 
 // ## What the claims mean

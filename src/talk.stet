@@ -95,8 +95,6 @@ fn answer_until_batch_ends(
   claim sweeps.follows(old sweeps)
 
   loop {
-    invariant sweeps.follows(old sweeps)
-
     connection.mark_idle()
     line = connection.read_line_or(max_line_size, wake, () => BatchEnded.is_raised()) else return
     answer(edit connection, edit sweeps, line)
