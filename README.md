@@ -5,7 +5,7 @@ A TCP server that lays out nested boxes from left to right or from right to left
     stet build
     tmp/main --listen 127.0.0.1:7400
 
-Screens are kept in memory, and there's no sign-in, so listen only where you trust everyone.
+Screens are kept in memory, and there's no sign-in, so listen only where you trust everyone. To limit the server's memory, set `STET_MEMORY`, as in `STET_MEMORY=1G`. The largest screens need 256M or more.
 
 ## An example
 Each message is one line of JSON. This stores a toolbar in English and Arabic, then previews and sweeps the Arabic:
@@ -78,17 +78,21 @@ An overflow is anything that reaches into or past its `container`'s padding, on 
 - If children don't fit end to end, it's the largest one whose size comes from its contents, or the largest of all if there's none. That rule is followed down until it reaches a label, a box of fixed size or, for height, a row that has wrapped.
 
 ## What's proved
-- No box in a layout is smaller than its minimum, on either axis or in either direction.
-- If two editions measure their labels alike, the right-to-left rectangles are the exact mirror image of the left-to-right ones, except that a box inside a marked one keeps its place in its parent.
-- Boxes in a line never overlap, and if their limits let them fill it, they go from its first pixel to its last with just the gaps between. That each line is given the right boxes, limits and room is only tested.
-- Each batch of a sweep lays out the version that the sweep holds, and leaves it holding that version. Handing the sweep from one batch to the next is only tested.
+- **A screen that's accepted is the one that was sent:** the same boxes, with the same settings, in the same tree and order. That a valid screen is accepted is only tested.
+- **Every box keeps to the minimum and maximum that it was sent with,** on both axes and in both directions.
+- **No pixel is lost** along any row, any column, or any line of a wrapped row. The children never overlap, and fill the room inside the padding exactly, with just the gaps between. They leave some empty only if each one that may grow is at its maximum, and run past the end only if each is as small as it may get. Working out what a box prefers, and how much room its contents need, is only tested. So are where a row breaks, and how its lines share its height.
+- **Right-to-left is the exact mirror image** of left-to-right if two editions measure their labels alike, except that a box inside one that was sent with `never_mirror` keeps its place in its parent.
+- **A sweep keeps its version.** It begins with the screen whose version `started` names, every batch lays out that screen, and `done` names the same version. Each batch carries on from the last, whatever requests are answered in between.
+- **A finished sweep has missed nothing and invented nothing.** Its spans cover exactly the widths at which the layout has that overflow. Each is as long as it can be, has the worst `pixels`, and becomes one message. `done` comes only after the last width, and counts them. Finding the overflows at one width is only tested, and the proof assumes that it returns.
 
-These start from a screen that has been read, and end before the reply is written as JSON. Arithmetic and indexes are checked at run time.
+These start from a request that has been parsed, and end before a message is written as JSON. Arithmetic and indexes are checked at run time, and a failed check ends that connection.
 
 ## What's only tested
-- Rectangles and overflows agree with a slow, separate model, on random screens. The choice of the responsible box is tested on examples.
+- Rectangles, every overflow and its responsible box agree with a slow, separate model, on random screens.
 - Shares follow the weights, and one more pixel to share never costs a box a pixel.
-- A sweep's spans cover exactly the widths where a preview overflows.
-- The protocol, including uploads, deletions, previews and cancels in the middle of a sweep, several clients at once, and the largest screens.
+- A request gets the latest version, in the edition that it names, and a preview's reply has the rectangles and overflows that were worked out.
+- A sweep that isn't canceled finishes, its messages are all written, and a preview doesn't wait for it.
+- The rest of the protocol, including uploads, deletions and cancels in the middle of a sweep, several clients at once, a client that stops reading, and the largest screens.
+- The refusals when memory is short, both simulated and on a real server that's limited to 256 MB.
 
 Sweeping from 320 to 1,920 pixels took 0.07 s for 300 boxes, and 2.5 s for 10,000. A preview of 300 boxes took 1 to 2 ms while 200 clients were sweeping.
