@@ -261,6 +261,14 @@ test "a short sweep doesn't wait for a long one" {
   })
 }
 
+test "a sweep doesn't wait for the previews behind it" {
+  with_server(() => {
+    lines = send("a", [put_home(60), sweep_home(0, 500)] + List.filled(200, preview_home(320)))
+    expect of_type(lines, "layout").size == 200
+    expect of_type(lines[..100], "done").size == 1
+  })
+}
+
 test "a backward range is refused, and so is a 65th sweep" {
   with_server(() => {
     expect send("a", [put_home(60), sweep_home(2, 1)])[1].contains(`"code":"bad_request"`)
