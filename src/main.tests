@@ -269,6 +269,39 @@ test "a sweep doesn't wait for the previews behind it" {
   })
 }
 
+type Errand = upload | preview | list | start_sweep | cancel_unknown | misspelled
+
+table request_for(errand: Errand) -> Text {
+  :upload         => put_home(70)
+  :preview        => preview_home(320)
+  :list           => `{"type":"list"}`
+  :start_sweep    => sweep_home(0, 0)
+  :cancel_unknown => `{"type":"cancel","sweep":0}`
+  :misspelled     => `{"type":"lsit"}`
+}
+
+// A sweep ends each of its turns with one of these.
+fn is_status(line: Str) -> Bool {
+  line.starts_with(`{"type":"progress"`) or line.starts_with(`{"type":"done"`)
+}
+
+test "requests and sweeps take turns, whatever the requests are" (pattern: [Errand; 3]) {
+  set_time_limit(120s)
+  with_server(() => {
+    backlog = List.filled_by(30, i => request_for(pattern[i % 3]))
+    lines = send("a", [put_home(60), sweep_home(100, 14_000)] + backlog)
+    turns = lines[2..].filter(line => not line.starts_with(`{"type":"span"`))
+    expect turns.count(line => not is_status(line)) == backlog.size
+
+    // Until one of the two runs out of work, neither goes on for long without the other.
+    last_reply = turns.find_last_where(line => not is_status(line)) else panic("no replies")
+    first_done = turns.find_where(line => line.starts_with(`{"type":"done","sweep":1,`))
+      else panic("the sweep didn't finish")
+    runs = turns[..=min(last_reply, first_done)].chunks_by(is_status)
+    expect runs.all(run => run.size <= if is_status(run[0]) { 1 } else { 5 })
+  })
+}
+
 test "a backward range is refused, and so is a 65th sweep" {
   with_server(() => {
     expect send("a", [put_home(60), sweep_home(2, 1)])[1].contains(`"code":"bad_request"`)
