@@ -12,7 +12,7 @@
 3. With the same labels, right-to-left is the exact mirror image of left-to-right, except inside marked boxes, where nothing changes places.
 4. A sweep reports on the version of the screen that it began with, whatever is uploaded or deleted meanwhile.
 5. A sweep misses nothing and invents nothing: its spans cover exactly the widths at which a preview shows that overflow.
-6. A preview never waits for a sweep to finish.
+6. A preview never waits for a sweep to finish, and a stream of requests never stops a sweep.
 
 ## Other rules
 - When equal boxes can't share evenly, the earlier ones grow or shrink by the odd pixels. Centering leaves the odd pixel after the box.

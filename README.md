@@ -91,7 +91,7 @@ These start from a request that has been parsed, and end before a message is wri
 - Rectangles, every overflow and its responsible box agree with a slow, separate model, on random screens.
 - Shares follow the weights, and one more pixel to share never costs a box a pixel.
 - A request gets the latest version, in the edition that it names, and a preview's reply has the rectangles and overflows that were worked out.
-- A sweep that isn't canceled finishes, its messages are all written, and a preview doesn't wait for it.
+- A sweep that isn't canceled finishes, and its messages are all written. It takes turns with its connection's requests, so neither holds up the other.
 - The rest of the protocol, including uploads, deletions and cancels in the middle of a sweep, several clients at once, a client that stops reading, and the largest screens.
 - The refusals when memory is short, both simulated and on a real server that's limited to 256 MB.
 

@@ -38,6 +38,10 @@ fn of_type(lines: [Text], name: Str) -> List<Text> {
   lines.filter(line => line.starts_with("\{\"type\":\"{name}\""))
 }
 
+fn without_progress(lines: [Text]) -> List<Text> {
+  lines.filter(line => not line.starts_with(`{"type":"progress"`))
+}
+
 fn number_in(line: Str, field: Str) -> Int {
   json.parse(line).at(field).int() catch _ { panic("the field is missing") }
 }
@@ -143,14 +147,14 @@ test "previews and sweeps use the edition and the height that were asked for" {
 test "a sweep keeps its version, while later requests are answered from the new one" {
   with_server(() => {
     lines = send("a", [
-      put_home(60),
-      sweep_home(0, 500),
+      put_home(30_000),
+      sweep_home(0, 40_000),
       put_home(70),
       preview_home(9),
       sweep_home(0, 500),
     ])
-    expect lines[3].starts_with(`{"type":"layout","version":2,`)
-    expect of_type(lines, "span").map(line => number_in(line, "to")) == [99, 109]
+    expect without_progress(lines)[3].starts_with(`{"type":"layout","version":2,`)
+    expect of_type(lines, "span").map(line => number_in(line, "to")) == [30_039, 109]
     expect of_type(lines, "done").map(line => number_in(line, "version")) == [1, 2]
   })
 }
@@ -205,8 +209,6 @@ fn start_held_sweep(connection: Str) {
   wait(1s)
 }
 
-// A sweep that's let go takes no time here, so only test/run.stet can send a request into the
-// middle of one on the same connection.
 test "an upload in the middle of a sweep doesn't reach it, and previews don't wait for it" {
   with_server(() => {
     start_held_sweep("a")
@@ -303,21 +305,29 @@ test "requests and sweeps take turns, whatever the requests are" (pattern: [Erra
 }
 
 test "a backward range is refused, and so is a 65th sweep" {
+  set_time_limit(120s)
   with_server(() => {
     expect send("a", [put_home(60), sweep_home(2, 1)])[1].contains(`"code":"bad_request"`)
-    lines = send("a", List.filled(65, sweep_home(0, 1)))
+
+    // These are long enough that the first is still running when the last is read.
+    sweeps = List.filled(65, sweep_home(100, 100_000))
+    cancels = List.filled_by(64, i => `{"type":"cancel","sweep":` + "{i + 1}}")
+    lines = without_progress(send("a", sweeps + cancels))
     expect lines[64].contains(`"code":"too_many_sweeps"`)
-    expect of_type(lines, "done").size == 64
+    expect of_type(lines, "canceled").size == 64
   })
 }
 
 test "a canceled sweep says no more, and the others carry on" {
   with_server(() => {
     cancel = `{"type":"cancel","sweep":1}`
-    lines = send("a", [put_home(60), sweep_home(0, 500), sweep_home(200, 500), cancel, cancel])
-    expect lines[3] == `{"type":"canceled","sweep":1}`
-    expect lines[4].contains(`"code":"no_such_sweep"`)
-    expect lines[5..] == [`{"type":"done","sweep":2,"version":1,"spans":0}`]
+    sweeps = [sweep_home(0, 40_000), sweep_home(50_000, 70_000)]
+    lines = send("a", [put_home(30_000)] + sweeps + [cancel, cancel])
+    answers = without_progress(lines)
+    expect answers[3] == `{"type":"canceled","sweep":1}`
+    expect answers[4].contains(`"code":"no_such_sweep"`)
+    expect answers[5..] == [`{"type":"done","sweep":2,"version":1,"spans":0}`]
+    expect lines.last_where(line => line.contains(`"sweep":1`)) == answers[3]
   })
 }
 

@@ -98,6 +98,9 @@ fn answer_until_batch_ends(
     connection.mark_idle()
     line = connection.read_line_or(max_line_size, wake, () => BatchEnded.is_raised()) else return
     answer(edit connection, edit sweeps, line)
+
+    // A line that has arrived is read even after the batch ends, and there may always be another.
+    if BatchEnded.is_raised() { return }
   }
 }
 
