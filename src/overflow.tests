@@ -33,6 +33,12 @@ test "a label is blamed through the boxes around it, ahead of a wider logo" {
   expect reports(row("bar", [logo, button]), 100) == ["text in bar: 20 horizontal"]
 }
 
+test "a label is blamed ahead of a wider group of fixed icons" {
+  player = row("player", [Element { id: "play", width: 60 }, Element { id: "next", width: 60 }])
+  expect reports(row("bar", [player, label("title", 80)]), 200).is_empty()
+  expect reports(row("bar", [player, label("title", 100)]), 200) == ["title in bar: 20 horizontal"]
+}
+
 test "with only fixed boxes, the first of the largest is blamed" {
   children = List.filled_by(3, i => Element { id: "icon{i}", width: if i == 0 { 5 } else { 20 } })
   expect reports(row("bar", children), 40) == ["icon1 in bar: 5 horizontal"]
