@@ -1,7 +1,7 @@
 # Notes
 
 ## Open questions about the spec
-- **Which box is "responsible" when several share a row that's too narrow?** An overflow names both the container and one box in it. That box is the largest one whose size comes from its contents, followed down to a label. So a translated label is blamed ahead of a wider logo of fixed size.
+- **Which box is "responsible" when several share a row that's too narrow?** An overflow names both the container and one box in it. That box is the largest one whose size comes from a label, followed down to that label. So a translated label is blamed ahead of a wider logo or group of icons of fixed size. Editions aren't compared, so it needn't be the label that grew most in translation.
 - **Should screens survive a restart?** The spec doesn't ask for it, and the designers' tool has the originals, so they're kept in memory only.
 - **Who may connect?** The spec has no accounts, so anyone who can reach the port may read, replace or delete any screen.
 - **Do columns and labels wrap?** Only rows do. A label is one measured rectangle, so text that may break is sent as a wrapping row of words.

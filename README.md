@@ -75,7 +75,7 @@ An overflow is anything that reaches into or past its `container`'s padding, on 
 
 - A box that's too small for its own label, or its own wrapped lines, is responsible itself.
 - So is a child whose stated size or minimum makes it stick out across its parent.
-- If children don't fit end to end, it's the largest one whose size comes from its contents, or the largest of all if there's none. That rule is followed down until it reaches a label, a box of fixed size or, for height, a row that has wrapped.
+- If children don't fit end to end, it's the largest one whose size comes from a label, however deep inside it, or the largest of all if there's none. That rule is followed down until it reaches a label, a box of fixed size or, for height, a row that has wrapped, which counts as a label.
 
 ## What's proved
 - **A screen that's accepted is the one that was sent:** the same boxes, with the same settings, in the same tree and order. That a valid screen is accepted is only tested.

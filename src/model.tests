@@ -180,15 +180,20 @@ fn is_fixed(box: Element, is_width: Bool, size: Int) -> Bool {
   size == empty.preferred or size == empty.least
 }
 
+// `is_text` says that the box is blamed for its label or its wrapped lines.
+data Blamed { id: Text, is_text: Bool }
+
 // The box that makes this one as large as `size`.
-fn culprit(box: Element, is_width: Bool, width: Int, size: Int) -> Text {
-  if is_fixed(box, is_width, size) { return box.id }
+fn culprit(box: Element, is_width: Bool, width: Int, size: Int) -> Blamed {
+  if is_fixed(box, is_width, size) { return Blamed { id: box.id, is_text: false } }
   culprit_inside(box, is_width, width, is_squeezed: size < wanted(box, is_width, width).preferred)
 }
 
-fn culprit_inside(box: Element, is_width: Bool, width: Int, is_squeezed: Bool) -> Text {
+fn culprit_inside(box: Element, is_width: Bool, width: Int, is_squeezed: Bool) -> Blamed {
   lines = lines_of(box, width)
-  if lines.is_empty() or (box.flow is :wrap and not is_width and lines.size > 1) { return box.id }
+  if lines.is_empty() or (box.flow is :wrap and not is_width and lines.size > 1) {
+    return Blamed { id: box.id, is_text: true }
+  }
 
   is_along = (box.flow is :column) != is_width
   sized = lines.flat_map(line => line).map(slot => {
@@ -199,10 +204,10 @@ fn culprit_inside(box: Element, is_width: Bool, width: Int, is_squeezed: Bool) -
 
   // A wrapping row that's squeezed has each box on its own line.
   is_end_to_end = is_along and not (is_squeezed and box.flow is :wrap)
-  by_contents = sized.filter(((slot, size)) => not is_fixed(slot.child, is_width, size))
-  suspects = if is_end_to_end and not by_contents.is_empty() { by_contents } else { sized }
-  (slot, size) = suspects.sorted_by(((_, each)) => -each)[0]
-  culprit(slot.child, is_width, slot.width, size)
+  suspects = sized
+    .sorted_by(((_, size)) => -size)
+    .map(((slot, size)) => culprit(slot.child, is_width, slot.width, size))
+  suspects.first_where(each => each.is_text or not is_end_to_end) else suspects[0]
 }
 
 data Drawing { boxes: List<Rectangle> = [], overflows: List<Text> = [] }
@@ -241,7 +246,7 @@ fn Drawing.draw(edit self, box: Element, at: Rectangle, is_parent_mirrored: Bool
       right = max(right, offset + width)
       bottom = max(bottom, top + drop + height)
       if not is_one_row {
-        blamed = if box.flow is :wrap { culprit(child, true, width, width) } else { child.id }
+        blamed = if box.flow is :wrap { culprit(child, true, width, width).id } else { child.id }
         @note(blamed, box.id, true, offset + width - inner_width)
       }
 
@@ -256,11 +261,16 @@ fn Drawing.draw(edit self, box: Element, at: Rectangle, is_parent_mirrored: Bool
 
   if lines.is_empty() { return }
   if is_one_row {
-    @note(culprit_inside(box, true, at.width, is_squeezed: true), box.id, true, right - inner_width)
+    @note(
+      culprit_inside(box, true, at.width, is_squeezed: true).id,
+      box.id,
+      true,
+      right - inner_width,
+    )
   }
 
   if is_stack {
-    blamed = culprit_inside(box, false, at.width, is_squeezed: true)
+    blamed = culprit_inside(box, false, at.width, is_squeezed: true).id
     @note(blamed, box.id, false, bottom - inner_height)
   }
 }

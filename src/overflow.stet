@@ -47,13 +47,13 @@ fn Side.overflows(self, plan: Plan, screen_size: Int?) -> List<Overflow> {
       furthest = node.children.max_by(child => @extents[child].end()) else continue
       excess = @extents[furthest].end() - room.end()
       if excess > 0 {
-        found.push(@overflow(@blame_inside(at, is_squeezed: true), at, excess))
+        found.push(@overflow(@blame_inside(at, is_squeezed: true).box, at, excess))
       }
     } else {
       for child in node.children {
         excess = @extents[child].end() - room.end()
         if excess > 0 {
-          found.push(@overflow(@blame(child, @extents[child].size), at, excess))
+          found.push(@overflow(@blame(child, @extents[child].size).box, at, excess))
         }
       }
     }
@@ -76,9 +76,12 @@ fn Side.is_one_line(self, at: Size) -> Bool {
   @nodes[at].runs_along(@axis) and @nodes[at].flow is not :wrap
 }
 
+// A translation can change the size of a label, and the height of a row that has wrapped.
+data Culprit { box: Size, is_translatable: Bool }
+
 // The box that's responsible for this one being as large as `size`.
-fn Side.blame(self, at: Size, size: Int) -> Size {
-  if not @is_sized_by_contents(at, size) { return at }
+fn Side.blame(self, at: Size, size: Int) -> Culprit {
+  if not @is_sized_by_contents(at, size) { return Culprit { box: at, is_translatable: false } }
 
   // allow(may-not-terminate): each round goes down one level of a tree whose depth is limited.
   @blame_inside(at, is_squeezed: size < @demands[at].preferred)
@@ -86,18 +89,29 @@ fn Side.blame(self, at: Size, size: Int) -> Size {
 
 // The box that's responsible for the size of this one's contents. If they're squeezed, what
 // counts is the least that each child needs, and otherwise it's what each prefers.
-fn Side.blame_inside(self, at: Size, is_squeezed: Bool) -> Size {
-  if @has_lines(at) { return at }
+fn Side.blame_inside(self, at: Size, is_squeezed: Bool) -> Culprit {
   parent = @nodes[at]
+  if parent.label is not none or @has_lines(at) {
+    return Culprit { box: at, is_translatable: true }
+  }
 
-  // Where sizes add up, shortening any child helps, and a translation can't change a fixed one.
+  // Where sizes add up, shortening any child helps, so one that a translation can change goes
+  // first.
   do_sizes_add = if is_squeezed { @is_one_line(at) } else { parent.runs_along(@axis) }
-  largest = parent.children.max_by(child => {
+  var chosen = Culprit { box: at, is_translatable: false }, best_rank = (false, -1)
+  for child in parent.children {
     size = @needed(parent, child, is_squeezed)
-    (do_sizes_add and @is_sized_by_contents(child, size), size)
-  }) else return at
+    if (do_sizes_add, size) <= best_rank { continue }  // It can't win, so don't look inside it.
 
-  @blame(largest, @needed(parent, largest, is_squeezed))
+    culprit = @blame(child, size)
+    rank = (do_sizes_add and culprit.is_translatable, size)
+    if rank > best_rank {
+      chosen = culprit
+      best_rank = rank
+    }
+  }
+
+  chosen
 }
 
 fn Side.needed(self, parent: Node, child: Size, is_squeezed: Bool) -> Int {
