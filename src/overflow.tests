@@ -58,6 +58,20 @@ test "a squeezed column is held open by what can't wrap" {
     == ["heading in page: 10 horizontal"]
 }
 
+test "a label that keeps its button from shrinking is blamed, though the button has a width" {
+  fits = Element { ..row("button", [label("text", 60)]), width: 100, shrink: 1 }
+  expect reports(row("bar", [label("back", 20), fits]), 90).is_empty()
+
+  translated = Element { ..fits, children: [label("text", 100)] }
+  expect reports(row("bar", [label("back", 20), translated]), 90) == ["text in bar: 30 horizontal"]
+}
+
+test "a squeezed column is held open by what can't wrap, even at its maximum" {
+  words = Element { id: "words", flow: :wrap, children: [label("a", 50), label("b", 60)] }
+  card = Element { ..column("card", [words, label("heading", 100)]), max_width: 100, shrink: 1 }
+  expect reports(row("page", [card]), 70) == ["heading in page: 30 horizontal"]
+}
+
 test "each row of a page is reported by itself" {
   page =
     column("page", [row("top", [label("a", 70)]), label("b", 80), Element { id: "c", width: 90 }])
