@@ -6,15 +6,19 @@ import ./overflow
 import ./samples { label, plan_of, random_tree }
 import ./screen { Axis }
 
-// Leaves the root no room on this axis, and plenty on the other.
+// Leaves the root no room on this axis.
 fn no_room(axis: Axis) -> Viewport {
   if axis is :horizontal { Viewport { width: 0 } } else { Viewport { width: 60, height: 0 } }
 }
 
-// A row or a column of random trees.
-fn crowded(seed: u64, axis: Axis) -> Element {
+// Rows or columns of random trees. There are several, since few of them are hard to blame.
+fn crowded_screens(seed: u64, axis: Axis) -> List<Element> {
   flow: Flow = if axis is :horizontal { :row } else { :column }
-  Element { id: "root", flow, children: random_tree(seed).children }
+  List.filled_by(10, i => Element {
+    id: "root",
+    flow,
+    children: random_tree(seed *% 10 +% u64(i)).children,
+  })
 }
 
 fn resized(box: Element, id: Str, axis: Axis, pixels: Int) -> Element {
@@ -53,13 +57,34 @@ fn blamed_box(root: Element, axis: Axis) -> screen.Node? {
 }
 
 test "a fixed box is never blamed if a shorter label would help" (seed: u64, axis: Axis) {
-  root = crowded(seed, axis)
-  blamed = blamed_box(root, axis) else return
-  may_have_wrapped = axis is :vertical and blamed.flow is :wrap and blamed.children.size > 1
-  if blamed.label is not none or may_have_wrapped { return }
+  set_time_limit(120s)
+  for root in crowded_screens(seed, axis) {
+    blamed = blamed_box(root, axis) else continue
+    may_have_wrapped = axis is :vertical and blamed.flow is :wrap and blamed.children.size > 1
+    if blamed.label is not none or may_have_wrapped { continue }
 
-  excess = excesses(root, axis)[0]
-  for node in plan_of(root).screen.nodes {
-    expect excesses(resized(root, node.id, axis, -1), axis)[0] == excess
+    excess = excesses(root, axis)[0]
+    for node in plan_of(root).screen.nodes {
+      expect excesses(resized(root, node.id, axis, -1), axis)[0] == excess
+    }
+  }
+}
+
+fn all_shrinking(box: Element) -> Element {
+  Element { ..box, shrink: 1, children: box.children.map(child => all_shrinking(child)) }
+}
+
+// If every box may shrink, an overflow leaves no slack around the label that causes it.
+test "a label with room to spare is never blamed" (seed: u64, axis: Axis) {
+  set_time_limit(120s)
+  for root in crowded_screens(seed, axis).map(all_shrinking) {
+    blamed = blamed_box(root, axis) else continue
+    sizing = blamed.sizing(axis)
+    may_be_fixed = sizing.stated is not none or sizing.minimum > 0
+    if blamed.label is none or may_be_fixed { continue }
+
+    before = excesses(root, axis)
+    after = excesses(resized(root, blamed.id, axis, 1), axis)
+    expect any at in 0..before.size { after[at] > before[at] }
   }
 }
