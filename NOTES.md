@@ -20,7 +20,7 @@
 - What doesn't fit runs past the end of its container, however it's justified or aligned. In a right-to-left edition that can make `x` negative.
 - A marked box's own padding isn't mirrored, and a mark inside another mark changes nothing.
 - A row or column that doesn't fit end to end has one overflow. Otherwise, each child that sticks out has its own.
-- Blame compares the least that each child needs if their parent is squeezed, and what each prefers if it isn't. Where children are side by side, or each on its own line, the largest is blamed even if it's fixed.
+- Blame compares the least that each child needs if their parent is squeezed, and what each prefers if it isn't. A box that may shrink counts as squeezed even if its contents let it give nothing, and its stated size doesn't make it fixed. Where children are side by side, or each on its own line, the largest is blamed even if it's fixed.
 - Of equally large boxes, the first is blamed. If the blame moves to another box as the width changes, a new span begins.
 - A box with no label or children never overflows, even if it's smaller than its padding.
 - An unknown field is refused, and so is a size outside the box's own limits. A blank line isn't JSON.

@@ -174,19 +174,21 @@ fn wanted(box: Element, is_width: Bool, width: Int) -> Want {
   if is_width { width_wanted(box) } else { height_wanted(box, width) }
 }
 
-// Whether the box would be this large with nothing in it.
-fn is_fixed(box: Element, is_width: Bool, size: Int) -> Bool {
-  empty = want(box, is_width, 0, 0)
-  size == empty.preferred or size == empty.least
+fn Want.size(self, is_squeezed: Bool) -> Int {
+  if is_squeezed { @least } else { @preferred }
 }
 
 // `is_text` says that the box is blamed for its label or its wrapped lines.
 data Blamed { id: Text, is_text: Bool }
 
-// The box that makes this one as large as `size`.
-fn culprit(box: Element, is_width: Bool, width: Int, size: Int) -> Blamed {
-  if is_fixed(box, is_width, size) { return Blamed { id: box.id, is_text: false } }
-  culprit_inside(box, is_width, width, is_squeezed: size < wanted(box, is_width, width).preferred)
+// The box that makes this one as large as it is, which is itself if emptying it would change
+// nothing.
+fn culprit(box: Element, is_width: Bool, width: Int, is_squeezed: Bool) -> Blamed {
+  if wanted(box, is_width, width).size(is_squeezed) == want(box, is_width, 0, 0).size(is_squeezed) {
+    return Blamed { id: box.id, is_text: false }
+  }
+
+  culprit_inside(box, is_width, width, is_squeezed)
 }
 
 fn culprit_inside(box: Element, is_width: Bool, width: Int, is_squeezed: Bool) -> Blamed {
@@ -197,16 +199,15 @@ fn culprit_inside(box: Element, is_width: Bool, width: Int, is_squeezed: Bool) -
 
   is_along = (box.flow is :column) != is_width
   sized = lines.flat_map(line => line).map(slot => {
-    asked = wanted(slot.child, is_width, slot.width)
-    least = if is_along { asked.squeezed() } else { limited(slot.child, is_width, asked.least) }
-    (slot, if is_squeezed { least } else { asked.preferred })
+    stated = if is_width { slot.child.width } else { slot.child.height }
+    yields = is_squeezed and if is_along { slot.child.shrink > 0 } else { stated is none }
+    size = wanted(slot.child, is_width, slot.width).size(yields)
+    (culprit(slot.child, is_width, slot.width, yields), size)
   })
 
   // A wrapping row that's squeezed has each box on its own line.
   is_end_to_end = is_along and not (is_squeezed and box.flow is :wrap)
-  suspects = sized
-    .sorted_by(((_, size)) => -size)
-    .map(((slot, size)) => culprit(slot.child, is_width, slot.width, size))
+  suspects = sized.sorted_by(((_, size)) => -size).map(((blamed, _)) => blamed)
   suspects.first_where(each => each.is_text or not is_end_to_end) else suspects[0]
 }
 
@@ -246,7 +247,12 @@ fn Drawing.draw(edit self, box: Element, at: Rectangle, is_parent_mirrored: Bool
       right = max(right, offset + width)
       bottom = max(bottom, top + drop + height)
       if not is_one_row {
-        blamed = if box.flow is :wrap { culprit(child, true, width, width).id } else { child.id }
+        blamed = if box.flow is :wrap {
+          culprit(child, true, width, child.shrink > 0).id
+        } else {
+          child.id
+        }
+
         @note(blamed, box.id, true, offset + width - inner_width)
       }
 

@@ -53,7 +53,14 @@ fn Side.overflows(self, plan: Plan, screen_size: Int?) -> List<Overflow> {
       for child in node.children {
         excess = @extents[child].end() - room.end()
         if excess > 0 {
-          found.push(@overflow(@blame(child, @extents[child].size).box, at, excess))
+          // Across its parent, only a child's own stated size or minimum can make it stick out.
+          box = if node.runs_along(@axis) {
+            @blame(child, @gives_way(node, child)).box
+          } else {
+            child
+          }
+
+          found.push(@overflow(box, at, excess))
         }
       }
     }
@@ -79,12 +86,15 @@ fn Side.is_one_line(self, at: Size) -> Bool {
 // A translation can change the size of a label, and the height of a row that has wrapped.
 data Culprit { box: Size, is_translatable: Bool }
 
-// The box that's responsible for this one being as large as `size`.
-fn Side.blame(self, at: Size, size: Int) -> Culprit {
-  if not @is_sized_by_contents(at, size) { return Culprit { box: at, is_translatable: false } }
+// The box that's responsible for this one's size: its least if it's squeezed, or else its
+// preferred.
+fn Side.blame(self, at: Size, is_squeezed: Bool) -> Culprit {
+  if not @is_sized_by_contents(at, is_squeezed) {
+    return Culprit { box: at, is_translatable: false }
+  }
 
   // allow(may-not-terminate): each round goes down one level of a tree whose depth is limited.
-  @blame_inside(at, is_squeezed: size < @demands[at].preferred)
+  @blame_inside(at, is_squeezed)
 }
 
 // The box that's responsible for the size of this one's contents. If they're squeezed, what
@@ -100,10 +110,11 @@ fn Side.blame_inside(self, at: Size, is_squeezed: Bool) -> Culprit {
   do_sizes_add = if is_squeezed { @is_one_line(at) } else { parent.runs_along(@axis) }
   var chosen = Culprit { box: at, is_translatable: false }, best_rank = (false, -1)
   for child in parent.children {
-    size = @needed(parent, child, is_squeezed)
+    is_child_squeezed = is_squeezed and @gives_way(parent, child)
+    size = @needed(child, is_child_squeezed)
     if (do_sizes_add, size) <= best_rank { continue }  // It can't win, so don't look inside it.
 
-    culprit = @blame(child, size)
+    culprit = @blame(child, is_child_squeezed)
     rank = (do_sizes_add and culprit.is_translatable, size)
     if rank > best_rank {
       chosen = culprit
@@ -114,15 +125,19 @@ fn Side.blame_inside(self, at: Size, is_squeezed: Bool) -> Culprit {
   chosen
 }
 
-fn Side.needed(self, parent: Node, child: Size, is_squeezed: Bool) -> Int {
-  demand = @demands[child]
-  if not is_squeezed { return demand.preferred }
-  if parent.runs_along(@axis) { return demand.smallest() }
-  measure.least_across(@nodes[child], demand, @axis)
+// Whether squeezing the parent squeezes this child too.
+fn Side.gives_way(self, parent: Node, child: Size) -> Bool {
+  node = @nodes[child]
+  if parent.runs_along(@axis) { node.shrink > 0 } else { node.sizing(@axis).stated is none }
+}
+
+fn Side.needed(self, at: Size, is_squeezed: Bool) -> Int {
+  if is_squeezed { @demands[at].minimum } else { @demands[at].preferred }
 }
 
 // False if the box would be this size even with nothing in it.
-fn Side.is_sized_by_contents(self, at: Size, size: Int) -> Bool {
+fn Side.is_sized_by_contents(self, at: Size, is_squeezed: Bool) -> Bool {
   sizing = @nodes[at].sizing(@axis)
-  size > max(sizing.minimum, sizing.padding()) and sizing.stated != size
+  @needed(at, is_squeezed) > max(sizing.minimum, sizing.padding())
+    and (is_squeezed or sizing.stated is none)
 }
