@@ -83,6 +83,12 @@ pub fn Background.start(edit self, version: Int, take sweep: Sweep) -> Int {
 pub fn Background.cancel(edit self, number: Int) {
   claim @follows(old self)
 
+  // Just that sweep is stopped.
+  claim every job in @jobs.items() { job.number != number }
+  claim every job in (old @jobs).items() {
+    job.number == number or any kept in @jobs.items() { identical(kept, job) }
+  }
+
   if not @jobs.any(job => job.number == number) {
     fail Refusal(:no_such_sweep, "sweep {number} isn't running on this connection")
   }

@@ -22,6 +22,17 @@ pub fn new() -> SharedState<Catalog> { shared_state.new(Catalog {}, Catalog.visi
 pub fn Catalog.put(edit self, name: Str, screen: Frozen<Screen>) -> Int {
   claim if succeeds { result == @last_number and result > old @last_number }
 
+  // That number names this screen, and no other screen is touched.
+  claim if succeeds {
+    @latest.get(name) is some(stored)
+      and stored.number == result
+      and identical(stored.screen, screen)
+  }
+
+  claim every other: Text {
+    other == name or identical(@latest.get(other), (old @latest).get(other))
+  }
+
   if @latest.size() >= max_screens and not @latest.has(name) {
     fail Refusal(:full, "the server already has {max_screens} screens")
   }
@@ -32,10 +43,19 @@ pub fn Catalog.put(edit self, name: Str, screen: Frozen<Screen>) -> Int {
 }
 
 pub fn Catalog.find(self, name: Str) -> Version {
+  claim if succeeds {
+    @latest.get(name) is some(stored) and identical(stored, result)
+  }
+
   @latest.get(name) else fail Refusal(:no_such_screen, "there's no screen {name}")
 }
 
 pub fn Catalog.delete(edit self, name: Str) {
+  claim if succeeds { not @latest.has(name) }
+  claim every other: Text {
+    other == name or identical(@latest.get(other), (old @latest).get(other))
+  }
+
   _ = @find(name)
   @latest.remove(name)
 }
