@@ -2,6 +2,9 @@
 
 ## Open questions about the spec
 - **Which box is "responsible" when several share a row that's too narrow?** An overflow names both the container and one box in it. That box is the largest one whose size comes from a label, followed down to that label. So a translated label is blamed ahead of a wider logo or group of icons of fixed size. Editions aren't compared, so it needn't be the label that grew most in translation.
+- **Should a box that's held at its maximum take the blame itself?** Today the blame goes on to a label inside it. In a paragraph that's capped at 400 pixels and may not shrink, that's the longest word, though shortening that word alone won't help.
+- **What should a client be told when memory runs out partway through its work?** Today its connection is reset with no reply, and its sweeps end. A 256 MB server that's full does that to the third client that's slow to read the largest preview. An empty one can do it when three clients each run 64 of the largest sweeps. Large previews could wait their turn instead, and sweeps could have a lower limit or a message that says they failed.
+- **Is a last request with no newline a request?** Today it's dropped with no reply when the client closes its sending side. So a file that's piped in without a final newline isn't stored.
 - **Should screens survive a restart?** The spec doesn't ask for it, and the designers' tool has the originals, so they're kept in memory only.
 - **Who may connect?** The spec has no accounts, so anyone who can reach the port may read, replace or delete any screen.
 - **Do columns and labels wrap?** Only rows do. A label is one measured rectangle, so text that may break is sent as a wrapping row of words.
@@ -27,4 +30,4 @@
 - All screens take their version numbers from one counter, which starts again when the server does.
 - A connection's sweeps take turns, and end with it. They still finish if the client closes only its sending side.
 - A client that stops reading pauses its own sweeps, and is disconnected after a minute.
-- When memory is short, uploads and new sweeps are refused as `full`, but previews and deletions still work. Up to 64 MB is kept free for them. A request that needs more than is left has its connection reset.
+- When memory is short, uploads and new sweeps are refused as `full`, but previews and deletions still work. Up to 64 MB is kept free for them. A request or a running sweep that needs more than is left has its connection reset.

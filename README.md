@@ -8,7 +8,7 @@ A TCP server that lays out nested boxes from left to right or from right to left
 Screens are kept in memory, and there's no sign-in, so listen only where you trust everyone. To limit the server's memory, set `STET_MEMORY`, as in `STET_MEMORY=1G`. The largest screens need 256M or more.
 
 ## An example
-Each message is one line of JSON. This stores a toolbar in English and Arabic, then previews and sweeps the Arabic:
+Each message is one line of JSON, and ends with a newline. This stores a toolbar in English and Arabic, then previews and sweeps the Arabic:
 
 ```bash
 exec 3<>/dev/tcp/127.0.0.1/7400
@@ -78,17 +78,18 @@ An overflow is anything that reaches into or past its `container`'s padding, on 
 - If children don't fit end to end, it's the largest one whose size comes from a label, however deep inside it, or the largest of all if there's none. That rule is followed down until it reaches a label, a box of fixed size or, for height, a row that has wrapped, which counts as a label.
 
 ## What's proved
-- **A screen that's accepted is the one that was sent:** the same boxes, with the same settings, in the same tree and order. That a valid screen is accepted is only tested.
+- **A screen that's accepted is the one that was sent:** the same boxes, with the same settings, in the same tree and order. It's filed under its name and its version's number, and storing or deleting it changes no other screen. That a valid screen is accepted is only tested.
 - **Every box keeps to the minimum and maximum that it was sent with,** on both axes and in both directions.
 - **No pixel is lost** along any row, any column, or any line of a wrapped row. The children never overlap, and fill the room inside the padding exactly, with just the gaps between. They leave some empty only if each one that may grow is at its maximum, and run past the end only if each is as small as it may get. Working out what a box prefers, and how much room its contents need, is only tested. So are where a row breaks, and how its lines share its height.
 - **Right-to-left is the exact mirror image** of left-to-right if two editions measure their labels alike, except that a box inside one that was sent with `never_mirror` keeps its place in its parent.
-- **A sweep keeps its version.** It begins with the screen whose version `started` names, every batch lays out that screen, and `done` names the same version. Each batch carries on from the last, whatever requests are answered in between.
-- **A finished sweep has missed nothing and invented nothing.** Its spans cover exactly the widths at which the layout has that overflow. Each is as long as it can be, has the worst `pixels`, and becomes one message. `done` comes only after the last width, and counts them. Finding the overflows at one width is only tested, and the proof assumes that it returns.
+- **A sweep keeps its version.** It begins with the screen whose version `started` names, every batch lays out that screen, and `done` names the same version. Each batch carries on from the last, whatever requests are answered in between. A cancel stops just the sweep that it names.
+- **A finished sweep has missed nothing and invented nothing.** Its spans cover exactly the widths at which the layout has that overflow. Each is as long as it can be, has the worst `pixels`, and becomes one message. `done` comes only after the last width, and counts them. Finding the overflows at one width, and the box responsible for each, is only tested, and the proof assumes that it returns.
 
 These start from a request that has been parsed, and end before a message is written as JSON. Arithmetic and indexes are checked at run time, and a failed check ends that connection.
 
 ## What's only tested
 - Rectangles, every overflow and its responsible box agree with a slow, separate model, on random screens.
+- On random screens, a fixed box isn't blamed for a row or a column where a shorter label would help. If every box may shrink, nor is a label that has room to spare.
 - Shares follow the weights, and one more pixel to share never costs a box a pixel.
 - A request gets the latest version, in the edition that it names, and a preview's reply has the rectangles and overflows that were worked out.
 - A sweep that isn't canceled finishes, and its messages are all written. It takes turns with its connection's requests, so neither holds up the other.
