@@ -8,11 +8,15 @@ import ./layout { Plan, Viewport }
 import ./overflow
 import ./protocol { Message, Request }
 import ./refusal { Refusal }
-import ./screen { Screen }
+import ./screen { Screen, as_written }
 import ./sweep { Sweep }
 
 pub fn run(request: Request, edit sweeps: Background) -> Message {
   claim sweeps.follows(old sweeps)
+  claim before Background.cancel(_, number) { request is :cancel(asked) and asked.sweep == number }
+  claim before catalog.Catalog.delete(_, name) {
+    request is :delete(asked) and asked.screen == name
+  }
 
   match request {
     :put(upload) => :stored(put(upload))
@@ -31,6 +35,16 @@ pub fn run(request: Request, edit sweeps: Background) -> Message {
 }
 
 fn put(upload: protocol.Put) -> protocol.ScreenVersion {
+  // What was sent is filed under the name that it was sent with, as the version that the reply
+  // names.
+  claim if succeeds {
+    last catalog.Catalog.put(_, name, filed) returned number
+      and name == upload.screen
+      and number == result.version
+      and filed.nodes.map(node => node.sent) == as_written(upload.root)
+      and identical(filed.editions, upload.editions)
+  }
+
   check_memory()
   checked = Frozen.of(Screen(upload.root, upload.editions))
   version = shared_state.change(Screens, (screens, _) => screens.put(upload.screen, checked))
