@@ -114,6 +114,33 @@ test "a sweep streams its spans, and says when it's done" {
   })
 }
 
+// A request to store "home" as a row with a paragraph of ten words, which is capped at 400 pixels.
+fn put_paragraph() -> Text {
+  words = List.filled_by(10, i => "\{\"id\":\"w{i}\",\"label\":\"w{i}\"}").join(",")
+  labels = List.filled_by(10, i => "\"w{i}\":\{\"width\":{60 + i},\"height\":40}").join(",")
+  `{"type":"put","screen":"home","root":{"id":"row","children":[`
+    + `{"id":"para","flow":"wrap","gap":4,"max_width":400,"children":[`
+    + words
+    + `]}]},"editions":{"en":{"direction":"ltr","labels":{`
+    + labels
+    + "}}}}"
+}
+
+// The replies to that request, and to a sweep from 320 to 500.
+const paragraph_replies: List<Text> = [
+  `{"type":"stored","screen":"home","version":1}`,
+  `{"type":"started","sweep":1,"version":1}`,
+  `{"type":"span","sweep":1,"from":320,"to":399,"box":"para","container":"row",`
+    + `"axis":"horizontal","pixels":80}`,
+  `{"type":"done","sweep":1,"version":1,"spans":1}`,
+]
+
+test "a sweep names a paragraph that its maximum holds back" {
+  with_server(() => {
+    expect send("a", [put_paragraph(), sweep_home(320, 500)]) == paragraph_replies
+  })
+}
+
 test "a sweep can be given the screen's height" {
   with_server(() => {
     lines = send("a", [put_home(60), sweep_home(200, 300).replace("}", `,"height":15}`)])

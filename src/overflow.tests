@@ -99,3 +99,59 @@ test "a root that's larger than the screen overflows it" {
   expect reports(Element { id: "page", min_width: 320, height: 50 }, 300, 40)
     == ["page in the screen: 20 horizontal", "page in the screen: 10 vertical"]
 }
+
+// The words are 60, 61, 62 and so on wide.
+fn paragraph(word_count: Size = 10) -> Element {
+  words = List.filled_by(word_count, i => label("w{i}", 60 + i, 40))
+  Element { id: "para", flow: :wrap, gap: 4, max_width: 400, children: words }
+}
+
+test "a paragraph that its maximum holds back is blamed, and not its longest word" {
+  expect reports(row("row", [paragraph()]), 320) == ["para in row: 80 horizontal"]
+}
+
+test "a box whose contents ask for exactly its maximum isn't held" {
+  exact = Element { ..paragraph(5), max_width: 326 }
+  expect reports(row("row", [exact]), 320) == ["w4 in row: 6 horizontal"]
+  expect reports(row("row", [Element { ..exact, max_width: 325 }]), 320)
+    == ["para in row: 5 horizontal"]
+}
+
+test "padding counts toward what holds a box" {
+  padded = Element { ..paragraph(5), max_width: 326, padding: Padding { end: 1 } }
+  expect reports(row("row", [padded]), 320) == ["para in row: 6 horizontal"]
+}
+
+test "a squeezed box is held only by the least that its contents need" {
+  para = Element { ..paragraph(), shrink: 1 }
+  expect reports(row("row", [para]), 320).is_empty()
+  expect reports(row("row", [para]), 50) == ["w9 in row: 19 horizontal"]
+
+  card = Element { ..row("card", [label("t", 250, 40)]), shrink: 1, max_width: 200 }
+  expect reports(row("row", [card]), 150)
+    == ["card in row: 50 horizontal", "t in card: 50 horizontal"]
+}
+
+test "a held box with a label in it is blamed ahead of a wider logo" {
+  children = [Element { id: "logo", width: 500 }, row("card", [paragraph()]), label("more", 40, 40)]
+  expect reports(row("row", children), 900) == ["para in row: 40 horizontal"]
+}
+
+test "a held box of fixed icons is blamed only if there's no label" {
+  icons = [Element { id: "play", width: 60 }, Element { id: "next", width: 60 }]
+  player = Element { id: "player", flow: :wrap, max_width: 100, children: icons }
+  expect reports(row("bar", [player, label("title", 30)]), 90) == ["title in bar: 40 horizontal"]
+  expect reports(row("bar", [player]), 90) == ["player in bar: 10 horizontal"]
+}
+
+test "a box can be held in height, and its own overflow still names a label" {
+  items = [label("a", 10, 40), label("b", 10, 40), label("c", 10, 40)]
+  page = column("page", [Element { ..column("list", items), max_height: 100 }])
+  expect reports(page, 320, 80) == ["list in page: 20 vertical", "a in list: 20 vertical"]
+}
+
+test "a box that's held in width passes on the blame for its height" {
+  card = Element { ..column("card", [label("t", 250, 40)]), max_width: 200 }
+  expect reports(column("page", [card]), 320, 30)
+    == ["t in t: 50 horizontal", "t in page: 10 vertical"]
+}
