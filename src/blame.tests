@@ -1,6 +1,6 @@
-// Checks blame by experiment: these tests resize a label and see what that does to the overflow.
-// Unlike the model, they know nothing of the rules that choose a box.
-import ./design { Element, Flow }
+// Checks blame by experiment: these tests resize a label or lift a maximum, and see what that does.
+// Unlike the model, they know nothing of the rules that choose among siblings.
+import ./design { Element, Flow, Pixels }
 import ./layout { Viewport }
 import ./overflow
 import ./samples { label, plan_of, random_tree }
@@ -11,14 +11,14 @@ fn no_room(axis: Axis) -> Viewport {
   if axis is :horizontal { Viewport { width: 0 } } else { Viewport { width: 60, height: 0 } }
 }
 
+fn end_to_end(take children: List<Element>, axis: Axis) -> Element {
+  flow: Flow = if axis is :horizontal { :row } else { :column }
+  Element { id: "root", flow, children }
+}
+
 // Rows or columns of random trees. There are several, since few of them are hard to blame.
 fn crowded_screens(seed: u64, axis: Axis) -> List<Element> {
-  flow: Flow = if axis is :horizontal { :row } else { :column }
-  List.filled_by(10, i => Element {
-    id: "root",
-    flow,
-    children: random_tree(seed *% 10 +% u64(i)).children,
-  })
+  List.filled_by(10, i => end_to_end(random_tree(seed *% 10 +% u64(i)).children, axis))
 }
 
 fn resized(box: Element, id: Str, axis: Axis, pixels: Int) -> Element {
@@ -86,5 +86,97 @@ test "a label with room to spare is never blamed" (seed: u64, axis: Axis) {
     before = excesses(root, axis)
     after = excesses(resized(root, blamed.id, axis, 1), axis)
     expect any at in 0..before.size { after[at] > before[at] }
+  }
+}
+
+// The boxes from this one down to the one with this id. It's empty if there's no such box.
+fn path_to(box: Element, id: Str) -> List<Element> {
+  if box.id == id { return [box] }
+  below = box.children.flat_map(child => path_to(child, id))
+  if below.is_empty() { [] } else { [box] + below }
+}
+
+fn without_maximum(box: Element, id: Str, axis: Axis) -> Element {
+  if box.id != id {
+    return Element { ..box, children: box.children.map(child => without_maximum(child, id, axis)) }
+  }
+
+  match axis {
+    :horizontal => Element { ..box, max_width: none }
+    :vertical => Element { ..box, max_height: none }
+  }
+}
+
+// If lifting a maximum makes the overflow worse, that maximum was setting the size, and a small
+// change to what's inside it wouldn't show.
+test "blame never goes past a maximum that decides the overflow" (seed: u64, axis: Axis) {
+  set_time_limit(120s)
+  for root in crowded_screens(seed, axis) {
+    blamed = blamed_box(root, axis) else continue
+    excess = excesses(root, axis)[0]
+    for box in path_to(root, blamed.id) {
+      if box.id == blamed.id { continue }
+      expect excesses(without_maximum(root, box.id, axis), axis)[0] == excess
+    }
+  }
+}
+
+// Whether a box that's `width` wide on its screen would outgrow its maximum, if it were by itself
+// and had no size or limits on this axis.
+fn outgrows_maximum(box: Element, width: Pixels, axis: Axis, is_squeezed: Bool) -> Bool {
+  maximum = (if axis is :horizontal { box.max_width } else { box.max_height }) else return false
+  freed = Element {
+    ..box,
+    width: if axis is :horizontal { none } else { width },
+    min_width: 0,
+    max_width: none,
+    height: none,
+    min_height: 0,
+    max_height: none,
+    shrink: if is_squeezed { 1 } else { 0 },
+  }
+
+  drawn = plan_of(end_to_end([freed], axis)).rectangles(no_room(axis))[1]
+  (if axis is :horizontal { drawn.width } else { drawn.height }) > maximum
+}
+
+// The ids of the held boxes on the way down from an overflow's container to the box that it names.
+fn held_on_the_way(
+  root: Element,
+  viewport: Viewport,
+  container: Str,
+  blamed: Str,
+  axis: Axis,
+) -> List<Text> {
+  widths = Map.of(plan_of(root).rectangles(viewport), drawn => (drawn.id, drawn.width))
+  path = path_to(root, blamed)[path_to(root, container).size - 1..]
+  var held = List<Text>(), is_squeezed = true
+  for i in 1..path.size {
+    box = path[i]
+    is_along = (path[i - 1].flow is :column) == (axis is :vertical)
+    stated = if axis is :horizontal { box.width } else { box.height }
+    is_squeezed = is_squeezed and if is_along { box.shrink > 0 } else { stated is none }
+    if outgrows_maximum(box, widths[box.id], axis, is_squeezed) { held.push(box.id) }
+  }
+
+  held
+}
+
+test "no overflow names a box inside a held one, unless its container is in there too" (
+  seed: u64,
+  width: u8,
+  height: u8?,
+) {
+  set_time_limit(120s)
+  viewport = Viewport { width, height: height.map(n => Pixels(n)) }
+  for i in 0..10 {
+    root = random_tree(seed *% 10 +% u64(i))
+    plan = plan_of(root)
+    for found in overflow.find(plan, viewport) {
+      container = plan.screen.nodes[found.fault.container else 0].id
+      blamed = plan.screen.nodes[found.fault.box].id
+      held = held_on_the_way(root, viewport, container, blamed, found.fault.axis)
+      expect held.all(id => id == blamed)
+    }
   }
 }
