@@ -2,7 +2,6 @@
 
 ## Open questions about the spec
 - **Which box is "responsible" when several share a row that's too narrow?** An overflow names both the container and one box in it. That box is the largest one whose size comes from a label, followed down to that label. So a translated label is blamed ahead of a wider logo or group of icons of fixed size. Editions aren't compared, so it needn't be the label that grew most in translation.
-- **Should a box that's held at its maximum take the blame itself?** Today the blame goes on to a label inside it. In a paragraph that's capped at 400 pixels and may not shrink, that's the longest word, though shortening that word alone won't help.
 - **What should a client be told when memory runs out partway through its work?** Today its connection is reset with no reply, and its sweeps end. A 256 MB server that's full does that to the third client that's slow to read the largest preview. An empty one can do it when three clients each run 64 of the largest sweeps. Large previews could wait their turn instead, and sweeps could have a lower limit or a message that says they failed.
 - **Is a last request with no newline a request?** Today it's dropped with no reply when the client closes its sending side. So a file that's piped in without a final newline isn't stored.
 - **Should screens survive a restart?** The spec doesn't ask for it, and the designers' tool has the originals, so they're kept in memory only.
@@ -16,6 +15,7 @@
 4. A sweep reports on the version of the screen that it began with, whatever is uploaded or deleted meanwhile.
 5. A sweep misses nothing and invents nothing: its spans cover exactly the widths at which a preview shows that overflow.
 6. A preview never waits for a sweep to finish, and a stream of requests never stops a sweep.
+7. An overflow never names a box inside one that's held on its axis, unless its container is that held box or lies inside it.
 
 ## Other rules
 - When equal boxes can't share evenly, the earlier ones grow or shrink by the odd pixels. Centering leaves the odd pixel after the box.
@@ -24,6 +24,7 @@
 - A marked box's own padding isn't mirrored, and a mark inside another mark changes nothing.
 - A row or column that doesn't fit end to end has one overflow. Otherwise, each child that sticks out has its own.
 - Blame compares the least that each child needs if their parent is squeezed, and what each prefers if it isn't. A box that may shrink counts as squeezed even if its contents let it give nothing, and its stated size doesn't make it fixed. Where children are side by side, or each on its own line, the largest is blamed even if it's fixed.
+- A box with a stated size can be held if it's squeezed, though that size is below its maximum. A held box goes ahead of a wider fixed sibling only if the blame would otherwise have gone on to a label or a wrapped row inside it.
 - Of equally large boxes, the first is blamed. If the blame moves to another box as the width changes, a new span begins.
 - A box with no label or children never overflows, even if it's smaller than its padding.
 - An unknown field is refused, and so is a size outside the box's own limits. A blank line isn't JSON.

@@ -76,6 +76,7 @@ An overflow is anything that reaches into or past its `container`'s padding, on 
 - A box that's too small for its own label, or its own wrapped lines, is responsible itself.
 - So is a child whose stated size or minimum makes it stick out across its parent.
 - If children don't fit end to end, it's the largest one whose size comes from a label, however deep inside it, or the largest of all if there's none. That rule is followed down until it reaches a label, a box of fixed size or, for height, a row that has wrapped, which counts as a label.
+- On its way down, the blame also stops at a box that's *held*, such as a paragraph that's capped at a `max_width`. A box is held on an axis if its contents and padding ask for more than its maximum: by the least that they need if it's squeezed, and by what they prefer if it isn't. Being held doesn't change which sibling is chosen, and a container's own maximum doesn't affect the blame for its own overflow.
 
 ## What's proved
 - **A screen that's accepted is the one that was sent:** the same boxes, with the same settings, in the same tree and order. It's filed under its name and its version's number, and storing or deleting it changes no other screen. That a valid screen is accepted is only tested.
@@ -89,7 +90,8 @@ These start from a request that has been parsed, and end before a message is wri
 
 ## What's only tested
 - Rectangles, every overflow and its responsible box agree with a slow, separate model, on random screens.
-- On random screens, a fixed box isn't blamed for a row or a column where a shorter label would help. If every box may shrink, nor is a label that has room to spare.
+- On random screens, a fixed box isn't blamed for a row or a column where a shorter label would help, though a held box with a label inside may be. If every box may shrink, a label that has room to spare isn't blamed.
+- On random screens, no overflow names a box inside a held one, unless its container is that held box or lies inside it.
 - Shares follow the weights, and one more pixel to share never costs a box a pixel.
 - A request gets the latest version, in the edition that it names, and a preview's reply has the rectangles and overflows that were worked out.
 - A sweep that isn't canceled finishes, and its messages are all written. It takes turns with its connection's requests, so neither holds up the other.

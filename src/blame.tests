@@ -49,19 +49,31 @@ fn excesses(root: Element, axis: Axis) -> List<Int> {
 }
 
 // The box that's blamed for the root's overflow, if it has one.
-fn blamed_box(root: Element, axis: Axis) -> screen.Node? {
+fn blamed_box(root: Element, axis: Axis) -> Element? {
   plan = plan_of(root)
   overflows = overflow.find(plan, no_room(axis))
   found = try overflows.first_where(each => each.fault.axis == axis and each.fault.container == 0)
-  plan.screen.nodes[found.fault.box]
+  path_to(root, plan.screen.nodes[found.fault.box].id).last()
+}
+
+// Whether this is a label, or a row whose height may come from wrapping.
+fn is_text(box: Element, axis: Axis) -> Bool {
+  box.label is not none or (axis is :vertical and box.flow is :wrap and box.children.size > 1)
+}
+
+fn has_text(box: Element, axis: Axis) -> Bool {
+  is_text(box, axis) or box.children.any(child => has_text(child, axis))
 }
 
 test "a fixed box is never blamed if a shorter label would help" (seed: u64, axis: Axis) {
   set_time_limit(120s)
   for root in crowded_screens(seed, axis) {
     blamed = blamed_box(root, axis) else continue
-    may_have_wrapped = axis is :vertical and blamed.flow is :wrap and blamed.children.size > 1
-    if blamed.label is not none or may_have_wrapped { continue }
+    if is_text(blamed, axis) { continue }
+
+    // A held box stands in for the text inside it.
+    is_held = held_on_the_way(root, no_room(axis), root.id, blamed.id, axis).has(blamed.id)
+    if is_held and has_text(blamed, axis) { continue }
 
     excess = excesses(root, axis)[0]
     for node in plan_of(root).screen.nodes {
@@ -79,8 +91,12 @@ test "a label with room to spare is never blamed" (seed: u64, axis: Axis) {
   set_time_limit(120s)
   for root in crowded_screens(seed, axis).map(all_shrinking) {
     blamed = blamed_box(root, axis) else continue
-    sizing = blamed.sizing(axis)
-    may_be_fixed = sizing.stated is not none or sizing.minimum > 0
+    (stated, minimum) = match axis {
+      :horizontal => (blamed.width, blamed.min_width)
+      :vertical => (blamed.height, blamed.min_height)
+    }
+
+    may_be_fixed = stated is not none or minimum > 0
     if blamed.label is none or may_be_fixed { continue }
 
     before = excesses(root, axis)

@@ -1,7 +1,7 @@
 // Works out what each box asks for on one axis, from the labels up to the root.
 import ./design { LabelSize, Pixels }
-import ./flex { Demand }
-import ./screen { Axis, Node }
+import ./flex { Demand, Held }
+import ./screen { Axis, Node, Sizing }
 import ./wrapping { WrappedRows }
 
 // The room that a box's contents would like, and the least that they fit in.
@@ -66,7 +66,21 @@ fn demand(node: Node, axis: Axis, contents: Contents) -> Demand {
   sizing = node.sizing(axis)
   preferred = sizing.resolve(contents.preferred + sizing.padding())
   minimum = max(sizing.minimum, min(contents.least + sizing.padding(), preferred))
-  Demand { minimum, preferred, maximum: sizing.maximum, grow: node.grow, shrink: node.shrink }
+  Demand {
+    minimum,
+    preferred,
+    maximum: sizing.maximum,
+    grow: node.grow,
+    shrink: node.shrink,
+    held: when_held(sizing, contents),
+  }
+}
+
+fn when_held(sizing: Sizing, contents: Contents) -> Held {
+  maximum = sizing.maximum else return :not_at_all
+  room = maximum - sizing.padding()
+  if contents.least > room { return :even_if_squeezed }
+  if contents.preferred > room { :unless_squeezed } else { :not_at_all }
 }
 
 // The lines of a wrapped row share its height equally, as far as their boxes allow.

@@ -178,17 +178,29 @@ fn Want.size(self, is_squeezed: Bool) -> Int {
   if is_squeezed { @least } else { @preferred }
 }
 
-// `is_text` says that the box is blamed for its label or its wrapped lines.
+// Whether the box would want more than its maximum, if only its contents and padding had a say.
+fn is_held(box: Element, is_width: Bool, width: Int, is_squeezed: Bool) -> Bool {
+  unlimited = if is_width {
+    Element { ..box, width: none, max_width: none }
+  } else {
+    Element { ..box, height: none, max_height: none }
+  }
+
+  wanted(unlimited, is_width, width).size(is_squeezed) > limits(box, is_width).1
+}
+
+// `is_text` says that the blame is for a label or for wrapped lines, which may be in a held box.
 data Blamed { id: Text, is_text: Bool }
 
-// The box that makes this one as large as it is, which is itself if emptying it would change
-// nothing.
+// The box that makes this one as large as it is, which is itself if it's held, or if emptying it
+// would change nothing.
 fn culprit(box: Element, is_width: Bool, width: Int, is_squeezed: Bool) -> Blamed {
   if wanted(box, is_width, width).size(is_squeezed) == want(box, is_width, 0, 0).size(is_squeezed) {
     return Blamed { id: box.id, is_text: false }
   }
 
-  culprit_inside(box, is_width, width, is_squeezed)
+  Blamed { id, is_text } = culprit_inside(box, is_width, width, is_squeezed)
+  Blamed { id: if is_held(box, is_width, width, is_squeezed) { box.id } else { id }, is_text }
 }
 
 fn culprit_inside(box: Element, is_width: Bool, width: Int, is_squeezed: Bool) -> Blamed {

@@ -83,7 +83,8 @@ fn Side.is_one_line(self, at: Size) -> Bool {
   @nodes[at].runs_along(@axis) and @nodes[at].flow is not :wrap
 }
 
-// A translation can change the size of a label, and the height of a row that has wrapped.
+// A translation can change the size of a label, and the height of a row that has wrapped. A held
+// box is translatable if the box that it stands in for is.
 data Culprit { box: Size, is_translatable: Bool }
 
 // The box that's responsible for this one's size: its least if it's squeezed, or else its
@@ -94,7 +95,10 @@ fn Side.blame(self, at: Size, is_squeezed: Bool) -> Culprit {
   }
 
   // allow(may-not-terminate): each round goes down one level of a tree whose depth is limited.
-  @blame_inside(at, is_squeezed)
+  inside = @blame_inside(at, is_squeezed)
+
+  // A held box takes the blame itself, but what's in it still decides its rank among its siblings.
+  if @is_held(at, is_squeezed) { Culprit { ..inside, box: at } } else { inside }
 }
 
 // The box that's responsible for the size of this one's contents. If they're squeezed, what
@@ -133,6 +137,14 @@ fn Side.gives_way(self, parent: Node, child: Size) -> Bool {
 
 fn Side.needed(self, at: Size, is_squeezed: Bool) -> Int {
   if is_squeezed { @demands[at].minimum } else { @demands[at].preferred }
+}
+
+fn Side.is_held(self, at: Size, is_squeezed: Bool) -> Bool {
+  match @demands[at].held {
+    :not_at_all => false
+    :unless_squeezed => not is_squeezed
+    :even_if_squeezed => true
+  }
 }
 
 // False if the box would be this size even with nothing in it.
