@@ -1,5 +1,6 @@
 // These tests run the real main on a simulated network and clock.
 import json
+import net
 import runtime
 import tasks
 import server/scenarios { checkpoint, send_sigterm, wait, write_bytes }
@@ -413,6 +414,74 @@ test "a line that isn't JSON closes the connection" {
     reply = write_bytes("a", "hello\n{put_home(60)}\n", 1s)
     expect json.parse(reply.bytes()).at("code").text() == "not_json"
     expect reply.is_closed()
+  })
+}
+
+// Sends this text on a new connection, closes its sending side, and returns all that comes back.
+fn pipe(text: Str) -> List<Text> {
+  socket = net.connect("127.0.0.1", scenarios.port)
+  socket.add(text.bytes)
+  _ = Net.shutdown(socket)
+  var received = List<u8>()
+  while socket.next() is some(bytes) { received.extend(bytes) }
+  lines_of(received.utf8_lossy())
+}
+
+const list_screens = `{"type":"list"}`
+const no_screens = `{"type":"screens","screens":[]}`
+
+test "a last upload needs no newline" {
+  with_server(() => {
+    expect pipe(put_paragraph()) == paragraph_replies[..1]
+    expect send("b", [list_screens])
+      == [`{"type":"screens","screens":[{"screen":"home","version":1}]}`]
+  })
+}
+
+test "a last sweep needs no newline, and runs until it's done" {
+  with_server(() => {
+    expect pipe("{put_paragraph()}\n{sweep_home(320, 500)}") == paragraph_replies
+  })
+}
+
+test "a last request that's cut short is refused" {
+  with_server(() => {
+    put = put_paragraph()
+    expect pipe(put[..put.size - 1]).map(line => json.parse(line).at("code").text()) == ["not_json"]
+    expect send("b", [list_screens]) == [no_screens]
+  })
+}
+
+test "nothing after the last newline gets no reply" {
+  with_server(() => {
+    expect pipe("{list_screens}\n") == [no_screens]
+    expect pipe("").is_empty()
+  })
+}
+
+test "an idle client's unfinished line isn't carried out" {
+  with_server(() => {
+    expect write_bytes("a", put_home(60), 1s).bytes().is_empty()
+    wait(61s)
+    expect write_bytes("a", "", 1s).bytes().utf8_lossy()
+      == `{"type":"goodbye","reason":"idle"}` + "\n"
+    expect send("b", [list_screens]) == [no_screens]
+  })
+}
+
+test "a shutdown doesn't carry out an unfinished line" {
+  with_server(() => {
+    expect write_bytes("a", put_home(60), 1s).bytes().is_empty()
+    send_sigterm()
+    expect send("a", []) == [`{"type":"goodbye","reason":"shutting_down"}`]
+  })
+}
+
+// The listener reports a browser as a client that has closed, with its bytes still unread.
+test "what a web page posts isn't a last request" {
+  with_server(() => {
+    expect pipe("POST / HTTP/1.1\r\nHost: a\r\n\r\n{put_home(60)}").is_empty()
+    expect send("b", [list_screens]) == [no_screens]
   })
 }
 
