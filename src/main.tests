@@ -3,7 +3,7 @@ import json
 import net
 import runtime
 import tasks
-import server/scenarios { checkpoint, send_sigterm, wait, write_bytes }
+import server/scenarios { checkpoint, kill, send_sigterm, start, wait, write_bytes }
 
 with scenarios
 
@@ -456,6 +456,39 @@ test "nothing after the last newline gets no reply" {
   with_server(() => {
     expect pipe("{list_screens}\n") == [no_screens]
     expect pipe("").is_empty()
+  })
+}
+
+// What a client's last line may have been through.
+type Damage = intact | cut(u8) | blanked | carriage_return | suffix(Text)
+
+fn damaged(request: Str, damage: Damage) -> Text {
+  match damage {
+    :intact => request
+    :cut(at) => request[..1 + Int(at) % request.size]
+    :blanked => " "
+    :carriage_return => request + "\r"
+    :suffix(text) => request + text.replace("\n", "")
+  }
+}
+
+test "a client that closes gets the same replies with or without a last newline" (
+  is_sweeping: Bool,
+  earlier: Errand?,
+  last: Errand,
+  damage: Damage,
+) {
+  set_time_limit(120s)
+  var requests: List<Text> = [put_home(60)]
+  if is_sweeping { requests.push(sweep_home(90, 14_000)) }
+  if earlier is some(errand) { requests.push(request_for(errand)) }
+  requests.push(damaged(request_for(last), damage))
+
+  with_server(() => {
+    with_newline = pipe(requests.join("\n") + "\n") + pipe("{list_screens}\n")
+    kill()
+    start([])
+    expect pipe(requests.join("\n")) + pipe("{list_screens}\n") == with_newline
   })
 }
 

@@ -118,6 +118,29 @@ fn check_half_closed_client(port: net.Port) {
   }
 }
 
+// Sends a last line with no newline.
+fn Client.finish_with(self, request: Str) {
+  @socket.add(request.bytes)
+  _ = Net.shutdown(@socket)
+}
+
+fn check_last_lines(port: net.Port) {
+  largest = put(largest_row(), 1).pad_end(4 << 20)
+  for (ending, expected) in [("", `"stored"`), ("\r", `"stored"`), (" ", `"line_too_long"`)] {
+    var client = Client(port)
+    client.finish_with(largest + ending)
+    _ = client.wait_for(expected)
+  }
+
+  // The first sweep would take minutes, so the last line arrives in the middle of it.
+  var client = Client(port)
+  client.ask(sweep(0, 100_000), `"started"`)
+  client.finish_with(sweep(9900, 10_100))
+  for expected in [`"started","sweep":2,`, `"from":9900,"to":9998,`, `"done","sweep":2,`] {
+    _ = client.wait_for(expected)
+  }
+}
+
 // Stores copies of a screen under new names until one is refused, and returns their names.
 fn Client.fill_memory(edit self, prefix: Str, root: Str) -> List<Text> {
   var names = List<Text>()
@@ -179,6 +202,7 @@ fn main() {
   check_limits(port)
   check_requests_during_a_sweep(port)
   check_half_closed_client(port)
+  check_last_lines(port)
 
   // A shutdown doesn't wait for sweeps, and says why they stopped.
   var sweepers = [Client(port), Client(port)]
