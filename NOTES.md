@@ -3,7 +3,6 @@
 ## Open questions about the spec
 - **Which box is "responsible" when several share a row that's too narrow?** An overflow names both the container and one box in it. That box is the largest one whose size comes from a label, followed down to that label. So a translated label is blamed ahead of a wider logo or group of icons of fixed size. Editions aren't compared, so it needn't be the label that grew most in translation.
 - **What should a client be told when memory runs out partway through its work?** Today its connection is reset with no reply, and its sweeps end. A 256 MB server that's full does that to the third client that's slow to read the largest preview. An empty one can do it when three clients each run 64 of the largest sweeps. Large previews could wait their turn instead, and sweeps could have a lower limit or a message that says they failed.
-- **Is a last request with no newline a request?** Today it's dropped with no reply when the client closes its sending side. So a file that's piped in without a final newline isn't stored.
 - **Should screens survive a restart?** The spec doesn't ask for it, and the designers' tool has the originals, so they're kept in memory only.
 - **Who may connect?** The spec has no accounts, so anyone who can reach the port may read, replace or delete any screen.
 - **Do columns and labels wrap?** Only rows do. A label is one measured rectangle, so text that may break is sent as a wrapping row of words.
@@ -16,6 +15,7 @@
 5. A sweep misses nothing and invents nothing: its spans cover exactly the widths at which a preview shows that overflow.
 6. A preview never waits for a sweep to finish, and a stream of requests never stops a sweep.
 7. An overflow never names a box inside one that's held on its axis, unless its container is that held box or lies inside it.
+8. A client that closes its sending side gets the same replies with or without a final newline after its last request.
 
 ## Other rules
 - When equal boxes can't share evenly, the earlier ones grow or shrink by the odd pixels. Centering leaves the odd pixel after the box.
@@ -30,5 +30,7 @@
 - An unknown field is refused, and so is a size outside the box's own limits. A blank line isn't JSON.
 - All screens take their version numbers from one counter, which starts again when the server does.
 - A connection's sweeps take turns, and end with it. They still finish if the client closes only its sending side.
+- A last line with no newline is carried out when the close arrives, so running sweeps may get further before it than they would have. It's dropped if the connection is reset.
+- A connection that begins as HTTP or TLS is closed with no reply. If it sends only an HTTP request line with no line ending, that gets `not_json`.
 - A client that stops reading pauses its own sweeps, and is disconnected after a minute.
 - When memory is short, uploads and new sweeps are refused as `full`, but previews and deletions still work. Up to 64 MB is kept free for them. A request or a running sweep that needs more than is left has its connection reset.

@@ -29,7 +29,7 @@ head -n 5 <&3
 So from 320 to 347 pixels, the title makes the bar overflow, by up to 28.
 
 ## The protocol
-Each request gets one reply, in order.
+Each request gets one reply, in order. When a client closes its sending side, any bytes after its last newline are one more request, so a file can be piped in without a final newline. An unfinished line isn't carried out if it's the server that ends the connection.
 
 | Request | Fields | Reply |
 |-|-|-|
@@ -95,6 +95,7 @@ These start from a request that has been parsed, and end before a message is wri
 - Shares follow the weights, and one more pixel to share never costs a box a pixel.
 - A request gets the latest version, in the edition that it names, and a preview's reply has the rectangles and overflows that were worked out.
 - A sweep that isn't canceled finishes, and its messages are all written. It takes turns with its connection's requests, so neither holds up the other.
+- A client that closes its sending side gets the same replies with or without a final newline.
 - The rest of the protocol, including uploads, deletions and cancels in the middle of a sweep, several clients at once, a client that stops reading, and the largest screens.
 - The refusals when memory is short, both simulated and on a real server that's limited to 256 MB.
 

@@ -55,7 +55,7 @@ fn serve_requests(edit connection: listener.Connection, edit sweeps: Background)
       } else {
         connection.idle_timeout = options.idle_timeout
         connection.mark_idle()  // A shutdown doesn't wait for a connection between requests.
-        line = connection.read_line(max_line_size)
+        line = connection.read_line(max_line_size) catch :closed { last_line(edit connection) }
         answer(edit connection, edit sweeps, line)
       }
     } catch WrongProtocol(_) {
@@ -96,12 +96,30 @@ fn answer_until_batch_ends(
 
   loop {
     connection.mark_idle()
-    line = connection.read_line_or(max_line_size, wake, () => BatchEnded.is_raised()) else return
+    arrived = connection.read_line_or(
+      max_line_size,
+      wake,
+      () => BatchEnded.is_raised(),
+    ) catch :closed {
+      last_line(edit connection)
+    }
+
+    line = arrived else return
     answer(edit connection, edit sweeps, line)
 
     // A line that has arrived is read even after the batch ends, and there may always be another.
     if BatchEnded.is_raised() { return }
   }
+}
+
+// Reads what a client that has closed its sending side sent after its last newline, as if a newline
+// had followed it. This fails with :closed if there's nothing. So it does if the listener has shut
+// out a web browser, whose bytes `buffered` would still show.
+fn last_line(edit connection: listener.Connection) -> List<u8> {
+  var line = connection.read_some(max(connection.buffered_size(), 1))
+  if line.ends_with("\r") { _ = line.pop() }
+  if line.size > max_line_size { fail listener.EndReason.too_long }
+  line
 }
 
 fn answer(edit connection: listener.Connection, edit sweeps: Background, line: [u8]) {
