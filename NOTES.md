@@ -1,11 +1,7 @@
 # Notes
 
 ## Open questions about the spec
-- **Which box is "responsible" when several share a row that's too narrow?** An overflow names both the container and one box in it. That box is the largest one whose size comes from a label, followed down to that label. So a translated label is blamed ahead of a wider logo or group of icons of fixed size. Editions aren't compared, so it needn't be the label that grew most in translation.
-- **What should a client be told when memory runs out partway through its work?** Today its connection is reset with no reply, and its sweeps end. A 256 MB server that's full does that to the third client that's slow to read the largest preview. An empty one can do it when three clients each run 64 of the largest sweeps. Large previews could wait their turn instead, and sweeps could have a lower limit or a message that says they failed.
-- **Should screens survive a restart?** The spec doesn't ask for it, and the designers' tool has the originals, so they're kept in memory only.
-- **Who may connect?** The spec has no accounts, so anyone who can reach the port may read, replace or delete any screen.
-- **Do columns and labels wrap?** Only rows do. A label is one measured rectangle, so text that may break is sent as a wrapping row of words.
+None.
 
 ## Rules that must always hold
 1. No pixel is lost or invented: flexible boxes fill their row or column exactly, whenever their limits allow it.
@@ -18,11 +14,13 @@
 8. A client that closes its sending side gets the same replies with or without a final newline after its last request.
 
 ## Other rules
+- Only rows wrap. A label is one measured rectangle, so text that may break is sent as a wrapping row of words.
 - When equal boxes can't share evenly, the earlier ones grow or shrink by the odd pixels. Centering leaves the odd pixel after the box.
 - Shrinking goes by weight alone, and isn't scaled by size as it is in CSS.
 - What doesn't fit runs past the end of its container, however it's justified or aligned. In a right-to-left edition that can make `x` negative.
 - A marked box's own padding isn't mirrored, and a mark inside another mark changes nothing.
 - A row or column that doesn't fit end to end has one overflow. Otherwise, each child that sticks out has its own.
+- Editions aren't compared, so the label that's blamed needn't be the one that grew most in translation.
 - Blame compares the least that each child needs if their parent is squeezed, and what each prefers if it isn't. A box that may shrink counts as squeezed even if its contents let it give nothing, and its stated size doesn't make it fixed. Where children are side by side, or each on its own line, the largest is blamed even if it's fixed.
 - A box with a stated size can be held if it's squeezed, though that size is below its maximum. A held box goes ahead of a wider fixed sibling only if the blame would otherwise have gone on to a label or a wrapped row inside it.
 - Of equally large boxes, the first is blamed. If the blame moves to another box as the width changes, a new span begins.
@@ -33,4 +31,4 @@
 - A last line with no newline is carried out when the close arrives, so running sweeps may get further before it than they would have. It's dropped if the connection is reset.
 - A connection that begins as HTTP or TLS is closed with no reply. If it sends only an HTTP request line with no line ending, that gets `not_json`.
 - A client that stops reading pauses its own sweeps, and is disconnected after a minute.
-- When memory is short, uploads and new sweeps are refused as `full`, but previews and deletions still work. Up to 64 MB is kept free for them. A request or a running sweep that needs more than is left has its connection reset.
+- When memory is short, uploads and new sweeps are refused as `full`, but previews and deletions still work. Up to 64 MB is kept free for them.

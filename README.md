@@ -5,7 +5,7 @@ A TCP server that lays out nested boxes from left to right or from right to left
     stet build
     tmp/main --listen 127.0.0.1:7400
 
-Screens are kept in memory, and there's no sign-in, so listen only where you trust everyone. To limit the server's memory, set `STET_MEMORY`, as in `STET_MEMORY=1G`. The largest screens need 256M or more.
+Screens are kept only in memory, and there's no sign-in, so listen only where you trust everyone. To limit the server's memory, set `STET_MEMORY`, as in `STET_MEMORY=1G`. The largest screens need 256M or more. A connection that needs more memory than is left may be reset. The client can then connect again, and repeat any request that had no reply and any sweep that had no `done`.
 
 ## An example
 Each message is one line of JSON, and ends with a newline. This stores a toolbar in English and Arabic, then previews and sweeps the Arabic:
