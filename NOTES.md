@@ -8,13 +8,21 @@ None.
 2. No box is ever smaller than its minimum, or larger than its maximum.
 3. With the same labels, right-to-left is the exact mirror image of left-to-right, except inside marked boxes, where nothing changes places.
 4. A sweep reports on the version of the screen that it began with, whatever is uploaded or deleted meanwhile.
-5. A sweep misses nothing and invents nothing: its spans cover exactly the widths at which a preview shows that overflow.
+5. A sweep misses nothing and invents nothing: its spans cover exactly the widths at which a preview with the same `cuts` shows that overflow.
 6. A preview never waits for a sweep to finish, and a stream of requests never stops a sweep.
 7. An overflow never names a box inside one that's held on its axis, unless its container is that held box or lies inside it.
 8. A client that closes its sending side gets the same replies with or without a final newline after its last request.
+9. Every word is on exactly one line, in order, and there are never more lines than `max_lines`.
+10. Text is too wide for its box, or cut, only if no way of breaking it within `max_lines` would fit. Otherwise every line fits.
+11. An ellipsis never excuses a vertical overflow, and `cuts` changes nothing but whether cuts are reported.
+12. A screen with no `words`, `max_lines` or `ellipsis` pays next to nothing for them: its answers don't depend on them, and it's about as fast as it would be without them.
 
 ## Other rules
-- Only rows wrap. A label is one measured rectangle, so text that may break is sent as a wrapping row of words.
+- Only rows wrap their children, and a label breaks only if it's measured in `words`.
+- A box whose text has broken keeps the width that it was given, and doesn't close in on its longest line.
+- If a box is narrower than its padding, its room is negative. Then not even a word of width 0 fits, and the missing padding counts in the overflow or the cut.
+- A squeezed box with an ellipsis keeps its padding, and counts as a fixed box in the blame for width. One that isn't squeezed is blamed like any label.
+- A measurement that no box shows has to be valid, but its words don't count toward the 100,000. In a measurement, a `width`, `words` or `space` of `null` counts as left out.
 - When equal boxes can't share evenly, the earlier ones grow or shrink by the odd pixels. Centering leaves the odd pixel after the box.
 - Shrinking goes by weight alone, and isn't scaled by size as it is in CSS.
 - What doesn't fit runs past the end of its container, however it's justified or aligned. In a right-to-left edition that can make `x` negative.
