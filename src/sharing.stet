@@ -27,9 +27,10 @@ pub fn share(pixels: Size, takers: [Taker]) -> List<Int> {
   var heaviest: Heaviest = 1
   for taker in takers { heaviest = max(heaviest, taker.weight) }
 
-  // Search for the round in which the pixels run out.
-  var affordable: Size = 0, too_many: Size = capacity * heaviest
-  proof first_and_last_rounds(takers, capacity, heaviest)
+  // Search for the round in which the pixels run out. Even the lightest taker gets one in every
+  // `heaviest` rounds.
+  var affordable: Size = 0, too_many: Size = (pixels + 1) * heaviest
+  proof first_and_last_rounds(takers, pixels + 1, heaviest)
   while too_many - affordable > 1 {
     // The pixels run out somewhere between these two rounds.
     invariant total_held(takers, affordable, heaviest) <= pixels
@@ -97,12 +98,14 @@ proof fn rounds_only_add(taker: Taker, fewer: Int, more: Int, heaviest: Heaviest
   claim 0 <= held(taker, fewer, heaviest) <= held(taker, more, heaviest) <= taker.capacity()
 }
 
-proof fn first_and_last_rounds(takers: [Taker], capacity: Int, heaviest: Heaviest) {
-  require capacity == takers.sum(taker => taker.capacity())
+proof fn first_and_last_rounds(takers: [Taker], pixels: Int, heaviest: Heaviest) {
+  require pixels >= 0
   claim total_held(takers, 0, heaviest) == 0
-  claim total_held(takers, capacity * heaviest, heaviest) == capacity
+  claim total_held(takers, pixels * heaviest, heaviest)
+    >= min(pixels, takers.sum(taker => taker.capacity()))
 
-  prove every taker in takers {
-    held(taker, capacity * heaviest, heaviest) == taker.capacity()
+  if takers.last() is some(taker) {
+    prove held(taker, pixels * heaviest, heaviest) >= min(pixels, taker.capacity())
+    first_and_last_rounds(takers[..takers.size - 1], pixels, heaviest)
   }
 }

@@ -42,3 +42,10 @@ test "nobody with room is behind another by more than rounding" (
     }
   }
 }
+
+// A row of the longest labels is this wide, and so is any row that's stretched to match it.
+test "the most pixels can be shared among the most takers" {
+  pixels = 20_000_000_000
+  takers = List.filled(10_000, Taker { weight: each(1, 1000), limit: pixels })
+  expect share(pixels, takers) == List.filled(10_000, 2_000_000)
+}
