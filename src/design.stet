@@ -5,6 +5,10 @@ import json { Json }
 pub type Name = Text where 1 <= it.size <= 200
 pub type Pixels = Int where 0 <= it <= 100_000
 pub type Weight = Int where 0 <= it <= 1000
+pub type LineLimit = Int where 1 <= it <= 1000
+
+// The width of each word, in reading order.
+pub type Words = List<Pixels> where 1 <= it.size <= 1000
 
 // How a box arranges its children. `wrap` is a row that starts a new line when it runs out of room.
 pub type Flow = row | column | wrap
