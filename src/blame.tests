@@ -3,7 +3,7 @@
 import ./design { Element, Flow, Pixels }
 import ./layout { Viewport }
 import ./overflow
-import ./samples { label, plan_of, random_tree }
+import ./samples { label, phrase, plan_of, random_tree, size_of }
 import ./screen { Axis }
 
 // Leaves the root no room on this axis.
@@ -23,10 +23,13 @@ fn crowded_screens(seed: u64, axis: Axis) -> List<Element> {
 
 fn resized(box: Element, id: Str, axis: Axis, pixels: Int) -> Element {
   if box.id == id and box.label is some(name) {
-    [width, height] = name.split('x').filter_map(part => part.to_int()) else panic("not a size")
-    changed = match axis {
-      :horizontal => label(id, max(width + pixels, 0), height)
-      :vertical => label(id, width, max(height + pixels, 0))
+    size = size_of(name)
+    (wider, taller) = if axis is :horizontal { (pixels, 0) } else { (0, pixels) }
+    height = max(size.height + taller, 0)
+    changed = if size.words is some(words) and size.space is some(space) {
+      phrase(id, words.map(word => Pixels(max(word + wider, 0))), space, height)
+    } else {
+      label(id, max((size.width else panic("not a size")) + wider, 0), height)
     }
 
     return Element { ..box, label: changed.label }

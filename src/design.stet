@@ -26,6 +26,7 @@ pub data Padding { start: Pixels = 0, end: Pixels = 0, top: Pixels = 0, bottom: 
 pub data Element {
   id: Name,
   label: Name? = none,
+  max_lines: LineLimit = 1,
   children: List<Element> = [],
   flow: Flow = :row,
   width: Pixels? = none,
@@ -43,7 +44,16 @@ pub data Element {
   never_mirror: Bool = false,
 }
 
-pub data LabelSize { width: Pixels, height: Pixels }
+// A label is measured whole, by its `width`, or by its `words` and the `space` between them.
+// `height` is that of one line.
+pub data LabelSize {
+  width: Pixels? = none,
+  words: Words? = none,
+  space: Pixels? = none,
+  height: Pixels,
+}
+  where (width is none) != (words is none) and (words is none) == (space is none),
+    "needs either width, or words and space"
 
 pub type Direction = ltr | rtl
 

@@ -1,7 +1,7 @@
 // Lays out one edition of a screen at one size. Each list here has an item for each of its nodes.
 import ./design { Direction, Edition, Element, LabelSize, Pixels }
 import ./flex { Demand, Extent }
-import ./measure { speaks_for }
+import ./measure { Contents, speaks_for }
 import ./mirror { is_inside_mark }
 import ./place { is_filled, keeps_limits }
 import ./refusal { Refusal }
@@ -13,6 +13,7 @@ pub type Plan {
   pub readonly screen: Frozen<Screen>,
   pub readonly direction: Direction,
   pub readonly labels: List<LabelSize?>,
+  pub readonly label_widths: List<Contents?>,
   pub readonly widths: List<Demand>,
 }
   claim speaks_for(@widths, @screen.nodes, :horizontal)
@@ -35,8 +36,12 @@ pub fn Plan.new(screen: Frozen<Screen>, edition_name: Str) -> Plan {
   edition = screen.editions.get(edition_name)
     else fail Refusal(:no_such_edition, "the screen has no edition {edition_name}")
   labels = screen.nodes.map(node => node.label.map(label => edition.labels[label]))
-  widths = measure.demands(screen.nodes, labels, :horizontal, Map())
-  Plan { screen, direction: edition.direction, labels, widths }
+  label_widths = List.filled_by(labels.size, at => {
+    labels[at].map(label => measure.label_width(label, screen.nodes[at]))
+  })
+
+  widths = measure.demands(screen.nodes, label_widths, :horizontal, Map())
+  Plan { screen, direction: edition.direction, labels, label_widths, widths }
 }
 
 // With no height, the screen scrolls, and so it's as tall as it needs to be.
@@ -46,6 +51,7 @@ pub data Viewport { width: Pixels, height: Pixels? = none }
 pub data Layout {
   horizontal: List<Extent>,
   vertical: List<Extent>,
+  label_heights: List<Contents?>,
   heights: List<Demand>,
   wrapped: WrappedRows,
 }
@@ -66,13 +72,18 @@ pub fn Plan.lay_out(self, viewport: Viewport) -> Layout {
   nodes = @screen.nodes
   var wrapped: WrappedRows = Map()
   horizontal = place.extents(nodes, @widths, :horizontal, viewport.width, edit wrapped)
-  heights = measure.demands(nodes, @labels, :vertical, wrapped)
+  label_heights = List.filled_by(nodes.size, at => {
+    @labels[at].map(label => measure.label_height(label, nodes[at], horizontal[at].size))
+  })
+
+  heights = measure.demands(nodes, label_heights, :vertical, wrapped)
   vertical = place.extents(nodes, heights, :vertical, viewport.height, edit wrapped)
-  Layout { horizontal, vertical, heights, wrapped }
+  Layout { horizontal, vertical, label_heights, heights, wrapped }
 }
 
-// x and y are measured from the screen's top left corner.
-pub data Rectangle { id: Text, x: Int, y: Int, width: Int, height: Int }
+// x and y are measured from the screen's top left corner. `lines` has the number of words on each
+// line, if the box has a label that's measured in words.
+pub data Rectangle { id: Text, x: Int, y: Int, width: Int, height: Int, lines: List<Size>? = none }
 
 pub fn Plan.rectangles(self, viewport: Viewport) -> List<Rectangle> {
   claim result.size == @screen.nodes.size
@@ -113,7 +124,12 @@ pub fn Plan.rectangles(self, viewport: Viewport) -> List<Rectangle> {
     y: layout.vertical[at].start,
     width: horizontal[at].size,
     height: layout.vertical[at].size,
+    lines: @lines(at, horizontal[at].size),
   })
+}
+
+fn Plan.lines(self, at: Size, width: Int) -> List<Size>? {
+  measure.label_lines(try @labels[at], @screen.nodes[at], width)
 }
 
 // What a designer would notice, without `is_filled`: a row or a column has no pixel to spare if one

@@ -142,6 +142,168 @@ test "a sweep names a paragraph that its maximum holds back" {
   })
 }
 
+// This is 240 wide on one line, and needs 140 on two lines and 90 on three.
+const five_words = `{"words":[50,30,40,60,20],"space":10,"height":20}`
+
+// A request to store "home", whose label "t" is measured whole in English.
+fn put_text(root: Str, arabic: Str = five_words) -> Text {
+  `{"type":"put","screen":"home","root":`
+    + root
+    + `,"editions":{"en":{"direction":"ltr","labels":{"t":{"width":120,"height":20}}},`
+    + `"ar":{"direction":"rtl","labels":{"t":`
+    + "{arabic}}}}}"
+}
+
+fn text_box(fields: Str) -> Text { `{"id":"t","label":"t",` + "{fields}}" }
+
+fn page(children: Str) -> Text { `{"id":"page","flow":"column","children":[` + "{children}]}" }
+
+// A row with an icon of 40 pixels, and padded text that may take two lines.
+fn bar(text_fields: Str) -> Text {
+  text = text_box(`"max_lines":2,"padding":{"start":5,"end":5},` + text_fields)
+  `{"id":"bar","children":[{"id":"icon","width":40},` + "{text}]}"
+}
+
+fn in_arabic(request: Str) -> Text { request.replace(`"en"`, `"ar"`) }
+
+fn with_field(request: Str, field: Str) -> Text { request.replace("}", ",{field}}") }
+
+// An overflow or a span, in short.
+fn summary(found: json.Node) -> Text {
+  box = found.at("box").text()
+  container = found.at("container").text()
+  "{box} in {container}: {found.at("pixels").int()} {found.at("axis").text()}"
+}
+
+// Sends a preview, and returns each box but the root, and then each overflow.
+fn shown(request: Str) -> List<Text> {
+  reply = json.parse(send("a", [request])[0])
+  boxes = reply.at("boxes").items().map(box => {
+    size = "{box.at("width").int()}x{box.at("height").int()}"
+    lines = box.get("lines").map(counts => " " + counts.json()) else ""
+    "{box.at("id").text()} at {box.at("x").int()}: {size}{lines}"
+  })
+
+  boxes[1..] + reply.at("overflows").items().map(found => summary(found))
+}
+
+// Sends a sweep, and returns its spans.
+fn swept(request: Str) -> List<Text> {
+  lines = send("a", [request])
+  spans = of_type(lines, "span").map(line => {
+    "{number_in(line, "from")} to {number_in(line, "to")}, {summary(json.parse(line).root())}"
+  })
+
+  expect number_in(of_type(lines, "done")[0], "spans") == spans.size
+  spans
+}
+
+test "text in a column breaks to fit, as far as its lines allow" {
+  with_server(() => {
+    _ = send("a", [put_text(page(text_box(`"max_lines":3`)))])
+    expect shown(in_arabic(preview_home(240))) == ["t at 0: 240x20 [5]"]
+    expect shown(in_arabic(preview_home(239))) == ["t at 0: 239x40 [4,1]"]
+    expect shown(in_arabic(preview_home(139))) == ["t at 0: 139x60 [2,2,1]"]
+    expect shown(in_arabic(preview_home(90))) == ["t at 0: 90x60 [2,1,2]"]
+    expect send("a", [in_arabic(preview_home(89))]) == [
+      `{"type":"layout","version":1,"boxes":[{"id":"page","x":0,"y":0,"width":89,"height":60},`
+        + `{"id":"t","x":0,"y":0,"width":89,"height":60,"lines":[1,2,2]}],`
+        + `"overflows":[{"box":"t","container":"t","axis":"horizontal","pixels":1}]}`,
+    ]
+
+    expect swept(in_arabic(sweep_home(50, 300))) == ["50 to 89, t in t: 40 horizontal"]
+  })
+}
+
+test "text overflows by how much wider its box would have to be, in either form" {
+  with_server(() => {
+    _ = send("a", [put_text(page(text_box(`"max_lines":2`)))])
+    expect shown(in_arabic(preview_home(80))) == ["t at 0: 80x40 [1,4]", "t in t: 60 horizontal"]
+    expect shown(preview_home(80)) == ["t at 0: 80x20", "t in t: 40 horizontal"]
+
+    _ = send("a", [put_text(page(`{"id":"t","label":"t"}`))])
+    expect shown(in_arabic(preview_home(80))) == ["t at 0: 80x20 [5]", "t in t: 160 horizontal"]
+  })
+}
+
+test "text in a row breaks only if its box may shrink" {
+  with_server(() => {
+    _ = send("a", [put_text(bar(`"shrink":1`))])
+    expect shown(in_arabic(preview_home(200))) == ["icon at 160: 40x40", "t at 0: 160x40 [3,2]"]
+    expect shown(in_arabic(preview_home(180)))
+      == ["icon at 140: 40x40", "t at -10: 150x40 [3,2]", "t in bar: 10 horizontal"]
+
+    _ = send("a", [put_text(bar(`"shrink":0`))])
+    expect shown(in_arabic(preview_home(200)))
+      == ["icon at 160: 40x20", "t at -90: 250x20 [5]", "t in bar: 90 horizontal"]
+  })
+}
+
+test "text is responsible for the height that its lines add" {
+  with_server(() => {
+    _ = send("a", [put_text(page(text_box(`"max_lines":3`) + `,{"id":"footer","height":30}`))])
+    expect swept(with_field(in_arabic(sweep_home(90, 300)), `"height":80`))
+      == ["90 to 139, t in page: 10 vertical"]
+  })
+}
+
+test "a squeezed box is held only if its text can't break to fit its maximum" {
+  with_server(() => {
+    root = `{"id":"bar","children":[{"id":"card","flow":"column","shrink":1,"max_width":100,`
+      + `"children":[{"id":"t","label":"t","max_lines":2}]}]}`
+    _ = send("a", [put_text(root)])
+    expect shown(in_arabic(preview_home(80)))[2..]
+      == ["card in bar: 20 horizontal", "t in t: 40 horizontal"]
+
+    _ = send("a", [put_text(root.replace(`"max_lines":2`, `"max_lines":3`))])
+    expect shown(in_arabic(preview_home(80)))
+      == ["card at -10: 90x60", "t at -10: 90x60 [2,1,2]", "t in bar: 10 horizontal"]
+  })
+}
+
+fn expect_refusal(put: Str, code: Str) {
+  with_server(() => {
+    preview = in_arabic(preview_home(100))
+    replies = send("a", [put_text(page(text_box(`"max_lines":3`))), preview, put, preview])
+    expect json.parse(replies[2]).at("code").text() == code
+    expect replies[1].starts_with(`{"type":"layout"`) and replies[3] == replies[1]
+  })
+}
+
+fn measured_in_words(count: Size) -> Text {
+  `{"space":10,"height":20,"words":[` + List.filled(count, "50").join(",") + "]}"
+}
+
+test "a measurement has to be all of one form, and in range" {
+  measurement: Text = each(
+    `{"width":9,"words":[9],"space":1,"height":20}`,
+    `{"width":9,"words":[9],"height":20}`,
+    `{"width":9,"space":1,"height":20}`,
+    `{"words":[9],"height":20}`,
+    `{"words":[9],"space":null,"height":20}`,
+    `{"words":[9],"space":1}`,
+    `{"space":1,"height":20}`,
+    `{"height":20}`,
+    `{"words":[-1],"space":1,"height":20}`,
+    `{"words":[100001],"space":1,"height":20}`,
+    `{"words":[9],"space":100001,"height":20}`,
+    measured_in_words(0),
+    measured_in_words(1001),
+  )
+  expect_refusal(put_text(page(text_box(`"max_lines":3`)), measurement), "bad_request")
+}
+
+test "max_lines has to be in range" {
+  expect_refusal(put_text(text_box(each(`"max_lines":0`, `"max_lines":1001`))), "bad_request")
+}
+
+test "only a box with a label can break" {
+  expect_refusal(put_text(`{"id":"page","max_lines":2}`), "bad_screen")
+  with_server(() => {
+    expect of_type(send("a", [put_text(`{"id":"page","max_lines":1}`)]), "stored").size == 1
+  })
+}
+
 test "a sweep can be given the screen's height" {
   with_server(() => {
     lines = send("a", [put_home(60), sweep_home(200, 300).replace("}", `,"height":15}`)])

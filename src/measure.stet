@@ -1,11 +1,12 @@
 // Works out what each box asks for on one axis, from the labels up to the root.
+import ./breaking
 import ./design { LabelSize, Pixels }
 import ./flex { Demand, Held }
 import ./screen { Axis, Node, Sizing }
 import ./wrapping { WrappedRows }
 
 // The room that a box's contents would like, and the least that they fit in.
-data Contents { least: Int, preferred: Int }
+pub data Contents { least: Int, preferred: Int }
 
 // Each box's demand has the designer's weights and limits. Its contents can only raise the minimum.
 pub spec fn speaks_for(demands: [Demand], nodes: [Node], axis: Axis) -> Bool {
@@ -21,7 +22,7 @@ pub spec fn speaks_for(demands: [Demand], nodes: [Node], axis: Axis) -> Bool {
 // wrapped, so the widths have to be settled first.
 pub fn demands(
   nodes: [Node],
-  labels: [LabelSize?],
+  labels: [Contents?],
   axis: Axis,
   wrapped: WrappedRows,
 ) -> List<Demand> {
@@ -32,7 +33,7 @@ pub fn demands(
   for at in reverse 0..nodes.size {
     node = nodes[at]
     contents = if labels[at] is some(label) {
-      Contents { least: label_size(label, axis), preferred: label_size(label, axis) }
+      label
     } else if node.flow is :wrap and axis is :horizontal {
       wrapping_row(node.children.map(child => measured[child]), node.gap)
     } else if node.runs_along(axis) {
@@ -49,11 +50,27 @@ pub fn demands(
   measured
 }
 
-pub fn label_size(label: LabelSize, axis: Axis) -> Int {
-  match axis {
-    :horizontal => label.width
-    :vertical => label.height
+// Text would like to be one line, but can break into as many as its box allows.
+pub fn label_width(label: LabelSize, node: Node) -> Contents {
+  if label.words is some(words) and label.space is some(space) {
+    least = breaking.least_room(words, space, node.max_lines)
+    return Contents { least, preferred: breaking.line_width(words, space) }
   }
+
+  width = label.width else panic("a label that has no words has a width")
+  Contents { least: width, preferred: width }
+}
+
+// The number of words on each line, when the box is this wide. It's none for a label that was
+// measured whole.
+pub fn label_lines(label: LabelSize, node: Node, width: Int) -> List<Size>? {
+  room = width - node.horizontal.padding()
+  breaking.lines(try label.words, try label.space, node.max_lines, room)
+}
+
+pub fn label_height(label: LabelSize, node: Node, width: Int) -> Contents {
+  height = label.height * (label_lines(label, node, width)?.size else 1)
+  Contents { least: height, preferred: height }
 }
 
 // The least that a box fits in across its parent, where its `shrink` doesn't apply.

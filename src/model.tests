@@ -2,7 +2,7 @@
 import ./design { Direction, Element, Pixels }
 import ./layout { Rectangle, Viewport }
 import ./overflow
-import ./samples { plan_of, random_tree }
+import ./samples { plan_of, random_tree, size_of }
 
 // One axis of a box, or the height of a line.
 data Want { least: Int, preferred: Int, most: Int, grow: Int, shrink: Int }
@@ -17,8 +17,44 @@ fn Want.squeezed(self) -> Int {
   if @shrink > 0 { @least } else { @preferred }
 }
 
-fn label_part(box: Element, part: Int) -> Int? {
-  (try (try box.label).split('x').get(part)).to_int()
+// A label that's measured whole is one word.
+data Wording { words: List<Int>, space: Int, line_height: Int, is_whole: Bool }
+
+fn wording_of(box: Element) -> Wording? {
+  size = size_of(try box.label)
+  if size.width is some(width) {
+    return Wording { words: [width], space: 0, line_height: size.height, is_whole: true }
+  }
+
+  words = (try size.words).map(word => Int(word))
+  Wording { words, space: try size.space, line_height: size.height, is_whole: false }
+}
+
+// Tries every way to break the words, and returns the best one's widest line.
+fn narrowest(words: [Int], space: Int, max_lines: Int) -> Int {
+  var best = in_a_line(words, space)
+  if max_lines == 1 { return best }
+  for count in 1..words.size {
+    rest = narrowest(words[count..], space, max_lines - 1)
+    best = min(best, max(in_a_line(words[..count], space), rest))
+  }
+
+  best
+}
+
+// The number of words on each line.
+fn broken(box: Element, text: Wording, width: Int) -> List<Size> {
+  room = width - box.padding.start - box.padding.end
+  var lines: List<List<Int>> = [[text.words[0]]]
+  for word in text.words[1..] {
+    if lines.size < box.max_lines and in_a_line(lines[lines.size - 1] + [word], text.space) > room {
+      lines.push([])
+    }
+
+    lines[lines.size - 1].push(word)
+  }
+
+  lines.map(line => Size(line.size))
 }
 
 fn want(box: Element, is_width: Bool, least: Int, preferred: Int) -> Want {
@@ -54,7 +90,11 @@ fn limited(box: Element, is_width: Bool, size: Int) -> Int {
 }
 
 fn width_wanted(box: Element) -> Want {
-  if label_part(box, 0) is some(width) { return want(box, true, width, width) }
+  if wording_of(box) is some(text) {
+    least = narrowest(text.words, text.space, box.max_lines)
+    return want(box, true, least, in_a_line(text.words, text.space))
+  }
+
   wants = box.children.map(width_wanted)
   preferred = wants.map(each => each.preferred)
   squeezed = wants.map(each => each.squeezed())
@@ -69,7 +109,11 @@ fn width_wanted(box: Element) -> Want {
 }
 
 fn height_wanted(box: Element, width: Int) -> Want {
-  if label_part(box, 1) is some(height) { return want(box, false, height, height) }
+  if wording_of(box) is some(text) {
+    height = broken(box, text, width).size * text.line_height
+    return want(box, false, height, height)
+  }
+
   wants = lines_of(box, width).map(line => line_wanted(box, line))
   least = in_a_line(wants.map(each => each.squeezed()), box.gap)
   want(box, false, least, in_a_line(wants.map(each => each.preferred), box.gap))
@@ -235,8 +279,12 @@ fn Drawing.draw(edit self, box: Element, at: Rectangle, is_parent_mirrored: Bool
   is_mirrored = is_parent_mirrored and not box.never_mirror
   inner_width = at.width - box.padding.start - box.padding.end
   inner_height = at.height - box.padding.top - box.padding.bottom
-  if label_part(box, 0) is some(width) { @note(box.id, box.id, true, width - inner_width) }
-  if label_part(box, 1) is some(height) { @note(box.id, box.id, false, height - inner_height) }
+  if wording_of(box) is some(text) {
+    counts = broken(box, text, at.width)
+    if not text.is_whole { @boxes[@boxes.size - 1].lines = counts }
+    @note(box.id, box.id, true, narrowest(text.words, text.space, box.max_lines) - inner_width)
+    @note(box.id, box.id, false, counts.size * text.line_height - inner_height)
+  }
 
   lines = lines_of(box, at.width)
   var bands = flexed(lines.map(line => line_wanted(box, line)), inner_height, box)

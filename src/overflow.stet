@@ -1,7 +1,7 @@
 // Finds what doesn't fit in a layout, and which box is responsible. Mirroring doesn't change what
 // fits, so this works on the left-to-right layout, where things only ever run past the far edge.
 import ./layout { Layout, Plan, Viewport }
-import ./measure
+import ./measure { Contents }
 import ./place
 import ./screen { Axis, Node }
 import ./flex { Demand, Extent }
@@ -15,23 +15,40 @@ pub data Fault { box: Size, container: Size?, axis: Axis }
 pub data Overflow { fault: Fault, pixels: Int }
 
 pub fn find(plan: Plan, viewport: Viewport) -> List<Overflow> {
-  Layout { horizontal, vertical, heights, wrapped } = plan.lay_out(viewport)
+  Layout { horizontal, vertical, label_heights, heights, wrapped } = plan.lay_out(viewport)
   nodes = plan.screen.nodes
-  wide = Side { axis: :horizontal, nodes, demands: plan.widths, extents: horizontal, wrapped }
-  tall = Side { axis: :vertical, nodes, demands: heights, extents: vertical, wrapped }
-  wide.overflows(plan, viewport.width) + tall.overflows(plan, viewport.height)
+  wide = Side {
+    axis: :horizontal,
+    nodes,
+    labels: plan.label_widths,
+    demands: plan.widths,
+    extents: horizontal,
+    wrapped,
+  }
+
+  tall = Side {
+    axis: :vertical,
+    nodes,
+    labels: label_heights,
+    demands: heights,
+    extents: vertical,
+    wrapped,
+  }
+
+  wide.overflows(viewport.width) + tall.overflows(viewport.height)
 }
 
 // One axis of a layout.
 data Side {
   axis: Axis,
   nodes: [Node],
+  labels: [Contents?],
   demands: [Demand],
   extents: [Extent],
   wrapped: read WrappedRows,
 }
 
-fn Side.overflows(self, plan: Plan, screen_size: Int?) -> List<Overflow> {
+fn Side.overflows(self, screen_size: Int?) -> List<Overflow> {
   var found = List<Overflow>()
   if screen_size is some(edge) and @extents[0].end() > edge {
     found.push(@overflow(0, none, @extents[0].end() - edge))
@@ -39,8 +56,8 @@ fn Side.overflows(self, plan: Plan, screen_size: Int?) -> List<Overflow> {
 
   for at, node in @nodes {
     room = place.room_inside(@extents[at], node.sizing(@axis))
-    if plan.labels[at] is some(label) {
-      excess = measure.label_size(label, @axis) - room.size
+    if @labels[at] is some(label) {
+      excess = label.least - room.size
       if excess > 0 { found.push(@overflow(at, at, excess)) }
     } else if @has_lines(at) or @is_one_line(at) {
       // The children overflow together, so there's one report for all of them.

@@ -11,12 +11,30 @@ pub fn label(id: Name, width: Pixels, height: Pixels = 10) -> Element {
   Element { id, label: "{width}x{height}" }
 }
 
-fn measure_labels(element: Element, edit labels: Map<Text, LabelSize>) {
-  if element.label is some(name) {
-    [width, height] = name.split('x').filter_map(part => part.to_int()) else panic("not a size")
-    labels[name] = LabelSize { width, height }
+// A box whose label is measured in words. It's named as in "50,30,40+10x20".
+pub fn phrase(id: Name, words: [Pixels], space: Pixels, height: Pixels) -> Element {
+  Element { id, label: words.map(word => "{word}").join(",") + "+{space}x{height}" }
+}
+
+fn pixels_in(text: Str?) -> Pixels { text?.to_int() else panic("not a size") }
+
+// The measurement that a label's name stands for.
+pub fn size_of(name: Str) -> LabelSize {
+  (across, height) = name.cut('x')
+  (words, space) = across.cut('+')
+  if space is none {
+    return LabelSize { width: pixels_in(words), height: pixels_in(height) }
   }
 
+  LabelSize {
+    words: words.split(',').map(word => pixels_in(word)),
+    space: pixels_in(space),
+    height: pixels_in(height),
+  }
+}
+
+fn measure_labels(element: Element, edit labels: Map<Text, LabelSize>) {
+  if element.label is some(name) { labels[name] = size_of(name) }
   for child in element.children { measure_labels(child, edit labels) }
 }
 
@@ -40,7 +58,7 @@ fn random_element(edit rng: random.Rng, id: Str, levels: Int) -> Element {
       element.children.push(random_element(edit rng, "{id}{i}", levels - 1))
     }
   } else if rng.below(5) > 0 {
-    element = label(id, rng.below(25), rng.below(12))
+    element = random_label(edit rng, id)
   }
 
   (min_width, width, max_width) = random_sizes(edit rng)
@@ -67,6 +85,17 @@ fn random_element(edit rng: random.Rng, id: Str, levels: Int) -> Element {
     align: Align.all[rng.below(4)],
     never_mirror: rng.below(6) == 0,
   }
+}
+
+fn random_label(edit rng: random.Rng, id: Str) -> Element {
+  words = List.filled_by(1 + rng.below(6), _ => Pixels(rng.below(10)))
+  box = if rng.below(3) == 0 {
+    phrase(id, words, rng.below(3), rng.below(6))
+  } else {
+    label(id, rng.below(25), rng.below(12))
+  }
+
+  Element { ..box, max_lines: 1 + rng.below(4) }
 }
 
 // Returns a minimum, a stated size and a maximum.

@@ -1,5 +1,5 @@
 // A screen that has been checked, with its tree flattened into a list.
-import ./design { Align, Edition, Element, Flow, Justify, Name, Pixels, Weight }
+import ./design { Align, Edition, Element, Flow, Justify, LineLimit, Name, Pixels, Weight }
 import ./refusal { Refusal }
 
 const max_boxes = 10_000
@@ -35,6 +35,7 @@ pub data Node {
   parent: Size?,
   children: List<Size>,
   label: Name?,
+  max_lines: LineLimit,
   flow: Flow,
   horizontal: Sizing,
   vertical: Sizing,
@@ -108,6 +109,7 @@ pub spec fn as_written(element: Element) -> [Element] {
 pub spec fn Node.is_as_sent(self) -> Bool {
   @id == @sent.id
     and @label == @sent.label
+    and @max_lines == @sent.max_lines
     and @flow == @sent.flow
     and @horizontal.stated == @sent.width
     and @horizontal.minimum == @sent.min_width
@@ -204,6 +206,10 @@ fn childless_node(element: Element, parent: Size?) -> Node {
     fail Refusal(:bad_screen, "box {id} has both a label and children")
   }
 
+  if label is none and element.max_lines > 1 {
+    fail Refusal(:bad_screen, "box {id} has max_lines but no label")
+  }
+
   if not are_in_order(element.min_width, element.width, element.max_width) {
     fail Refusal(:bad_screen, "box {id} needs min_width <= width <= max_width")
   }
@@ -233,6 +239,7 @@ fn childless_node(element: Element, parent: Size?) -> Node {
     parent,
     children: [],
     label,
+    max_lines: element.max_lines,
     flow,
     horizontal,
     vertical,
