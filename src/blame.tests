@@ -99,7 +99,7 @@ test "a label with room to spare is never blamed" (seed: u64, axis: Axis) {
       :vertical => (blamed.height, blamed.min_height)
     }
 
-    may_be_fixed = stated is not none or minimum > 0
+    may_be_fixed = stated is not none or minimum > 0 or (blamed.ellipsis and axis is :horizontal)
     if blamed.label is none or may_be_fixed { continue }
 
     before = excesses(root, axis)

@@ -27,6 +27,7 @@ pub data Element {
   id: Name,
   label: Name? = none,
   max_lines: LineLimit = 1,
+  ellipsis: Bool = false,
   children: List<Element> = [],
   flow: Flow = :row,
   width: Pixels? = none,

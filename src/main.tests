@@ -261,6 +261,21 @@ test "a squeezed box is held only if its text can't break to fit its maximum" {
   })
 }
 
+test "text with an ellipsis gives way, and doesn't overflow in width" {
+  with_server(() => {
+    _ = send("a", [put_text(bar(`"shrink":1,"ellipsis":true`))])
+    expect shown(in_arabic(preview_home(180))) == ["icon at 140: 40x40", "t at 0: 140x40 [2,3]"]
+    expect swept(in_arabic(sweep_home(40, 300))) == ["40 to 49, icon in bar: 10 horizontal"]
+  })
+}
+
+test "an ellipsis doesn't excuse lines that are too tall" {
+  with_server(() => {
+    _ = send("a", [put_text(page(text_box(`"max_lines":3,"max_height":40,"ellipsis":true`)))])
+    expect swept(in_arabic(sweep_home(50, 300))) == ["50 to 139, t in t: 20 vertical"]
+  })
+}
+
 fn expect_refusal(put: Str, code: Str) {
   with_server(() => {
     preview = in_arabic(preview_home(100))
@@ -297,10 +312,15 @@ test "max_lines has to be in range" {
   expect_refusal(put_text(text_box(each(`"max_lines":0`, `"max_lines":1001`))), "bad_request")
 }
 
-test "only a box with a label can break" {
-  expect_refusal(put_text(`{"id":"page","max_lines":2}`), "bad_screen")
+test "only a box with a label can break or be cut short" {
+  root: Text = each(`{"id":"page","max_lines":2}`, `{"id":"page","ellipsis":true}`)
+  expect_refusal(put_text(root), "bad_screen")
+}
+
+test "a box with no label may spell out the defaults" {
   with_server(() => {
-    expect of_type(send("a", [put_text(`{"id":"page","max_lines":1}`)]), "stored").size == 1
+    put = put_text(`{"id":"page","max_lines":1,"ellipsis":false}`)
+    expect of_type(send("a", [put]), "stored").size == 1
   })
 }
 

@@ -33,7 +33,7 @@ pub fn demands(
   for at in reverse 0..nodes.size {
     node = nodes[at]
     contents = if labels[at] is some(label) {
-      label
+      if node.cuts_short(axis) { Contents { ..label, least: 0 } } else { label }
     } else if node.flow is :wrap and axis is :horizontal {
       wrapping_row(node.children.map(child => measured[child]), node.gap)
     } else if node.runs_along(axis) {

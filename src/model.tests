@@ -91,7 +91,7 @@ fn limited(box: Element, is_width: Bool, size: Int) -> Int {
 
 fn width_wanted(box: Element) -> Want {
   if wording_of(box) is some(text) {
-    least = narrowest(text.words, text.space, box.max_lines)
+    least = if box.ellipsis { 0 } else { narrowest(text.words, text.space, box.max_lines) }
     return want(box, true, least, in_a_line(text.words, text.space))
   }
 
@@ -282,7 +282,8 @@ fn Drawing.draw(edit self, box: Element, at: Rectangle, is_parent_mirrored: Bool
   if wording_of(box) is some(text) {
     counts = broken(box, text, at.width)
     if not text.is_whole { @boxes[@boxes.size - 1].lines = counts }
-    @note(box.id, box.id, true, narrowest(text.words, text.space, box.max_lines) - inner_width)
+    missing = narrowest(text.words, text.space, box.max_lines) - inner_width
+    if not box.ellipsis { @note(box.id, box.id, true, missing) }
     @note(box.id, box.id, false, counts.size * text.line_height - inner_height)
   }
 

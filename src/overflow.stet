@@ -58,7 +58,7 @@ fn Side.overflows(self, screen_size: Int?) -> List<Overflow> {
     room = place.room_inside(@extents[at], node.sizing(@axis))
     if @labels[at] is some(label) {
       excess = label.least - room.size
-      if excess > 0 { found.push(@overflow(at, at, excess)) }
+      if excess > 0 and not node.cuts_short(@axis) { found.push(@overflow(at, at, excess)) }
     } else if @has_lines(at) or @is_one_line(at) {
       // The children overflow together, so there's one report for all of them.
       furthest = node.children.max_by(child => @extents[child].end()) else continue

@@ -155,3 +155,17 @@ test "a box that's held in width passes on the blame for its height" {
   expect reports(column("page", [card]), 320, 30)
     == ["t in t: 50 horizontal", "t in page: 10 vertical"]
 }
+
+test "a label with an ellipsis is blamed only if it doesn't give way" {
+  title = Element { ..label("title", 80), ellipsis: true }
+  expect reports(row("bar", [title, label("back", 30)]), 20) == ["title in bar: 90 horizontal"]
+  expect reports(row("bar", [Element { ..title, shrink: 1 }, label("back", 30)]), 20)
+    == ["back in bar: 10 horizontal"]
+}
+
+test "a label with an ellipsis doesn't hold a squeezed box at its maximum" {
+  children = [Element { ..label("title", 200), ellipsis: true }, label("price", 60)]
+  card = Element { ..column("card", children), max_width: 100 }
+  expect reports(row("bar", [card]), 50) == ["card in bar: 50 horizontal"]
+  expect reports(row("bar", [Element { ..card, shrink: 1 }]), 50) == ["price in bar: 10 horizontal"]
+}

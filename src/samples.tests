@@ -95,7 +95,7 @@ fn random_label(edit rng: random.Rng, id: Str) -> Element {
     label(id, rng.below(25), rng.below(12))
   }
 
-  Element { ..box, max_lines: 1 + rng.below(4) }
+  Element { ..box, max_lines: 1 + rng.below(4), ellipsis: rng.below(5) == 0 }
 }
 
 // Returns a minimum, a stated size and a maximum.

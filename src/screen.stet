@@ -36,6 +36,7 @@ pub data Node {
   children: List<Size>,
   label: Name?,
   max_lines: LineLimit,
+  ellipsis: Bool,
   flow: Flow,
   horizontal: Sizing,
   vertical: Sizing,
@@ -62,6 +63,9 @@ pub fn Node.runs_along(self, axis: Axis) -> Bool {
     :column => axis is :vertical
   }
 }
+
+// Whether a label that doesn't fit on this axis is cut short, and so doesn't overflow.
+pub fn Node.cuts_short(self, axis: Axis) -> Bool { @ellipsis and axis is :horizontal }
 
 // The nodes are in the order that they were written, so the root is first, and each box comes
 // before its children.
@@ -110,6 +114,7 @@ pub spec fn Node.is_as_sent(self) -> Bool {
   @id == @sent.id
     and @label == @sent.label
     and @max_lines == @sent.max_lines
+    and @ellipsis == @sent.ellipsis
     and @flow == @sent.flow
     and @horizontal.stated == @sent.width
     and @horizontal.minimum == @sent.min_width
@@ -206,8 +211,8 @@ fn childless_node(element: Element, parent: Size?) -> Node {
     fail Refusal(:bad_screen, "box {id} has both a label and children")
   }
 
-  if label is none and element.max_lines > 1 {
-    fail Refusal(:bad_screen, "box {id} has max_lines but no label")
+  if label is none and (element.max_lines > 1 or element.ellipsis) {
+    fail Refusal(:bad_screen, "box {id} has max_lines or an ellipsis, but no label")
   }
 
   if not are_in_order(element.min_width, element.width, element.max_width) {
@@ -240,6 +245,7 @@ fn childless_node(element: Element, parent: Size?) -> Node {
     children: [],
     label,
     max_lines: element.max_lines,
+    ellipsis: element.ellipsis,
     flow,
     horizontal,
     vertical,
