@@ -155,6 +155,7 @@ spec fn Job.reports(self, span: Span, message: Message) -> Bool {
   message is :span(told)
     and (told.sweep, told.from, told.to, told.pixels) == (@number, span.from, span.to, span.pixels)
     and protocol.names(told.fault.value, span.fault, nodes)
+    and if span.fault.is_cut { told.cut == true } else { told.cut is none }
 }
 
 spec fn Job.has_status(self, message: Message) -> Bool {
@@ -172,7 +173,14 @@ fn Job.span_message(self, span: Span) -> Message {
   claim @reports(span, result)
 
   fault = protocol.name_fault(span.fault, @sweep.scope.plan.screen.nodes)
-  :span(protocol.Span { sweep: @number, from: span.from, to: span.to, fault, pixels: span.pixels })
+  :span(protocol.Span {
+    sweep: @number,
+    from: span.from,
+    to: span.to,
+    fault,
+    pixels: span.pixels,
+    cut: protocol.cut_field(span.fault),
+  })
 }
 
 fn Job.status_message(self) -> Message {

@@ -191,7 +191,7 @@ test "no overflow names a box inside a held one, unless its container is in ther
   for i in 0..10 {
     root = random_tree(seed *% 10 +% u64(i))
     plan = plan_of(root)
-    for found in overflow.find(plan, viewport) {
+    for found in overflow.find(plan, viewport, with_cuts: true) {
       container = plan.screen.nodes[found.fault.container else 0].id
       blamed = plan.screen.nodes[found.fault.box].id
       held = held_on_the_way(root, viewport, container, blamed, found.fault.axis)

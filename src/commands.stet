@@ -54,9 +54,10 @@ fn put(upload: protocol.Put) -> protocol.ScreenVersion {
 fn preview(asked: protocol.Preview) -> protocol.Layout {
   (version, plan) = latest_plan(asked.screen, asked.edition)
   viewport = Viewport { width: asked.width, height: asked.height }
-  overflows = overflow.find(plan, viewport).map(found => protocol.Overflow {
+  overflows = overflow.find(plan, viewport, asked.cuts).map(found => protocol.Overflow {
     fault: protocol.name_fault(found.fault, plan.screen.nodes),
     pixels: found.pixels,
+    cut: protocol.cut_field(found.fault),
   })
 
   protocol.Layout { version, boxes: plan.rectangles(viewport), overflows }
@@ -68,8 +69,8 @@ fn start_sweep(asked: protocol.Sweep, edit sweeps: Background) -> protocol.Start
   // The sweep is of the widths that were asked for, and of the version that the reply names.
   claim if succeeds {
     sweeps.begun.get(result.sweep - 1) is some(terms)
-      and (terms.scope.from, terms.scope.to, terms.scope.height)
-        == (asked.from, asked.to, asked.height)
+      and (terms.scope.from, terms.scope.to, terms.scope.height, terms.scope.with_cuts)
+        == (asked.from, asked.to, asked.height, asked.cuts)
       and terms.version == result.version
       and last catalog.Catalog.find(_, name) returned found
       and name == asked.screen
@@ -79,7 +80,7 @@ fn start_sweep(asked: protocol.Sweep, edit sweeps: Background) -> protocol.Start
 
   check_memory()
   (version, plan) = latest_plan(asked.screen, asked.edition)
-  number = sweeps.start(version, Sweep(plan, asked.from, asked.to, asked.height))
+  number = sweeps.start(version, Sweep(plan, asked.from, asked.to, asked.height, asked.cuts))
   protocol.Started { sweep: number, version }
 }
 

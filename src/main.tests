@@ -172,7 +172,8 @@ fn with_field(request: Str, field: Str) -> Text { request.replace("}", ",{field}
 fn summary(found: json.Node) -> Text {
   box = found.at("box").text()
   container = found.at("container").text()
-  "{box} in {container}: {found.at("pixels").int()} {found.at("axis").text()}"
+  cut = found.get("cut").map(value => ", cut " + value.json()) else ""
+  "{box} in {container}: {found.at("pixels").int()} {found.at("axis").text()}{cut}"
 }
 
 // Sends a preview, and returns each box but the root, and then each overflow.
@@ -269,10 +270,26 @@ test "text with an ellipsis gives way, and doesn't overflow in width" {
   })
 }
 
+fn with_cuts(request: Str) -> Text { with_field(request, `"cuts":true`) }
+
+test "cuts are reported if they're asked for, in either form" {
+  with_server(() => {
+    _ = send("a", [put_text(bar(`"shrink":1,"ellipsis":true`))])
+    expect shown(with_cuts(in_arabic(preview_home(180))))
+      == ["icon at 140: 40x40", "t at 0: 140x40 [2,3]", "t in t: 10 horizontal, cut true"]
+    expect swept(with_cuts(in_arabic(sweep_home(40, 300))))
+      == ["40 to 49, icon in bar: 10 horizontal", "40 to 189, t in t: 140 horizontal, cut true"]
+    expect swept(with_cuts(sweep_home(50, 300))) == ["50 to 169, t in t: 120 horizontal, cut true"]
+    expect swept(with_field(sweep_home(50, 300), `"cuts":false`)).is_empty()
+  })
+}
+
 test "an ellipsis doesn't excuse lines that are too tall" {
   with_server(() => {
     _ = send("a", [put_text(page(text_box(`"max_lines":3,"max_height":40,"ellipsis":true`)))])
     expect swept(in_arabic(sweep_home(50, 300))) == ["50 to 139, t in t: 20 vertical"]
+    expect swept(with_cuts(in_arabic(sweep_home(50, 300))))
+      == ["50 to 89, t in t: 40 horizontal, cut true", "50 to 139, t in t: 20 vertical"]
   })
 }
 

@@ -267,7 +267,7 @@ fn culprit_inside(box: Element, is_width: Bool, width: Int, is_squeezed: Bool) -
   suspects.first_where(each => each.is_text or not is_end_to_end) else suspects[0]
 }
 
-data Drawing { boxes: List<Rectangle> = [], overflows: List<Text> = [] }
+data Drawing { boxes: List<Rectangle> = [], overflows: List<Text> = [], cuts: List<Text> = [] }
 
 fn Drawing.note(edit self, box: Str, container: Str, is_width: Bool, pixels: Int) {
   axis = if is_width { "horizontal" } else { "vertical" }
@@ -284,6 +284,10 @@ fn Drawing.draw(edit self, box: Element, at: Rectangle, is_parent_mirrored: Bool
     if not text.is_whole { @boxes[@boxes.size - 1].lines = counts }
     missing = narrowest(text.words, text.space, box.max_lines) - inner_width
     if not box.ellipsis { @note(box.id, box.id, true, missing) }
+    if box.ellipsis and missing > 0 {
+      @cuts.push("{box.id} in {box.id}: {missing} horizontal, cut")
+    }
+
     @note(box.id, box.id, false, counts.size * text.line_height - inner_height)
   }
 
@@ -359,12 +363,16 @@ fn compare_with_model(root: Element, direction: Direction, viewport: Viewport) {
   expected = drawing_of(root, viewport, is_mirrored: direction is :rtl)
   expect plan.rectangles(viewport) == expected.boxes
 
-  reported = overflow.find(plan, viewport).map(found => {
+  all = overflow.find(plan, viewport, with_cuts: true)
+  expect overflow.find(plan, viewport) == all.filter(found => not found.fault.is_cut)
+
+  reported = all.map(found => {
     container = found.fault.container.map(at => plan.screen.nodes[at].id) else "screen"
     "{plan.screen.nodes[found.fault.box].id} in {container}: {found.pixels} {found.fault.axis}"
+      + if found.fault.is_cut { ", cut" } else { "" }
   })
 
-  expect reported.sorted() == expected.overflows.sorted()
+  expect reported.sorted() == (expected.overflows + expected.cuts).sorted()
 }
 
 test "rectangles, overflows and blame agree with the model" (

@@ -8,13 +8,14 @@ import ./flex { Demand, Extent }
 import ./wrapping { WrappedRows }
 
 // `box` is responsible for something not fitting in `container`, which is none for the screen
-// itself. They're the same if a box is too small for its own label, or for its own lines.
-pub data Fault { box: Size, container: Size?, axis: Axis }
+// itself. They're the same if a box is too small for its own label, or for its own lines. A cut
+// is the overflow that a box would have had without its ellipsis.
+pub data Fault { box: Size, container: Size?, axis: Axis, is_cut: Bool = false }
 
 // `pixels` is how far the contents reach into or past the container's padding.
 pub data Overflow { fault: Fault, pixels: Int }
 
-pub fn find(plan: Plan, viewport: Viewport) -> List<Overflow> {
+pub fn find(plan: Plan, viewport: Viewport, with_cuts: Bool = false) -> List<Overflow> {
   Layout { horizontal, vertical, label_heights, heights, wrapped } = plan.lay_out(viewport)
   nodes = plan.screen.nodes
   wide = Side {
@@ -35,7 +36,7 @@ pub fn find(plan: Plan, viewport: Viewport) -> List<Overflow> {
     wrapped,
   }
 
-  wide.overflows(viewport.width) + tall.overflows(viewport.height)
+  wide.overflows(viewport.width, with_cuts) + tall.overflows(viewport.height, with_cuts)
 }
 
 // One axis of a layout.
@@ -48,7 +49,7 @@ data Side {
   wrapped: read WrappedRows,
 }
 
-fn Side.overflows(self, screen_size: Int?) -> List<Overflow> {
+fn Side.overflows(self, screen_size: Int?, with_cuts: Bool) -> List<Overflow> {
   var found = List<Overflow>()
   if screen_size is some(edge) and @extents[0].end() > edge {
     found.push(@overflow(0, none, @extents[0].end() - edge))
@@ -58,7 +59,8 @@ fn Side.overflows(self, screen_size: Int?) -> List<Overflow> {
     room = place.room_inside(@extents[at], node.sizing(@axis))
     if @labels[at] is some(label) {
       excess = label.least - room.size
-      if excess > 0 and not node.cuts_short(@axis) { found.push(@overflow(at, at, excess)) }
+      is_cut = node.cuts_short(@axis)
+      if excess > 0 and (with_cuts or not is_cut) { found.push(@overflow(at, at, excess, is_cut)) }
     } else if @has_lines(at) or @is_one_line(at) {
       // The children overflow together, so there's one report for all of them.
       furthest = node.children.max_by(child => @extents[child].end()) else continue
@@ -86,8 +88,8 @@ fn Side.overflows(self, screen_size: Int?) -> List<Overflow> {
   found
 }
 
-fn Side.overflow(self, box: Size, container: Size?, pixels: Int) -> Overflow {
-  Overflow { fault: Fault { box, container, axis: @axis }, pixels }
+fn Side.overflow(self, box: Size, container: Size?, pixels: Int, is_cut: Bool = false) -> Overflow {
+  Overflow { fault: Fault { box, container, axis: @axis, is_cut }, pixels }
 }
 
 // Whether this is a row whose height is that of several lines.

@@ -16,10 +16,23 @@ pub type Request =
   | delete(ScreenName)
 
 pub data Put { screen: Name, root: Element, editions: Map<Text, Edition> }
-pub data Preview { screen: Name, edition: Name, width: Pixels, height: Pixels? = none }
 
-pub data Sweep { screen: Name, edition: Name, from: Pixels, to: Pixels, height: Pixels? = none }
-  where from <= to, "needs from <= to"
+pub data Preview {
+  screen: Name,
+  edition: Name,
+  width: Pixels,
+  height: Pixels? = none,
+  cuts: Bool = false,
+}
+
+pub data Sweep {
+  screen: Name,
+  edition: Name,
+  from: Pixels,
+  to: Pixels,
+  height: Pixels? = none,
+  cuts: Bool = false,
+} where from <= to, "needs from <= to"
 
 pub data SweepNumber { sweep: Int }
 pub data ScreenName { screen: Name }
@@ -42,10 +55,19 @@ pub type Message =
 
 pub data ScreenVersion { screen: Text, version: Int }
 pub data Layout { version: Int, boxes: List<Rectangle>, overflows: List<Overflow> }
-pub data Overflow { fault: Flat<NamedFault>, pixels: Int }
+pub data Overflow { fault: Flat<NamedFault>, pixels: Int, cut: Bool? = none }
 pub data NamedFault { box: Text, container: Text?, axis: Axis }
 pub data Started { sweep: Int, version: Int }
-pub data Span { sweep: Int, from: Int, to: Int, fault: Flat<NamedFault>, pixels: Int }
+
+pub data Span {
+  sweep: Int,
+  from: Int,
+  to: Int,
+  fault: Flat<NamedFault>,
+  pixels: Int,
+  cut: Bool? = none,
+}
+
 pub data Progress { sweep: Int, width: Int }
 pub data Done { sweep: Int, version: Int, spans: Int }
 pub data Listing { screens: List<ScreenVersion> }
@@ -77,4 +99,9 @@ pub fn name_fault(fault: Fault, nodes: [Node]) -> Flat<NamedFault> {
 
   container: Text? = fault.container.map(at => nodes[at].id)
   Flat(NamedFault { box: nodes[fault.box].id, container, axis: fault.axis })
+}
+
+// Only a cut has the field `cut`, so it's never false.
+pub fn cut_field(fault: Fault) -> Bool? {
+  if fault.is_cut { true } else { none }
 }

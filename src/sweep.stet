@@ -10,7 +10,8 @@ import ./overflow { Fault, Overflow }
 pub data Span { fault: Fault, from: Pixels, to: Pixels, pixels: Int }
 
 // What a sweep was asked to try. It owns its plan, so no change to the catalog can reach it.
-pub data Scope { plan: Frozen<Plan>, from: Pixels, to: Pixels, height: Pixels? } where from <= to
+pub data Scope { plan: Frozen<Plan>, from: Pixels, to: Pixels, height: Pixels?, with_cuts: Bool }
+  where from <= to
 
 // `open` has the spans that reach the latest width, and `given` those that have been returned.
 pub type Sweep {
@@ -31,12 +32,18 @@ pub type Sweep {
   claim every span in @given { span.to + 1 < @next_width or span.to == @scope.to }
   claim misses_nothing(@given, @open, @scope, @next_width)
 
-pub fn Sweep.new(take plan: Plan, from: Pixels, to: Pixels, height: Pixels?) -> Sweep {
+pub fn Sweep.new(
+  take plan: Plan,
+  from: Pixels,
+  to: Pixels,
+  height: Pixels?,
+  with_cuts: Bool = false,
+) -> Sweep {
   claim identical(result.scope.plan.value, plan) and result.scope.height == height
-  claim result.scope.from == from and result.scope.to == to
+  claim result.scope.from == from and result.scope.to == to and result.scope.with_cuts == with_cuts
   claim result.next_width == from and result.given == []
 
-  Sweep { scope: Scope { plan: Frozen.of(plan), from, to, height }, next_width: from }
+  Sweep { scope: Scope { plan: Frozen.of(plan), from, to, height, with_cuts }, next_width: from }
 }
 
 pub fn Sweep.is_done(self) -> Bool { @next_width > @scope.to }
@@ -45,7 +52,7 @@ pub fn Sweep.is_done(self) -> Bool { @next_width > @scope.to }
 pub fn Sweep.advance(edit self, count: Size) -> List<Span> uses nothing {
   // Every width is tried on the plan that the sweep began with.
   claim identical(@scope, old @scope)
-  claim before overflow.find(plan, _) { identical(plan, (old @scope).plan.value) }
+  claim before overflow.find(plan, _, _) { identical(plan, (old @scope).plan.value) }
   claim @next_width == min(old @next_width + count, @scope.to + 1)
   claim @given == old @given + result
 
@@ -67,7 +74,8 @@ fn Sweep.try_next_width(edit self) -> List<Span> {
   claim @given == old @given + result
 
   width: Pixels = @next_width
-  overflows = overflow.find(@scope.plan.value, Viewport { width, height: @scope.height })
+  overflows =
+    overflow.find(@scope.plan.value, Viewport { width, height: @scope.height }, @scope.with_cuts)
   prove every fault: Fault { previewed(@scope, width, fault) == worst(overflows, fault) }
   extend_spans(edit @open, overflows, width)
   prove every fault, span in @open { span.fault == fault and is_exact_so_far(span, @scope) } by {
@@ -140,7 +148,9 @@ pub proof fn spans_match_previews(sweep: Sweep, viewport: Viewport, fault: Fault
   require sweep.is_done()
   require sweep.scope.from <= viewport.width <= sweep.scope.to
     and viewport.height == sweep.scope.height
-  claim if overflow.find(sweep.scope.plan.value, viewport) returns overflows {
+  claim if overflow.find(
+    sweep.scope.plan.value, viewport, sweep.scope.with_cuts,
+  ) returns overflows {
     covers(sweep.given, fault, viewport.width) == any found in overflows { found.fault == fault }
   }
 }
@@ -151,7 +161,10 @@ pub proof fn spans_match_previews(sweep: Sweep, viewport: Viewport, fault: Fault
 pub spec fn previewed(scope: Scope, width: Int, fault: Fault) -> Int? {
   opaque
   if width < scope.from or width > scope.to { return none }
-  worst(overflow.find(scope.plan.value, Viewport { width, height: scope.height }), fault)
+  worst(
+    overflow.find(scope.plan.value, Viewport { width, height: scope.height }, scope.with_cuts),
+    fault,
+  )
 }
 
 pub spec fn worst(overflows: [Overflow], fault: Fault) -> Int? {

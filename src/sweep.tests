@@ -7,8 +7,9 @@ fn all_spans(
   to: Pixels,
   height: Pixels? = none,
   batch: Size = 7,
+  with_cuts: Bool = false,
 ) -> List<Span> {
-  var sweep = Sweep(plan, from, to, height), spans = List<Span>()
+  var sweep = Sweep(plan, from, to, height, with_cuts), spans = List<Span>()
   while not sweep.is_done() { spans.append(sweep.advance(batch)) }
   spans
 }
@@ -51,19 +52,20 @@ test "spans cover exactly the widths where a preview overflows" (
   b: u8,
   height: u8?,
   batch: u8,
+  with_cuts: Bool,
 ) {
   plan = plan_of(random_tree(seed))
   (from, to) = (Pixels(min(a, b)), Pixels(max(a, b)))
   screen_height = height.map(n => Pixels(n))
   var previewed = Map<(Fault, Int), Int>()
   for width in from..=to {
-    for found in overflow.find(plan, Viewport { width, height: screen_height }) {
+    for found in overflow.find(plan, Viewport { width, height: screen_height }, with_cuts) {
       previewed[(found.fault, width)] = found.pixels
     }
   }
 
   var covered = Set<(Fault, Int)>()
-  for span in all_spans(plan, from, to, screen_height, Int(batch) + 1) {
+  for span in all_spans(plan, from, to, screen_height, Int(batch) + 1, with_cuts) {
     var worst = 0
     for width in span.from..=span.to {
       expect covered.add((span.fault, width))
@@ -76,4 +78,12 @@ test "spans cover exactly the widths where a preview overflows" (
   }
 
   expect covered.size == previewed.size
+}
+
+test "asking for cuts changes no other span, nor their order" (seed: u64, height: u8?) {
+  plan = plan_of(random_tree(seed))
+  screen_height = height.map(n => Pixels(n))
+  expect all_spans(plan, 0, 80, screen_height, with_cuts: true)
+      .filter(span => not span.fault.is_cut)
+    == all_spans(plan, 0, 80, screen_height)
 }
