@@ -56,6 +56,8 @@ pub data LabelSize {
   where (width is none) != (words is none) and (words is none) == (space is none),
     "needs either width, or words and space"
 
+pub fn LabelSize.word_count(self) -> Size { @words?.size else 1 }
+
 pub type Direction = ltr | rtl
 
 // One language's reading direction and measurements.

@@ -325,6 +325,28 @@ test "a measurement has to be all of one form, and in range" {
   expect_refusal(put_text(page(text_box(`"max_lines":3`)), measurement), "bad_request")
 }
 
+// Boxes that all show the label "t", on as many lines as it takes.
+fn paragraphs(count: Size) -> Text {
+  List.filled_by(count, i => `{"label":"t","max_lines":1000,"id":` + "\"p{i}\"}").join(",")
+}
+
+test "the boxes can show 100,000 words" {
+  set_time_limit(120s)
+  with_server(() => {
+    replies = send("a", [
+      put_text(page(paragraphs(100)), measured_in_words(1000)),
+      in_arabic(preview_home(590)),
+    ])
+    expect replies[1].contains(`{"id":"page","x":0,"y":0,"width":590,"height":200000}`)
+    expect replies[1].count(`"lines":[` + List.filled(100, "10").join(",") + "]") == 100
+    expect swept(in_arabic(sweep_home(320, 1920))).is_empty()
+  })
+}
+
+test "a label's words count once for each box that shows it" {
+  expect_refusal(put_text(page(paragraphs(101)), measured_in_words(1000)), "bad_screen")
+}
+
 test "max_lines has to be in range" {
   expect_refusal(put_text(text_box(each(`"max_lines":0`, `"max_lines":1001`))), "bad_request")
 }

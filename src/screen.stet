@@ -3,6 +3,7 @@ import ./design { Align, Edition, Element, Flow, Justify, LineLimit, Name, Pixel
 import ./refusal { Refusal }
 
 const max_boxes = 10_000
+const max_words = 100_000
 
 pub type Axis = horizontal | vertical
 
@@ -272,16 +273,25 @@ fn check_editions(nodes: [Node], editions: Map<Text, Edition>) {
     fail Refusal(:bad_screen, "a screen needs at least one edition")
   }
 
-  labels = Set.of(nodes.filter_map(node => node.label))
+  var times_shown = Map<Text, Int>()
+  for node in nodes {
+    if node.label is some(label) { times_shown.increment(label) }
+  }
+
   for name, edition in editions {
     if Name.of(name) is none {
       fail Refusal(:bad_screen, "an edition's name is empty or too long")
     }
 
-    for label in labels {
-      if not edition.labels.has(label) {
-        fail Refusal(:bad_screen, "edition {name} has no size for label {label}")
-      }
+    var words = 0
+    for label, times in times_shown {
+      size = edition.labels.get(label)
+        else fail Refusal(:bad_screen, "edition {name} has no size for label {label}")
+      words += times * size.word_count()
+    }
+
+    if words > max_words {
+      fail Refusal(:bad_screen, "edition {name} shows more than {max_words} words")
     }
   }
 }

@@ -1,4 +1,5 @@
 import json
+import ./design { LabelSize }
 
 fn read_screen(root: Str, editions: Str = `{"en":{"direction":"ltr"}}`) -> Screen {
   Screen(json.decode_strict<Element>(root), json.decode_strict<Map<Text, Edition>>(editions))
@@ -45,5 +46,21 @@ test "a screen can have 10,000 boxes and no more" {
   var root = Element { id: "root", children: List.filled_by(9999, i => Element { id: "{i}" }) }
   expect Screen(root, editions).nodes.size == 10_000
   root.children.push(Element { id: "extra" })
+  expect Screen(root, editions) fails Refusal { code: :bad_screen, .. }
+}
+
+test "each edition can show 100,000 words, and a label that's measured whole is one" {
+  long = LabelSize { words: List.filled(1000, 1), space: 1, height: 1 }
+  labels =
+    Map<Text, LabelSize>.of_pairs([("long", long), ("whole", LabelSize { width: 1, height: 1 })])
+  edition = Edition { direction: :ltr, labels }
+  editions = Map<Text, Edition>.of_pairs([("en", edition), ("fr", edition)])
+  var root = Element {
+    id: "root",
+    children: List.filled_by(100, i => Element { id: "{i}", label: "long" }),
+  }
+
+  expect Screen(root, editions).nodes.size == 101
+  root.children.push(Element { id: "extra", label: "whole" })
   expect Screen(root, editions) fails Refusal { code: :bad_screen, .. }
 }
