@@ -9,6 +9,9 @@ const max_running = 64
 // This is a few milliseconds of work, so spans are sent promptly and sweeps take short turns.
 const boxes_per_batch = 40_000
 
+// Breaking this many words into lines takes about as long as laying out a box.
+const words_per_box = 32
+
 pub type Job {
   pub readonly number: Int,
   pub readonly version: Int,
@@ -117,9 +120,14 @@ pub fn Job.run_batch(self) -> Batch uses nothing {
   claim @sweep.is_done() or result.job.sweep.next_width > @sweep.next_width
 
   var sweep = @sweep
-  spans = sweep.advance(boxes_per_batch.ceil_div(@sweep.scope.plan.screen.nodes.size))
+  spans = sweep.advance(widths_per_batch(@sweep.scope.plan.value))
   job = Job { number: @number, version: @version, sweep, span_count: @span_count + spans.size }
   Batch { job, spans, before: proof_only(self) }
+}
+
+fn widths_per_batch(plan: Plan) -> Size {
+  words = plan.labels.sum(label => label?.words?.size else 0)
+  boxes_per_batch.ceil_div(plan.screen.nodes.size + words / words_per_box)
 }
 
 // Ends a job's turn, and returns what to tell the client, which is nothing if it has been canceled.

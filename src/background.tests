@@ -1,4 +1,4 @@
-import ./samples { label, plan_of }
+import ./samples { label, phrase, plan_of }
 
 test "64 sweeps at once all finish, and then there's room for another" {
   sweep = Sweep(plan_of(label("a", 0)), 0, 1, none)
@@ -13,4 +13,9 @@ test "64 sweeps at once all finish, and then there's room for another" {
 
   expect finished == List.filled_by(64, i => i + 1)
   expect sweeps.start(1, sweep) == 65
+}
+
+test "a sweep of many words takes shorter turns" {
+  expect widths_per_batch(plan_of(label("a", 1))) == 40_000
+  expect widths_per_batch(plan_of(phrase("a", List.filled(96, 1), 1, 1))) == 10_000
 }

@@ -90,6 +90,38 @@ fn check_limits(port: net.Port) {
   client.ask(preview.pad_end((4 << 20) + 1), `"line_too_long"`)
 }
 
+// Stores the label "word" as this many words, with the largest sizes.
+fn put_words(root: Str, count: Size) -> Text {
+  words = List.filled(count, "100000").join(",")
+  put(root, 1).replace(`"width":1}`, `"space":100000,"words":[` + words + "]}")
+}
+
+fn boxes(prefix: Str, count: Size, fields: Str) -> Text {
+  List.filled_by(count, i => "\{\"id\":\"{prefix}{i}\",{fields}}").join(",")
+}
+
+fn group(id: Str, flow: Str, children: Str) -> Text {
+  "\{\"id\":\"{id}\",\"flow\":\"{flow}\",\"children\":[{children}]}"
+}
+
+// The most words make the widest row or the tallest column, and all the other boxes grow to match.
+fn check_most_words(port: net.Port) {
+  var client = Client(port)
+  texts = boxes("t", 100, `"label":"word","max_lines":1000,"ellipsis":true`)
+  growers = boxes("g", 9896, `"grow":1000`)
+  wide = group("both", "column", group("texts", "row", texts) + "," + group("rest", "row", growers))
+  client.ask(put_words(group("root", "row", wide), 1000), `"stored"`)
+  client.ask(preview, `[{"box":"t0","container":"root","axis":"horizontal","pixels":19989900000}]`)
+
+  narrow = boxes("t", 100, `"label":"word","max_lines":1000,"width":99999,"ellipsis":true`)
+  tall = group("texts", "column", narrow) + "," + group("rest", "column", growers)
+  client.ask(put_words(group("root", "row", tall), 1000), `"stored"`)
+  client.ask(preview, `{"id":"rest","x":1,"y":0,"width":0,"height":10000000000}`)
+  client.ask(sweep(99_999, 100_000).replace("}", `,"cuts":true}`), `"started"`)
+  _ = client.wait_for(`"box":"t99","container":"t99","axis":"horizontal","pixels":1,"cut":true}`)
+  _ = client.wait_for(`"spans":100}`)
+}
+
 // The sweep would take minutes, so these requests all arrive in the middle of it.
 fn check_requests_during_a_sweep(port: net.Port) {
   var client = Client(port)
@@ -200,6 +232,7 @@ fn main() {
   server = start_server(port)
   check_many_clients(port)
   check_limits(port)
+  check_most_words(port)
   check_requests_during_a_sweep(port)
   check_half_closed_client(port)
   check_last_lines(port)
