@@ -15,6 +15,10 @@ pub type Plan {
   pub readonly labels: List<LabelSize?>,
   pub readonly label_widths: List<Contents?>,
   pub readonly widths: List<Demand>,
+
+  // Only the boxes in `breakable` have labels whose height depends on their width.
+  unbroken_heights: List<Contents?>,
+  breakable: List<Size>,
 }
   claim speaks_for(@widths, @screen.nodes, :horizontal)
 
@@ -41,7 +45,21 @@ pub fn Plan.new(screen: Frozen<Screen>, edition_name: Str) -> Plan {
   })
 
   widths = measure.demands(screen.nodes, label_widths, :horizontal, Map())
-  Plan { screen, direction: edition.direction, labels, label_widths, widths }
+  unbroken_heights = labels.map(size => size.map(label => measure.label_height(label, 1)))
+  var breakable = List<Size>()
+  for at, node in screen.nodes {
+    if node.max_lines > 1 and labels[at]?.words is not none { breakable.push(at) }
+  }
+
+  Plan {
+    screen,
+    direction: edition.direction,
+    labels,
+    label_widths,
+    widths,
+    unbroken_heights,
+    breakable,
+  }
 }
 
 // With no height, the screen scrolls, and so it's as tall as it needs to be.
@@ -72,13 +90,20 @@ pub fn Plan.lay_out(self, viewport: Viewport) -> Layout {
   nodes = @screen.nodes
   var wrapped: WrappedRows = Map()
   horizontal = place.extents(nodes, @widths, :horizontal, viewport.width, edit wrapped)
-  label_heights = List.filled_by(nodes.size, at => {
-    @labels[at].map(label => measure.label_height(label, nodes[at], horizontal[at].size))
-  })
-
+  label_heights = @label_heights(horizontal)
   heights = measure.demands(nodes, label_heights, :vertical, wrapped)
   vertical = place.extents(nodes, heights, :vertical, viewport.height, edit wrapped)
   Layout { horizontal, vertical, label_heights, heights, wrapped }
+}
+
+fn Plan.label_heights(self, horizontal: [Extent]) -> List<Contents?> {
+  var heights = @unbroken_heights
+  for at in @breakable {
+    lines = @lines(at, horizontal[at].size) else panic("a breakable label has words")
+    heights[at] = @labels[at].map(label => measure.label_height(label, lines.size))
+  }
+
+  heights
 }
 
 // x and y are measured from the screen's top left corner. `lines` has the number of words on each

@@ -68,8 +68,8 @@ pub fn label_lines(label: LabelSize, node: Node, width: Int) -> List<Size>? {
   breaking.lines(try label.words, try label.space, node.max_lines, room)
 }
 
-pub fn label_height(label: LabelSize, node: Node, width: Int) -> Contents {
-  height = label.height * (label_lines(label, node, width)?.size else 1)
+pub fn label_height(label: LabelSize, line_count: Size) -> Contents {
+  height = label.height * line_count
   Contents { least: height, preferred: height }
 }
 
