@@ -1,11 +1,12 @@
 // Lays out one edition of a screen at one size. Each list here has an item for each of its nodes.
+import ./breaking { greedy, has_each_word_once }
 import ./design { Direction, Edition, Element, LabelSize, Pixels }
 import ./flex { Demand, Extent }
 import ./measure { Contents, speaks_for }
 import ./mirror { is_inside_mark }
 import ./place { is_filled, keeps_limits }
 import ./refusal { Refusal }
-import ./screen { Screen, as_written }
+import ./screen { Node, Screen, as_written }
 import ./wrapping { WrappedRows, has_the_children }
 
 // The part of the work that's the same at every size.
@@ -21,6 +22,12 @@ pub type Plan {
   breakable: List<Size>,
 }
   claim speaks_for(@widths, @screen.nodes, :horizontal)
+  claim @labels.size == @screen.nodes.size and @label_widths.size == @labels.size
+  claim every i, node in @screen.nodes {
+    if @labels[i] is some(label) {
+      @label_widths[i] is some(width) and measure.is_least_width(width.least, label, node)
+    }
+  }
 
 pub fn Plan.new(screen: Frozen<Screen>, edition_name: Str) -> Plan {
   claim fails == not screen.editions.has(edition_name)
@@ -40,17 +47,9 @@ pub fn Plan.new(screen: Frozen<Screen>, edition_name: Str) -> Plan {
   edition = screen.editions.get(edition_name)
     else fail Refusal(:no_such_edition, "the screen has no edition {edition_name}")
   labels = screen.nodes.map(node => node.label.map(label => edition.labels[label]))
-  label_widths = List.filled_by(labels.size, at => {
-    labels[at].map(label => measure.label_width(label, screen.nodes[at]))
-  })
-
+  label_widths = widths_of(labels, screen.nodes)
   widths = measure.demands(screen.nodes, label_widths, :horizontal, Map())
   unbroken_heights = labels.map(size => size.map(label => measure.label_height(label, 1)))
-  var breakable = List<Size>()
-  for at, node in screen.nodes {
-    if node.max_lines > 1 and labels[at]?.words is not none { breakable.push(at) }
-  }
-
   Plan {
     screen,
     direction: edition.direction,
@@ -58,8 +57,21 @@ pub fn Plan.new(screen: Frozen<Screen>, edition_name: Str) -> Plan {
     label_widths,
     widths,
     unbroken_heights,
-    breakable,
+    breakable: breakable_boxes(labels, screen.nodes),
   }
+}
+
+fn widths_of(labels: [LabelSize?], nodes: [Node]) -> List<Contents?> {
+  List.filled_by(nodes.size, at => labels[at].map(label => measure.label_width(label, nodes[at])))
+}
+
+fn breakable_boxes(labels: [LabelSize?], nodes: [Node]) -> List<Size> {
+  var boxes = List<Size>()
+  for at, node in nodes {
+    if node.max_lines > 1 and labels[at]?.words is not none { boxes.push(at) }
+  }
+
+  boxes
 }
 
 // With no height, the screen scrolls, and so it's as tall as it needs to be.
@@ -118,6 +130,19 @@ pub fn Plan.rectangles(self, viewport: Viewport) -> List<Rectangle> {
     result[i].id == node.id
       and node.horizontal.allows(result[i].width)
       and node.vertical.allows(result[i].height)
+  }
+
+  // Every word is on exactly one line, and there are never more lines than the box allows.
+  claim every i, node in @screen.nodes {
+    if @labels[i] is some(label) and label.words is some(words) and label.space is some(space) {
+      result[i].lines is some(lines)
+        and has_each_word_once(lines, words)
+        and lines.size <= node.sent.max_lines
+        and lines
+          == greedy(words, space, node.max_lines, result[i].width - node.horizontal.padding())
+    } else {
+      result[i].lines is none
+    }
   }
 
   // Each box has its size and place from the layout, counted from where its parent begins reading.

@@ -50,8 +50,18 @@ pub fn demands(
   measured
 }
 
+pub spec fn is_least_width(least: Int, label: LabelSize, node: Node) -> Bool {
+  if label.words is some(words) and label.space is some(space) {
+    breaking.is_least_room(least, words, space, node.max_lines)
+  } else {
+    label.width is some(width) and least == width
+  }
+}
+
 // Text would like to be one line, but can break into as many as its box allows.
 pub fn label_width(label: LabelSize, node: Node) -> Contents {
+  claim is_least_width(result.least, label, node)
+
   if label.words is some(words) and label.space is some(space) {
     least = breaking.least_room(words, space, node.max_lines)
     return Contents { least, preferred: breaking.line_width(words, space) }

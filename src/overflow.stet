@@ -1,5 +1,6 @@
 // Finds what doesn't fit in a layout, and which box is responsible. Mirroring doesn't change what
 // fits, so this works on the left-to-right layout, where things only ever run past the far edge.
+import ./breaking { all_fit }
 import ./layout { Layout, Plan, Viewport }
 import ./measure { Contents }
 import ./place
@@ -50,12 +51,32 @@ data Side {
 }
 
 fn Side.overflows(self, screen_size: Int?, with_cuts: Bool) -> List<Overflow> {
+  claim every each in result {
+    each.fault.axis == @axis and @is_true_of_label(each, with_cuts)
+  }
+
+  claim every at in 0..@nodes.size {
+    if @label_overflow(at, with_cuts) is not none {
+      any each in result { each.fault.container == at }
+    }
+  }
+
   var found = List<Overflow>()
   if screen_size is some(edge) and @extents[0].end() > edge {
     found.push(@overflow(0, none, @extents[0].end() - edge))
   }
 
   for at, node in @nodes {
+    invariant every each in found {
+      each.fault.axis == @axis and @is_true_of_label(each, with_cuts)
+    }
+
+    invariant every done in 0..at {
+      if @label_overflow(done, with_cuts) is not none {
+        any each in found { each.fault.container == done }
+      }
+    }
+
     room = place.room_inside(@extents[at], node.sizing(@axis))
     if @labels[at] is some(label) {
       excess = label.least - room.size
@@ -171,4 +192,63 @@ fn Side.is_sized_by_contents(self, at: Size, is_squeezed: Bool) -> Bool {
   sizing = @nodes[at].sizing(@axis)
   @needed(at, is_squeezed) > max(sizing.minimum, sizing.padding())
     and (is_squeezed or sizing.stated is none)
+}
+
+// Text is too wide for its box, or cut, only if no way of breaking it within `max_lines` would fit.
+// Otherwise every line fits.
+pub proof fn text_overflows_only_if_it_must(
+  plan: Plan,
+  viewport: Viewport,
+  with_cuts: Bool,
+  at: Size,
+  way: [Size],
+) {
+  require at < plan.screen.nodes.size
+
+  spec box = plan.screen.nodes[at].sent
+
+  claim if plan.labels[at] is some(label)
+      and label.words is some(words)
+      and label.space is some(space)
+      and plan.rectangles(viewport) returns drawn
+      and find(plan, viewport, with_cuts) returns overflows {
+    room = drawn[at].width - box.padding.start - box.padding.end
+    if any found in overflows {
+      found.fault.container == at and found.fault.axis is :horizontal
+    } {
+      way.size > box.max_lines or not all_fit(way, words, space, room)
+    } else {
+      (box.ellipsis and not with_cuts)
+        or (drawn[at].lines is some(lines) and all_fit(lines, words, space, room))
+    }
+  }
+
+  if plan.labels[at] is some(label)
+      and label.words is some(words)
+      and label.space is some(space)
+      and plan.label_widths[at] is some(width)
+      and plan.rectangles(viewport) returns drawn {
+    room = drawn[at].width - box.padding.start - box.padding.end
+    breaking.fits_if_any_way_does(words, space, box.max_lines, room, width.least, way)
+  }
+}
+
+// ## For the proof
+
+// By how many pixels this box's label should be reported as too large for it, if at all.
+spec fn Side.label_overflow(self, at: Int, with_cuts: Bool) -> Int? {
+  node = @nodes.get(at) else return none
+  extent = @extents.get(at) else return none
+  some(some(label)) = @labels.get(at) else return none
+  pixels = label.least - (extent.size - node.sizing(@axis).padding())
+  if pixels > 0 and (with_cuts or not node.cuts_short(@axis)) { pixels } else { none }
+}
+
+spec fn Side.is_true_of_label(self, found: Overflow, with_cuts: Bool) -> Bool {
+  at = found.fault.container else return true
+  if @labels.get(at) is some(some(_)) {
+    @label_overflow(at, with_cuts) == found.pixels
+  } else {
+    true
+  }
 }
