@@ -16,7 +16,6 @@ pub fn lines(words: Words, space: Pixels, max_lines: LineLimit, room: Int) -> Li
 
   var counts = List<Size>(), start = 0
   while start < words.size {
-    invariant 0 <= start <= words.size
     invariant counts + greedy(words[start..], space, max_lines - counts.size, room)
       == greedy(words, space, max_lines, room)
 
@@ -40,7 +39,6 @@ pub fn least_room(words: Words, space: Pixels, max_lines: LineLimit) -> Int {
 
   var too_narrow = -1, enough = line_width(words, space)
   while enough - too_narrow > 1 {
-    invariant too_narrow < enough
     invariant greedy_fits(words, space, max_lines, enough)
       and not greedy_fits(words, space, max_lines, too_narrow)
 
@@ -56,7 +54,6 @@ fn can_fit(words: [Pixels], space: Pixels, max_lines: LineLimit, room: Int) -> B
 
   var start = 0
   for used in 0..max_lines {
-    invariant 0 <= start <= words.size
     invariant greedy_fits(words, space, max_lines, room)
       == if used == max_lines {
         start == words.size

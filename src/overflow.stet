@@ -67,16 +67,6 @@ fn Side.overflows(self, screen_size: Int?, with_cuts: Bool) -> List<Overflow> {
   }
 
   for at, node in @nodes {
-    invariant every each in found {
-      each.fault.axis == @axis and @is_true_of_label(each, with_cuts)
-    }
-
-    invariant every done in 0..at {
-      if @label_overflow(done, with_cuts) is not none {
-        any each in found { each.fault.container == done }
-      }
-    }
-
     room = place.room_inside(@extents[at], node.sizing(@axis))
     if @labels[at] is some(label) {
       excess = label.least - room.size

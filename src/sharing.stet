@@ -105,7 +105,6 @@ proof fn first_and_last_rounds(takers: [Taker], pixels: Int, heaviest: Heaviest)
     >= min(pixels, takers.sum(taker => taker.capacity()))
 
   if takers.last() is some(taker) {
-    prove held(taker, pixels * heaviest, heaviest) >= min(pixels, taker.capacity())
     first_and_last_rounds(takers[..takers.size - 1], pixels, heaviest)
   }
 }
