@@ -34,8 +34,8 @@ Each request gets one reply, in order. When a client closes its sending side, an
 | Request | Fields | Reply |
 |-|-|-|
 | `put` | `screen`, `root`, `editions` | `stored`, with the new `version`. Every edition has to measure every label that the screen uses. |
-| `preview` | `screen`, `edition`, `width`, optional `height` | `layout`, with `boxes` in the order they were written, and `overflows`. `x` and `y` count from the screen's top left. |
-| `sweep` | `screen`, `edition`, `from`, `to`, optional `height` | `started`, with the `sweep`'s number on this connection and the `version` that it uses throughout. |
+| `preview` | `screen`, `edition`, `width`, optional `height` and `cuts` | `layout`, with `boxes` in the order they were written, and `overflows`. `x` and `y` count from the screen's top left. |
+| `sweep` | `screen`, `edition`, `from`, `to`, optional `height` and `cuts` | `started`, with the `sweep`'s number on this connection and the `version` that it uses throughout. |
 | `cancel` | `sweep` | `canceled`. That sweep sends nothing more. |
 | `list` | | `screens`, with each one's latest version. |
 | `delete` | `screen` | `deleted`. Sweeps that have started carry on. |
@@ -52,7 +52,7 @@ Sweeps send these between the replies, so keep reading while you write:
 
 A refused request changes nothing. It gets an `error` with a `message`, and one of these as its `code`: `bad_request`, `bad_screen`, `no_such_screen`, `no_such_edition`, `no_such_sweep`, `too_many_sweeps`, `full`, or `not_json`, which also closes the connection. Before the server closes one for being `idle` (a minute with no request or sweep), `full`, `line_too_long` or `shutting_down`, it sends a `goodbye` with that `reason`.
 
-Sizes are whole pixels up to 100,000, weights go up to 1,000, and names up to 200 bytes. A line can be 4 MiB, and a screen can have 10,000 boxes, 256 deep. The server holds 10,000 screens, and a connection runs 64 sweeps at once.
+Sizes are whole pixels up to 100,000, weights go up to 1,000, and names up to 200 bytes. A line can be 4 MiB, and a screen can have 10,000 boxes, 256 deep. In each edition its boxes can show 100,000 words, counting a label once for each box that shows it. The server holds 10,000 screens, and a connection runs 64 sweeps at once.
 
 ## Boxes
 Only `id` is required, and it has to be unique in its screen.
@@ -60,6 +60,8 @@ Only `id` is required, and it has to be unique in its screen.
 | Field | Meaning |
 |-|-|
 | `label` or `children` | The name of a measured label, or a list of boxes. |
+| `max_lines` | How many lines its label may break into, from 1 (the default) to 1,000. |
+| `ellipsis` | If true, a label that's too wide is cut short, and doesn't overflow. |
 | `flow` | `row` (the default), `column`, or `wrap`, a row that starts a new line when the next child's preferred width doesn't fit. Its lines share spare height equally. |
 | `width`, `height` | The preferred size, including padding. By default it's what the contents prefer. |
 | `min_width`, `max_width`, `min_height`, `max_height` | Limits that always hold. |
@@ -69,6 +71,17 @@ Only `id` is required, and it has to be unique in its screen.
 | `justify` | Where children go along the box: `start` (the default), `center`, `end` or `between`. |
 | `align` | Where they go across it: `stretch` (the default), `start`, `center` or `end`. Across its parent, a box keeps a stated size, and otherwise takes no more room than there is. |
 | `never_mirror` | In a right-to-left edition, this box moves to its mirrored place, but everything inside stays left to right. |
+
+## Text
+Each edition measures a label in one of two forms. `{"width":120,"height":20}` counts as one word. `{"words":[50,30,40],"space":10,"height":20}` gives 1 to 1,000 word widths in reading order, the space between neighbors on a line, and one line's height.
+
+- **Breaking.** A box's *room* is its width less its padding. Each line in turn takes as many words as fit the room, and at least one, and the last of its `max_lines` takes all that are left. In a preview, a box whose label is measured in `words` has `lines`, the number of words on each, as in `"lines":[2,1]`.
+- **Sizes.** Text prefers to be on one line. The least that it needs is the narrowest room in which it fits on `max_lines` lines, and it's as tall as the lines that it has. So in a column it breaks to fit, and in a row it does so only if its box may `shrink`.
+- **Overflows.** With less room than its text needs, a box overflows by how much wider it would have to be, which can be less than the last line sticks out.
+- **Ellipsis.** With an `ellipsis`, text needs no width and has no horizontal overflow of its own. It prefers the same width, breaks by the same rule, and can still be too tall.
+- **Cuts.** A `preview` or `sweep` with `"cuts":true` also reports the overflow that each such box would have of its own, at the width that it has, without its ellipsis. Only those overflows and spans have `"cut":true`, and `done` counts them.
+
+It's a `bad_screen` if a box with no label has `max_lines` above 1 or a true `ellipsis`.
 
 ## Overflows
 An overflow is anything that reaches into or past its `container`'s padding, on either `axis`. There's no `container` if the root is larger than the screen. `box` is the one responsible:
@@ -82,14 +95,16 @@ An overflow is anything that reaches into or past its `container`'s padding, on 
 - **A screen that's accepted is the one that was sent:** the same boxes, with the same settings, in the same tree and order. It's filed under its name and its version's number, and storing or deleting it changes no other screen. That a valid screen is accepted is only tested.
 - **Every box keeps to the minimum and maximum that it was sent with,** on both axes and in both directions.
 - **No pixel is lost** along any row, any column, or any line of a wrapped row. The children never overlap, and fill the room inside the padding exactly, with just the gaps between. They leave some empty only if each one that may grow is at its maximum, and run past the end only if each is as small as it may get. Working out what a box prefers, and how much room its contents need, is only tested. So are where a row breaks, and how its lines share its height.
+- **Every word is on exactly one line,** in order, and there are never more lines than `max_lines`. The `lines` in a preview follow the rule for breaking, at the width that the box has.
+- **A label that's measured in words is too wide for its box, or cut, only if no way of breaking it would fit.** If neither is reported, every line fits, unless the box has an ellipsis and `cuts` weren't asked for. The report's `pixels`, whether it's marked as a cut, and the height of the lines are only tested.
 - **Right-to-left is the exact mirror image** of left-to-right if two editions measure their labels alike, except that a box inside one that was sent with `never_mirror` keeps its place in its parent.
 - **A sweep keeps its version.** It begins with the screen whose version `started` names, every batch lays out that screen, and `done` names the same version. Each batch carries on from the last, whatever requests are answered in between. A cancel stops just the sweep that it names.
-- **A finished sweep has missed nothing and invented nothing.** Its spans cover exactly the widths at which the layout has that overflow. Each is as long as it can be, has the worst `pixels`, and becomes one message. `done` comes only after the last width, and counts them. Finding the overflows at one width, and the box responsible for each, is only tested, and the proof assumes that it returns.
+- **A finished sweep has missed nothing and invented nothing.** Its spans cover exactly the widths at which the layout has that overflow, with cuts if it asked for them. Each is as long as it can be, has the worst `pixels`, and becomes one message. `done` comes only after the last width, and counts them. Apart from the rule for text above, finding the overflows at one width, and the box responsible for each, is only tested. Both proofs assume that it returns.
 
 These start from a request that has been parsed, and end before a message is written as JSON. Arithmetic and indexes are checked at run time, and a failed check ends that connection.
 
 ## What's only tested
-- Rectangles, every overflow and its responsible box agree with a slow, separate model, on random screens.
+- Rectangles, lines, every overflow or cut and its responsible box agree with a slow, separate model, on random screens. Asking for `cuts` changes no other overflow or span.
 - On random screens, a fixed box isn't blamed for a row or a column where a shorter label would help, though a held box with a label inside may be. If every box may shrink, a label that has room to spare isn't blamed.
 - On random screens, no overflow names a box inside a held one, unless its container is that held box or lies inside it.
 - Shares follow the weights, and one more pixel to share never costs a box a pixel.
@@ -99,4 +114,4 @@ These start from a request that has been parsed, and end before a message is wri
 - The rest of the protocol, including uploads, deletions and cancels in the middle of a sweep, several clients at once, a client that stops reading, and the largest screens.
 - The refusals when memory is short, both simulated and on a real server that's limited to 256 MB.
 
-Sweeping from 320 to 1,920 pixels took 0.07 s for 300 boxes, and 2.5 s for 10,000. A preview of 300 boxes took 1 to 2 ms while 200 clients were sweeping.
+Sweeping from 320 to 1,920 pixels took 0.07 s for 300 boxes, 2.5 s for 10,000, and 0.2 s for 100 boxes of 1,000 words each. A preview of 300 boxes took 1 to 2 ms while 200 clients were sweeping.
