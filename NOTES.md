@@ -6,7 +6,7 @@ None.
 ## Rules that must always hold
 1. No pixel is lost or invented: flexible boxes fill their row or column exactly, whenever their limits allow it.
 2. No box is ever smaller than its minimum, or larger than its maximum.
-3. With the same labels, right-to-left is the exact mirror image of left-to-right, except inside marked boxes, where nothing changes places.
+3. With the same labels, right-to-left is the exact mirror image of left-to-right, except inside marked boxes, where nothing changes places. That goes for lines of text as well as boxes.
 4. A sweep reports on the version of the screen that it began with, whatever is uploaded or deleted meanwhile.
 5. A sweep misses nothing and invents nothing: its spans cover exactly the widths at which a preview with the same `cuts` shows that overflow.
 6. A preview never waits for a sweep to finish, and a stream of requests never stops a sweep.
@@ -16,6 +16,8 @@ None.
 10. Text is too wide for its box, or cut, only if no way of breaking it within `max_lines` would fit. Otherwise every line fits.
 11. An ellipsis never excuses a vertical overflow, and `cuts` changes nothing but whether cuts are reported.
 12. A screen with no `words`, `max_lines` or `ellipsis` pays next to nothing for them: its answers don't depend on them, and it's about as fast as it would be without them.
+13. A line that's no wider than its room never reaches into the padding on either side.
+14. `text_align` and `text` change no box's own rectangle, and no `lines`, overflow or span.
 
 ## Other rules
 - Only rows wrap their children, and a label breaks only if it's measured in `words`.
@@ -23,10 +25,13 @@ None.
 - If a box is narrower than its padding, its room is negative. Then not even a word of width 0 fits, and the missing padding counts in the overflow or the cut.
 - A squeezed box with an ellipsis keeps its padding, and counts as a fixed box in the blame for width. One that isn't squeezed is blamed like any label.
 - A measurement that no box shows has to be valid, but its words don't count toward the 100,000. In a measurement, a `width`, `words` or `space` of `null` counts as left out.
-- When equal boxes can't share evenly, the earlier ones grow or shrink by the odd pixels. Centering leaves the odd pixel after the box.
+- When equal boxes can't share evenly, the earlier ones grow or shrink by the odd pixels. Centering leaves the odd pixel after the box or the line of text, in reading order.
 - Shrinking goes by weight alone, and isn't scaled by size as it is in CSS.
 - What doesn't fit runs past the end of its container, however it's justified or aligned. In a right-to-left edition that can make `x` negative.
 - A marked box's own padding isn't mirrored, and a mark inside another mark changes nothing.
+- The text of a marked box, or of any box inside one, is placed from left to right in every edition (rule 3). So there `start` is the left, even in Arabic.
+- An ellipsis cuts every line that's too wide, and not just the last. If the room is negative, the line of width 0 is where the start padding ends, even if that's outside the box.
+- A sweep is refused if it has the field `text` at all, even as `false`.
 - A row or column that doesn't fit end to end has one overflow. Otherwise, each child that sticks out has its own.
 - Editions aren't compared, so the label that's blamed needn't be the one that grew most in translation.
 - Blame compares the least that each child needs if their parent is squeezed, and what each prefers if it isn't. A box that may shrink counts as squeezed even if its contents let it give nothing, and its stated size doesn't make it fixed. Where children are side by side, or each on its own line, the largest is blamed even if it's fixed.
