@@ -33,6 +33,17 @@ pub fn lines(words: Words, space: Pixels, max_lines: LineLimit, room: Int) -> Li
   counts
 }
 
+// The width of each line, given the number of words on each.
+pub fn line_widths(words: [Pixels], space: Pixels, counts: [Size]) -> List<Int> {
+  var widths = List<Int>(), start = 0
+  for count in counts {
+    widths.push(line_width(words[start..start + count], space))
+    start += count
+  }
+
+  widths
+}
+
 // The narrowest room in which the words fit on at most `max_lines` lines.
 pub fn least_room(words: Words, space: Pixels, max_lines: LineLimit) -> Int {
   claim is_least_room(result, words, space, max_lines)

@@ -60,7 +60,8 @@ fn preview(asked: protocol.Preview) -> protocol.Layout {
     cut: protocol.cut_field(found.fault),
   })
 
-  protocol.Layout { version, boxes: plan.rectangles(viewport), overflows }
+  boxes = if asked.text { plan.rectangles_with_text(viewport) } else { plan.rectangles(viewport) }
+  protocol.Layout { version, boxes, overflows }
 }
 
 fn start_sweep(asked: protocol.Sweep, edit sweeps: Background) -> protocol.Started {

@@ -1,4 +1,5 @@
 // Lays out one edition of a screen at one size. Each list here has an item for each of its nodes.
+import ./aligning { Frame, Line }
 import ./breaking { greedy, has_each_word_once }
 import ./design { Direction, Edition, Element, LabelSize, Pixels }
 import ./flex { Demand, Extent }
@@ -119,8 +120,16 @@ fn Plan.label_heights(self, horizontal: [Extent]) -> List<Contents?> {
 }
 
 // x and y are measured from the screen's top left corner. `lines` has the number of words on each
-// line, if the box has a label that's measured in words.
-pub data Rectangle { id: Text, x: Int, y: Int, width: Int, height: Int, lines: List<Size>? = none }
+// line, if the box has a label that's measured in words. Only `rectangles_with_text` sets `text`.
+pub data Rectangle {
+  id: Text,
+  x: Int,
+  y: Int,
+  width: Int,
+  height: Int,
+  lines: List<Size>? = none,
+  text: List<Line>? = none,
+}
 
 pub fn Plan.rectangles(self, viewport: Viewport) -> List<Rectangle> {
   claim result.size == @screen.nodes.size
@@ -180,6 +189,28 @@ pub fn Plan.rectangles(self, viewport: Viewport) -> List<Rectangle> {
 
 fn Plan.lines(self, at: Size, width: Int) -> List<Size>? {
   measure.label_lines(try @labels[at], @screen.nodes[at], width)
+}
+
+// The same rectangles, with the place of each line in every box that has a label.
+pub fn Plan.rectangles_with_text(self, viewport: Viewport) -> List<Rectangle> {
+  is_protecting = mirror.protecting(@screen.value)
+  var boxes = @rectangles(viewport)
+  for at, edit box in boxes {
+    box.text = @placed_lines(at, box, is_mirrored: @direction is :rtl and not is_protecting[at])
+  }
+
+  boxes
+}
+
+fn Plan.placed_lines(self, at: Size, box: Rectangle, is_mirrored: Bool) -> List<Line>? {
+  label = try @labels[at]
+  frame = Frame { across: Extent { start: box.x, size: box.width }, top: box.y, is_mirrored }
+  aligning.place_lines(
+    measure.line_widths(label, box.lines),
+    label.height,
+    @screen.nodes[at],
+    frame,
+  )
 }
 
 // What a designer would notice, without `is_filled`: a row or a column has no pixel to spare if one

@@ -293,10 +293,10 @@ test "an ellipsis doesn't excuse lines that are too tall" {
   })
 }
 
-fn expect_refusal(put: Str, code: Str) {
+fn expect_refusal(request: Str, code: Str) {
   with_server(() => {
     preview = in_arabic(preview_home(100))
-    replies = send("a", [put_text(page(text_box(`"max_lines":3`))), preview, put, preview])
+    replies = send("a", [put_text(page(text_box(`"max_lines":3`))), preview, request, preview])
     expect json.parse(replies[2]).at("code").text() == code
     expect replies[1].starts_with(`{"type":"layout"`) and replies[3] == replies[1]
   })
@@ -361,6 +361,30 @@ test "a box with no label may spell out the defaults" {
     put = put_text(`{"id":"page","max_lines":1,"ellipsis":false}`)
     expect of_type(send("a", [put]), "stored").size == 1
   })
+}
+
+fn with_text(request: Str) -> Text { with_field(request, `"text":true`) }
+
+test "a preview says where each line goes, if it's asked to" {
+  with_server(() => {
+    _ = send("a", [put_text(page(text_box(`"max_lines":3`)))])
+    expect send("a", [with_text(in_arabic(preview_home(160))), with_text(preview_home(160))]) == [
+      `{"type":"layout","version":1,"boxes":[{"id":"page","x":0,"y":0,"width":160,"height":40},`
+        + `{"id":"t","x":0,"y":0,"width":160,"height":40,"lines":[3,2],"text":[`
+        + `{"x":20,"y":0,"width":140,"height":20},{"x":70,"y":20,"width":90,"height":20}]}],`
+        + `"overflows":[]}`,
+      `{"type":"layout","version":1,"boxes":[{"id":"page","x":0,"y":0,"width":160,"height":20},`
+        + `{"id":"t","x":0,"y":0,"width":160,"height":20,"text":[`
+        + `{"x":0,"y":0,"width":120,"height":20}]}],"overflows":[]}`,
+    ]
+  })
+}
+
+test "a sweep can't have the field text" {
+  expect_refusal(
+    with_field(sweep_home(50, 300), each(`"text":true`, `"text":false`)),
+    "bad_request",
+  )
 }
 
 test "a sweep can be given the screen's height" {

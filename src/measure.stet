@@ -78,6 +78,15 @@ pub fn label_lines(label: LabelSize, node: Node, width: Int) -> List<Size>? {
   breaking.lines(try label.words, try label.space, node.max_lines, room)
 }
 
+// The width of each line, given what `label_lines` returned.
+pub fn line_widths(label: LabelSize, lines: List<Size>?) -> List<Int> {
+  if label.words is some(words) and label.space is some(space) and lines is some(counts) {
+    return breaking.line_widths(words, space, counts)
+  }
+
+  [label.width else panic("a label that has no words has a width")]
+}
+
 pub fn label_height(label: LabelSize, line_count: Size) -> Contents {
   height = label.height * line_count
   Contents { least: height, preferred: height }

@@ -11,25 +11,36 @@ pub spec fn is_inside_mark(screen: Screen, at: Int) -> Bool {
   screen.nodes[parent].sent.never_mirror or is_inside_mark(screen, parent)
 }
 
+// Whether each box keeps its contents left to right, because it's marked or inside a mark.
+pub fn protecting(screen: Screen) -> List<Bool> {
+  claim result.size == screen.nodes.size
+  claim every i, node in screen.nodes {
+    result[i] == (node.never_mirror or is_inside_mark(screen, i))
+  }
+
+  var is_protecting = List<Bool>()
+  for node in screen.nodes {
+    is_protecting.push(node.never_mirror or (node.parent is some(parent) and is_protecting[parent]))
+  }
+
+  is_protecting
+}
+
 // A marked box moves to its mirrored place, and carries its contents with it.
 pub fn flip(screen: Screen, extents: [Extent], screen_width: Int) -> List<Extent> {
   claim result.size == screen.nodes.size
   claim every i in 0..result.size { is_flipped(screen, extents, result, screen_width, i) }
 
-  var flipped = List<Extent>(), is_protecting = List<Bool>()
+  is_protecting = protecting(screen)
+  var flipped = List<Extent>()
   for at, node in screen.nodes {
-    invariant flipped.size == at and is_protecting.size == at
-    invariant every i in 0..at {
-      is_protecting[i] == (screen.nodes[i].never_mirror or is_inside_mark(screen, i))
-    }
+    invariant flipped.size == at
 
     Extent { start, size } = extents[at]
     if node.parent is some(parent) and is_protecting[parent] {
       flipped.push(Extent { start: flipped[parent].start + (start - extents[parent].start), size })
-      is_protecting.push(true)
     } else {
       flipped.push(Extent { start: screen_width - (start + size), size })
-      is_protecting.push(node.never_mirror)
     }
   }
 

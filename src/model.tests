@@ -1,4 +1,5 @@
 // A slow, recursive layout that follows README.md's rules, and shares no code with the real one.
+import ./aligning { Line }
 import ./design { Direction, Element, Pixels }
 import ./layout { Rectangle, Viewport }
 import ./overflow
@@ -55,6 +56,24 @@ fn broken(box: Element, text: Wording, width: Int) -> List<Size> {
   }
 
   lines.map(line => Size(line.size))
+}
+
+// Where each line goes, in a box that has been drawn.
+fn typeset(box: Element, text: Wording, at: Rectangle, is_mirrored: Bool) -> List<Line> {
+  left = at.x + if is_mirrored { box.padding.end } else { box.padding.start }
+  right = at.x + at.width - if is_mirrored { box.padding.start } else { box.padding.end }
+  var lines = List<Line>(), rest = text.words[..], y = at.y + box.padding.top
+  for count in broken(box, text, at.width) {
+    var width = in_a_line(rest[..count], text.space)
+    is_too_wide = width > right - left
+    if is_too_wide and box.ellipsis { width = max(right - left, 0) }
+    x = if is_mirrored { right - width } else { left }
+    lines.push(Line { x, y, width, height: text.line_height })
+    rest = rest[count..]
+    y += text.line_height
+  }
+
+  lines
 }
 
 fn want(box: Element, is_width: Bool, least: Int, preferred: Int) -> Want {
@@ -282,6 +301,7 @@ fn Drawing.draw(edit self, box: Element, at: Rectangle, is_parent_mirrored: Bool
   if wording_of(box) is some(text) {
     counts = broken(box, text, at.width)
     if not text.is_whole { @boxes[@boxes.size - 1].lines = counts }
+    @boxes[@boxes.size - 1].text = typeset(box, text, at, is_mirrored)
     missing = narrowest(text.words, text.space, box.max_lines) - inner_width
     if not box.ellipsis { @note(box.id, box.id, true, missing) }
     if box.ellipsis and missing > 0 {
@@ -361,7 +381,8 @@ fn drawing_of(root: Element, viewport: Viewport, is_mirrored: Bool) -> Drawing {
 fn compare_with_model(root: Element, direction: Direction, viewport: Viewport) {
   plan = plan_of(root, direction)
   expected = drawing_of(root, viewport, is_mirrored: direction is :rtl)
-  expect plan.rectangles(viewport) == expected.boxes
+  expect plan.rectangles_with_text(viewport) == expected.boxes
+  expect plan.rectangles(viewport) == expected.boxes.map(box => Rectangle { ..box, text: none })
 
   all = overflow.find(plan, viewport, with_cuts: true)
   expect overflow.find(plan, viewport) == all.filter(found => not found.fault.is_cut)

@@ -23,6 +23,7 @@ pub data Preview {
   width: Pixels,
   height: Pixels? = none,
   cuts: Bool = false,
+  text: Bool = false,
 }
 
 pub data Sweep {
