@@ -13,7 +13,14 @@ pub fn place_lines(widths: [Int], height: Pixels, node: Node, frame: Frame) -> L
   room = frame.across.size - node.horizontal.padding()
   List.filled_by(widths.size, number => {
     width = if node.ellipsis { min(widths[number], max(room, 0)) } else { widths[number] }
-    inset = node.horizontal.padding_before
+    unused = max(room - width, 0)
+    offset = match node.text_align {
+      :start => 0
+      :center => unused / 2
+      :end => unused
+    }
+
+    inset = node.horizontal.padding_before + offset
     Line {
       x: if frame.is_mirrored {
         frame.across.end() - inset - width

@@ -19,6 +19,9 @@ pub type Justify = start | center | end | between
 // Where each child goes across a row or a column.
 pub type Align = stretch | start | center | end
 
+// Where each line of a label goes across its box.
+pub type TextAlign = start | center | end
+
 // `start` is the side where reading begins.
 pub data Padding { start: Pixels = 0, end: Pixels = 0, top: Pixels = 0, bottom: Pixels = 0 }
 
@@ -28,6 +31,7 @@ pub data Element {
   label: Name? = none,
   max_lines: LineLimit = 1,
   ellipsis: Bool = false,
+  text_align: TextAlign = :start,
   children: List<Element> = [],
   flow: Flow = :row,
   width: Pixels? = none,

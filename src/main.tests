@@ -358,7 +358,7 @@ test "only a box with a label can break or be cut short" {
 
 test "a box with no label may spell out the defaults" {
   with_server(() => {
-    put = put_text(`{"id":"page","max_lines":1,"ellipsis":false}`)
+    put = put_text(`{"id":"page","max_lines":1,"ellipsis":false,"text_align":"start"}`)
     expect of_type(send("a", [put]), "stored").size == 1
   })
 }
@@ -378,6 +378,102 @@ test "a preview says where each line goes, if it's asked to" {
         + `{"x":0,"y":0,"width":120,"height":20}]}],"overflows":[]}`,
     ]
   })
+}
+
+fn aligned_box(text_align: Str, fields: Str) -> Text {
+  text_box("\"text_align\":\"{text_align}\",{fields}")
+}
+
+// Sends a preview that asks for text, and returns the lines of every box.
+fn typeset(request: Str) -> List<Text> {
+  reply = json.parse(send("a", [with_text(request)])[0])
+  var lines = List<Text>()
+  for box in reply.at("boxes").items() {
+    text = box.get("text") else continue
+    expect box.at("id").text() == "t"
+    for line in text.items() {
+      expect line.at("height").int() == 20
+      lines.push("{line.at("width").int()} at {line.at("x").int()},{line.at("y").int()}")
+    }
+  }
+
+  lines
+}
+
+test "each line is aligned by itself, from the side where reading begins" {
+  with_server(() => {
+    (align, first, second, english) =
+      each(("start", 20, 70, 0), ("center", 10, 35, 20), ("end", 0, 0, 40))
+    _ = send("a", [put_text(page(aligned_box(align, `"max_lines":3`)))])
+    expect typeset(in_arabic(preview_home(160))) == ["140 at {first},0", "90 at {second},20"]
+    expect typeset(preview_home(160)) == ["120 at {english},0"]
+  })
+}
+
+test "lines are aligned inside the padding, and begin at the top of a tall box" {
+  with_server(() => {
+    (align, first, second, english) =
+      each(("start", 50, 100, 10), ("center", 40, 65, 30), ("end", 30, 30, 50))
+    text = aligned_box(align, `"max_lines":3,"height":100,"padding":{"start":10,"end":30,"top":4}`)
+    _ = send("a", [put_text(page(`{"id":"header","height":30},` + text))])
+    expect typeset(in_arabic(preview_home(200))) == ["140 at {first},34", "90 at {second},54"]
+    expect typeset(preview_home(200)) == ["120 at {english},34"]
+  })
+}
+
+test "text is centered in the room that its box has grown to" {
+  with_server(() => {
+    text = aligned_box("center", `"grow":1`)
+    _ = send("a", [put_text(`{"id":"bar","children":[{"id":"icon","width":40},` + "{text}]}")])
+    expect typeset(in_arabic(preview_home(400))) == ["240 at 60,0"]
+    expect typeset(preview_home(400)) == ["120 at 160,0"]
+  })
+}
+
+test "a line that's too wide runs past the end, unless an ellipsis cuts it" {
+  with_server(() => {
+    _ = send("a", [put_text(page(aligned_box("center", `"max_lines":2`)))])
+    expect typeset(in_arabic(preview_home(80))) == ["50 at 15,0", "180 at -100,20"]
+    expect shown(with_text(in_arabic(preview_home(80))))
+      == ["t at 0: 80x40 [1,4]", "t in t: 60 horizontal"]
+    expect typeset(preview_home(80)) == ["120 at 0,0"]
+
+    _ = send("a", [put_text(page(aligned_box("center", `"max_lines":2,"ellipsis":true`)))])
+    expect typeset(in_arabic(preview_home(80))) == ["50 at 15,0", "80 at 0,20"]
+    expect typeset(preview_home(80)) == ["80 at 0,0"]
+  })
+}
+
+test "text_align makes no difference to a sweep, or to a preview without text" {
+  with_server(() => {
+    _ = send("a", [put_text(page(aligned_box(each("start", "center", "end"), `"max_lines":3`)))])
+    preview = in_arabic(preview_home(160))
+    reply =
+      `{"type":"layout","version":1,"boxes":[{"id":"page","x":0,"y":0,"width":160,"height":40},`
+        + `{"id":"t","x":0,"y":0,"width":160,"height":40,"lines":[3,2]}],"overflows":[]}`
+    expect send("a", [preview, with_field(preview, `"text":false`)]) == [reply, reply]
+    expect swept(in_arabic(sweep_home(50, 300))) == ["50 to 89, t in t: 40 horizontal"]
+  })
+}
+
+test "text_align has to be start, center or end" {
+  value = each(
+    `"left"`,
+    `"stretch"`,
+    `"Center"`,
+    `""`,
+    `1`,
+    `null`,
+    `{"center":null}`,
+    `{"center":{}}`,
+    `["center"]`,
+  )
+  expect_refusal(put_text(page(text_box(`"text_align":` + value))), "bad_request")
+}
+
+test "only a box with a label can align its text" {
+  root: Text = each(`{"id":"page","text_align":"center"}`, `{"id":"page","text_align":"end"}`)
+  expect_refusal(put_text(root), "bad_screen")
 }
 
 test "a sweep can't have the field text" {

@@ -67,7 +67,20 @@ fn typeset(box: Element, text: Wording, at: Rectangle, is_mirrored: Bool) -> Lis
     var width = in_a_line(rest[..count], text.space)
     is_too_wide = width > right - left
     if is_too_wide and box.ellipsis { width = max(right - left, 0) }
-    x = if is_mirrored { right - width } else { left }
+
+    // Of all the places that keep it out of the padding, in reading order, it takes the first best.
+    (at_start, step) = if is_mirrored { (right - width, -1) } else { (left, 1) }
+    places = List.filled_by(
+      if is_too_wide { 1 } else { right - left - width + 1 },
+      i => at_start + i * step,
+    )
+    best = match box.text_align {
+      :start => places.first()
+      :center => places.min_by(place => ((place - left) - (right - place - width)).abs())
+      :end => places.last()
+    }
+
+    x = best else panic("there's always a place")
     lines.push(Line { x, y, width, height: text.line_height })
     rest = rest[count..]
     y += text.line_height

@@ -1,7 +1,7 @@
 // Screens for the other tests to use.
 import random
 import ./design {
-  Align, Direction, Edition, Element, Flow, Justify, LabelSize, Name, Padding, Pixels,
+  Align, Direction, Edition, Element, Flow, Justify, LabelSize, Name, Padding, Pixels, TextAlign,
 }
 import ./layout { Plan }
 import ./screen { Screen }
@@ -95,7 +95,12 @@ fn random_label(edit rng: random.Rng, id: Str) -> Element {
     label(id, rng.below(25), rng.below(12))
   }
 
-  Element { ..box, max_lines: 1 + rng.below(4), ellipsis: rng.below(5) == 0 }
+  Element {
+    ..box,
+    max_lines: 1 + rng.below(4),
+    ellipsis: rng.below(5) == 0,
+    text_align: TextAlign.all[rng.below(3)],
+  }
 }
 
 // Returns a minimum, a stated size and a maximum.

@@ -1,5 +1,7 @@
 // A screen that has been checked, with its tree flattened into a list.
-import ./design { Align, Edition, Element, Flow, Justify, LineLimit, Name, Pixels, Weight }
+import ./design {
+  Align, Edition, Element, Flow, Justify, LineLimit, Name, Pixels, TextAlign, Weight,
+}
 import ./refusal { Refusal }
 
 const max_boxes = 10_000
@@ -38,6 +40,7 @@ pub data Node {
   label: Name?,
   max_lines: LineLimit,
   ellipsis: Bool,
+  text_align: TextAlign,
   flow: Flow,
   horizontal: Sizing,
   vertical: Sizing,
@@ -116,6 +119,7 @@ pub spec fn Node.is_as_sent(self) -> Bool {
     and @label == @sent.label
     and @max_lines == @sent.max_lines
     and @ellipsis == @sent.ellipsis
+    and @text_align == @sent.text_align
     and @flow == @sent.flow
     and @horizontal.stated == @sent.width
     and @horizontal.minimum == @sent.min_width
@@ -216,6 +220,10 @@ fn childless_node(element: Element, parent: Size?) -> Node {
     fail Refusal(:bad_screen, "box {id} has max_lines or an ellipsis, but no label")
   }
 
+  if label is none and element.text_align is not :start {
+    fail Refusal(:bad_screen, "box {id} has a text_align, but no label")
+  }
+
   if not are_in_order(element.min_width, element.width, element.max_width) {
     fail Refusal(:bad_screen, "box {id} needs min_width <= width <= max_width")
   }
@@ -247,6 +255,7 @@ fn childless_node(element: Element, parent: Size?) -> Node {
     label,
     max_lines: element.max_lines,
     ellipsis: element.ellipsis,
+    text_align: element.text_align,
     flow,
     horizontal,
     vertical,
