@@ -66,6 +66,8 @@ fn sweep(from: Int, to: Int) -> Text {
 
 const preview = `{"type":"preview","screen":"s","edition":"ar","width":100000}`
 
+const text_preview = `{"type":"preview","screen":"s","edition":"ar","width":100000,"text":true}`
+
 fn check_many_clients(port: net.Port) {
   var clients = List<Client>(), versions = List<Int>()
   for _ in 0..100 { clients.push(Client(port)) }
@@ -117,6 +119,7 @@ fn check_most_words(port: net.Port) {
   tall = group("texts", "column", narrow) + "," + group("rest", "column", growers)
   client.ask(put_words(group("root", "row", tall), 1000), `"stored"`)
   client.ask(preview, `{"id":"rest","x":1,"y":0,"width":0,"height":10000000000}`)
+  client.ask(text_preview, `{"x":1,"y":9999900000,"width":99999,"height":100000}]},{"id":"rest",`)
   client.ask(sweep(99_999, 100_000).replace("}", `,"cuts":true}`), `"started"`)
   _ = client.wait_for(`"box":"t99","container":"t99","axis":"horizontal","pixels":1,"cut":true}`)
   _ = client.wait_for(`"spans":100}`)
@@ -194,6 +197,13 @@ fn check_short_memory(port: net.Port) {
 
   // Every label here overflows on both axes, which makes for a very long preview.
   client.ask(put(largest_row().replace(`"grow":1000`, `"width":0,"height":0`), 1), `"stored"`)
+
+  // This one is longer still, since it also has nearly the most lines of text.
+  wordy = largest_row().replace(
+    `"grow":1000`,
+    `"width":0,"height":0,"max_lines":10,"padding":{"start":100000,"top":100000}`,
+  )
+  client.ask(put_words(wordy, 10).replace(`"s"`, `"wordy"`), `"stored"`)
   large = client.fill_memory("large", largest_row())
   if large.size < 15 {
     panic("an upload was refused while there was plenty of memory")
@@ -202,6 +212,10 @@ fn check_short_memory(port: net.Port) {
   _ = client.fill_memory("small", nested(200))
 
   client.ask(preview, `"type":"layout","version":1,`)
+  client.ask(
+    text_preview.replace(`"s"`, `"wordy"`),
+    `{"x":-100000,"y":1000000,"width":100000,"height":100000}]}],"overflows":[{`,
+  )
   for name in large[..5] {
     client.ask(`{"type":"delete","screen":` + name + "}", `"deleted"`)
   }
