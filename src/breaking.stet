@@ -34,9 +34,14 @@ pub fn lines(words: Words, space: Pixels, max_lines: LineLimit, room: Int) -> Li
 }
 
 // The width of each line, given the number of words on each.
-pub fn line_widths(words: [Pixels], space: Pixels, counts: [Size]) -> List<Int> {
-  var widths = List<Int>(), start = 0
+pub fn line_widths(words: [Pixels], space: Pixels, counts: [Size]) -> List<Size> {
+  claim result.size == counts.size
+  claim every number, width in result { width_of_line(number, counts, words, space) == width }
+
+  var widths = List<Size>(), start = 0
   for count in counts {
+    invariant start == counts[..widths.size].sum()
+
     widths.push(line_width(words[start..start + count], space))
     start += count
   }
@@ -135,6 +140,13 @@ pub spec fn all_fit(way: [Size], words: [Pixels], space: Pixels, room: Int) -> B
 
 pub spec fn width_of(words: [Pixels], space: Pixels) -> Int {
   words.sum() + (words.size - 1) * space
+}
+
+// The width of the words that a way of breaking puts on one of its lines, if there are such words.
+pub spec fn width_of_line(number: Int, way: [Size], words: [Pixels], space: Pixels) -> Int? {
+  count = try way.get(number)
+  start = way[..number].sum()
+  if 0 <= start <= words.size - count { width_of(words[start..start + count], space) } else { none }
 }
 
 // Each line takes as many words as fit and at least one, and the last allowed takes the rest.

@@ -1,5 +1,5 @@
 // Lays out one edition of a screen at one size. Each list here has an item for each of its nodes.
-import ./aligning { Frame, Line }
+import ./aligning { Frame, Line, is_aligned }
 import ./breaking { greedy, has_each_word_once }
 import ./design { Direction, Edition, Element, LabelSize, Pixels }
 import ./flex { Demand, Extent }
@@ -193,6 +193,14 @@ fn Plan.lines(self, at: Size, width: Int) -> List<Size>? {
 
 // The same rectangles, with the place of each line in every box that has a label.
 pub fn Plan.rectangles_with_text(self, viewport: Viewport) -> List<Rectangle> {
+  // Asking for text changes nothing else about a box, and each line is where the rules put it.
+  claim result.size == @screen.nodes.size
+  claim if @rectangles(viewport) returns plain {
+    every i, box in result { box == Rectangle { ..plain[i], text: box.text } }
+  }
+
+  claim every i, box in result { @has_its_text(i, box) }
+
   is_protecting = mirror.protecting(@screen.value)
   var boxes = @rectangles(viewport)
   for at, edit box in boxes {
@@ -211,6 +219,42 @@ fn Plan.placed_lines(self, at: Size, box: Rectangle, is_mirrored: Bool) -> List<
     @screen.nodes[at],
     frame,
   )
+}
+
+spec fn Plan.has_its_text(self, at: Int, box: Rectangle) -> Bool {
+  node = @screen.nodes.get(at) else return false
+  some(some(label)) = @labels.get(at) else return box.text is none
+  text = box.text else return false
+  is_mirrored =
+    @direction is :rtl and not node.never_mirror and not is_inside_mark(@screen.value, at)
+  frame = Frame { across: Extent { start: box.x, size: box.width }, top: box.y, is_mirrored }
+  text.size == (box.lines?.size else 1) and every number, line in text {
+    measure.width_of_line(label, box.lines, number) is some(width)
+      and is_aligned(line, width, node, frame)
+      and line.y == box.y + node.vertical.padding_before + number * label.height
+      and line.height == label.height
+  }
+}
+
+// A line that's no wider than its room never reaches into the padding on either side, and a box
+// with an ellipsis draws nothing there.
+pub proof fn text_keeps_out_of_the_padding(plan: Plan, viewport: Viewport, at: Size) {
+  require at < plan.screen.nodes.size
+
+  spec box = plan.screen.nodes[at].sent
+  spec is_mirrored =
+    plan.direction is :rtl and not box.never_mirror and not is_inside_mark(plan.screen.value, at)
+  claim if plan.rectangles_with_text(viewport) returns drawn and drawn[at].text is some(text) {
+    left = drawn[at].x + if is_mirrored { box.padding.end } else { box.padding.start }
+    right = drawn[at].x
+      + drawn[at].width
+      - if is_mirrored { box.padding.start } else { box.padding.end }
+    every line in text {
+      if line.width <= right - left or (box.ellipsis and line.width > 0) {
+        left <= line.x and line.x + line.width <= right
+      }
+    }
+  }
 }
 
 // What a designer would notice, without `is_filled`: a row or a column has no pixel to spare if one
@@ -303,7 +347,32 @@ pub proof fn directions_mirror_each_other(ltr: Plan, rtl: Plan, viewport: Viewpo
   }
 }
 
-// So that rule covers any two editions that measure their labels alike.
+// Lines of text are mirrored too, except that in a marked box, or inside one, they keep their
+// places.
+pub proof fn text_is_mirrored_too(ltr: Plan, rtl: Plan, viewport: Viewport, at: Size) {
+  require ltr.direction is :ltr and identical(rtl, Plan { ..ltr, direction: :rtl })
+  require at < ltr.screen.nodes.size
+
+  spec is_protected = ltr.screen.nodes[at].sent.never_mirror or is_inside_mark(ltr.screen.value, at)
+  claim if ltr.rectangles(viewport) returns _
+      and rtl.rectangles(viewport) returns _
+      and ltr.rectangles_with_text(viewport) returns left
+      and rtl.rectangles_with_text(viewport) returns right
+      and left[at].text is some(text) {
+    right[at].text is some(mirrored) and mirrored.size == text.size and every i, line in text {
+      mirrored[i] == Line { ..line, x: mirrored[i].x }
+        and if is_protected {
+          mirrored[i].x - right[at].x == line.x - left[at].x
+        } else {
+          mirrored[i].x == viewport.width - line.x - line.width
+        }
+    }
+  }
+
+  directions_mirror_each_other(ltr, rtl, viewport)
+}
+
+// So those rules cover any two editions that measure their labels alike.
 pub proof fn same_labels_make_the_same_plan(screen: Frozen<Screen>, a: Str, b: Str) {
   require screen.editions.has(a) and screen.editions.has(b)
   require screen.editions[a].labels == screen.editions[b].labels

@@ -78,8 +78,15 @@ pub fn label_lines(label: LabelSize, node: Node, width: Int) -> List<Size>? {
   breaking.lines(try label.words, try label.space, node.max_lines, room)
 }
 
+pub spec fn width_of_line(label: LabelSize, lines: List<Size>?, number: Int) -> Int? {
+  if label.width is some(width) { return width }
+  breaking.width_of_line(number, try lines, try label.words, try label.space)
+}
+
 // The width of each line, given what `label_lines` returned.
-pub fn line_widths(label: LabelSize, lines: List<Size>?) -> List<Int> {
+pub fn line_widths(label: LabelSize, lines: List<Size>?) -> List<Size> {
+  claim every number, width in result { width_of_line(label, lines, number) == width }
+
   if label.words is some(words) and label.space is some(space) and lines is some(counts) {
     return breaking.line_widths(words, space, counts)
   }
