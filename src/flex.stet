@@ -127,6 +127,8 @@ pub fn arrange(demands: [Demand], room: Extent, gap: Pixels, justify: Justify) -
   }
 
   prove if sizes.size > 0 and unused == 0 { is_packed(extents, room.start, gap) }
+
+  // The last box ends where the room does, apart from what's missing or left empty after it.
   prove if extents.last() is some(last) {
     last.start + last.size
       == room.start

@@ -269,6 +269,8 @@ pub proof fn grower_takes_the_rest(
   start = placed[at].start + node.sizing(axis).padding_before
   end = placed[at].start + placed[at].size - node.sizing(axis).padding_after
   line = node.children.map(child => placed[child])
+
+  // The grower leaves nothing empty, so the children are packed and reach the end.
   prove flex.is_packed(line, start, node.gap)
     and line[line.size - 1].start + line[line.size - 1].size >= end
   packed_line_adds_up(line, start, node.gap)
