@@ -34,7 +34,7 @@ Each request gets one reply, in order. When a client closes its sending side, an
 | Request | Fields | Reply |
 |-|-|-|
 | `put` | `screen`, `root`, `editions` | `stored`, with the new `version`. Every edition has to measure every label that the screen uses. |
-| `preview` | `screen`, `edition`, `width`, optional `height` and `cuts` | `layout`, with `boxes` in the order they were written, and `overflows`. `x` and `y` count from the screen's top left. |
+| `preview` | `screen`, `edition`, `width`, optional `height`, `cuts` and `text` | `layout`, with `boxes` in the order they were written, and `overflows`. `x` and `y` count from the screen's top left. |
 | `sweep` | `screen`, `edition`, `from`, `to`, optional `height` and `cuts` | `started`, with the `sweep`'s number on this connection and the `version` that it uses throughout. |
 | `cancel` | `sweep` | `canceled`. That sweep sends nothing more. |
 | `list` | | `screens`, with each one's latest version. |
@@ -62,6 +62,7 @@ Only `id` is required, and it has to be unique in its screen.
 | `label` or `children` | The name of a measured label, or a list of boxes. |
 | `max_lines` | How many lines its label may break into, from 1 (the default) to 1,000. |
 | `ellipsis` | If true, a label that's too wide is cut short, and doesn't overflow. |
+| `text_align` | Where each line of its label goes across the box: `start` (the default), which is the side where reading begins, `center` or `end`. |
 | `flow` | `row` (the default), `column`, or `wrap`, a row that starts a new line when the next child's preferred width doesn't fit. Its lines share spare height equally. |
 | `width`, `height` | The preferred size, including padding. By default it's what the contents prefer. |
 | `min_width`, `max_width`, `min_height`, `max_height` | Limits that always hold. |
@@ -70,7 +71,7 @@ Only `id` is required, and it has to be unique in its screen.
 | `gap` | Pixels between children, and between lines. |
 | `justify` | Where children go along the box: `start` (the default), `center`, `end` or `between`. |
 | `align` | Where they go across it: `stretch` (the default), `start`, `center` or `end`. Across its parent, a box keeps a stated size, and otherwise takes no more room than there is. |
-| `never_mirror` | In a right-to-left edition, this box moves to its mirrored place, but everything inside stays left to right. |
+| `never_mirror` | In a right-to-left edition, this box moves to its mirrored place, but everything inside stays left to right, including its own text. |
 
 ## Text
 Each edition measures a label in one of two forms. `{"width":120,"height":20}` counts as one word. `{"words":[50,30,40],"space":10,"height":20}` gives 1 to 1,000 word widths in reading order, the space between neighbors on a line, and one line's height.
@@ -80,8 +81,10 @@ Each edition measures a label in one of two forms. `{"width":120,"height":20}` c
 - **Overflows.** With less room than its text needs, a box overflows by how much wider it would have to be, which can be less than the last line sticks out.
 - **Ellipsis.** With an `ellipsis`, text needs no width and has no horizontal overflow of its own. It prefers the same width, breaks by the same rule, and can still be too tall.
 - **Cuts.** A `preview` or `sweep` with `"cuts":true` also reports the overflow that each such box would have of its own, at the width that it has, without its ellipsis. Only those overflows and spans have `"cut":true`, and `done` counts them.
+- **Where lines go.** A `preview` with `"text":true` gives each box that has a label a `text`, with a rectangle for each line, top line first, as in `"text":[{"x":20,"y":0,"width":140,"height":20}]`. `x` and `y` count from the screen's top left. A line is as wide as its words and the spaces between them, and has the label's `height`. The first is just below the top padding, and each other is directly below the one before, however tall the box is.
+- **Alignment.** `text_align` places each line in the room, and changes nothing else. A line that's wider than the room is placed as for `start`, and runs past the end. With an `ellipsis`, it's first cut to the room's width, or to 0 if the room is negative.
 
-It's a `bad_screen` if a box with no label has `max_lines` above 1 or a true `ellipsis`.
+It's a `bad_screen` if a box with no label has `max_lines` above 1, a true `ellipsis`, or a `text_align` of `center` or `end`.
 
 ## Overflows
 An overflow is anything that reaches into or past its `container`'s padding, on either `axis`. There's no `container` if the root is larger than the screen. `box` is the one responsible:
@@ -96,15 +99,18 @@ An overflow is anything that reaches into or past its `container`'s padding, on 
 - **Every box keeps to the minimum and maximum that it was sent with,** on both axes and in both directions.
 - **No pixel is lost** along any row, any column, or any line of a wrapped row. The children never overlap, and fill the room inside the padding exactly, with just the gaps between. They leave some empty only if each one that may grow is at its maximum, and run past the end only if each is as small as it may get. Working out what a box prefers, and how much room its contents need, is only tested. So are where a row breaks, and how its lines share its height.
 - **Every word is on exactly one line,** in order, and there are never more lines than `max_lines`. The `lines` in a preview follow the rule for breaking, at the width that the box has.
-- **A label that's measured in words is too wide for its box, or cut, only if no way of breaking it would fit.** If neither is reported, every line fits, unless the box has an ellipsis and `cuts` weren't asked for. The report's `pixels`, whether it's marked as a cut, and the height of the lines are only tested.
-- **Right-to-left is the exact mirror image** of left-to-right if two editions measure their labels alike, except that a box inside one that was sent with `never_mirror` keeps its place in its parent.
+- **A label that's measured in words is too wide for its box, or cut, only if no way of breaking it would fit.** If neither is reported, every line fits, unless the box has an ellipsis and `cuts` weren't asked for. The report's `pixels`, whether it's marked as a cut, and the height that the box asks for are only tested.
+- **Each line in a box's `text` has the size and the place that the rules give it,** and just the boxes with labels have one. Adding `text` changes nothing else about a box.
+- **A line that's no wider than its room never reaches into the padding** on either side.
+- **Right-to-left is the exact mirror image** of left-to-right if two editions measure their labels alike, except that a box inside one that was sent with `never_mirror` keeps its place in its parent. Lines of text are mirrored too, except that in a marked box, or in a box inside one, they keep their places.
 - **A sweep keeps its version.** It begins with the screen whose version `started` names, every batch lays out that screen, and `done` names the same version. Each batch carries on from the last, whatever requests are answered in between. A cancel stops just the sweep that it names.
 - **A finished sweep has missed nothing and invented nothing.** Its spans cover exactly the widths at which the layout has that overflow, with cuts if it asked for them. Each is as long as it can be, has the worst `pixels`, and becomes one message. `done` comes only after the last width, and counts them. Apart from the rule for text above, finding the overflows at one width, and the box responsible for each, is only tested. Both proofs assume that it returns.
 
 These start from a request that has been parsed, and end before a message is written as JSON. Arithmetic and indexes are checked at run time, and a failed check ends that connection.
 
 ## What's only tested
-- Rectangles, lines, every overflow or cut and its responsible box agree with a slow, separate model, on random screens. Asking for `cuts` changes no other overflow or span.
+- Rectangles, lines and their places, every overflow or cut and its responsible box agree with a slow, separate model, on random screens. Asking for `cuts` changes no other overflow or span.
+- `text_align` changes no box's rectangle, `lines`, overflow or span. A preview has `text` only if it asks, and asking changes no overflow.
 - On random screens, a fixed box isn't blamed for a row or a column where a shorter label would help, though a held box with a label inside may be. If every box may shrink, a label that has room to spare isn't blamed.
 - On random screens, no overflow names a box inside a held one, unless its container is that held box or lies inside it.
 - Shares follow the weights, and one more pixel to share never costs a box a pixel.
@@ -114,4 +120,4 @@ These start from a request that has been parsed, and end before a message is wri
 - The rest of the protocol, including uploads, deletions and cancels in the middle of a sweep, several clients at once, a client that stops reading, and the largest screens.
 - The refusals when memory is short, both simulated and on a real server that's limited to 256 MB.
 
-Sweeping from 320 to 1,920 pixels took 0.07 s for 300 boxes, 2.5 s for 10,000, and 0.2 s for 100 boxes of 1,000 words each. A preview of 300 boxes took 1 to 2 ms while 200 clients were sweeping.
+Sweeping from 320 to 1,920 pixels took 0.07 s for 300 boxes, 2.5 s for 10,000, and 0.2 s for 100 boxes of 1,000 words each. A preview of 300 boxes took 1 to 2 ms while 200 clients were sweeping. One of 10,000 boxes with the `text` of 100,000 lines took 0.04 s, and its reply was 18 MB.
