@@ -1,0 +1,23 @@
+# Reviews
+
+## 2027-01-08, of commit 2c49aad
+**No bug found.** All of this was tried on the built server, over TCP:
+- **Layout.** About 138,000 random screens, at four widths in both directions, against a checker written outside the project. It checked limits, overlaps, `lines`, `text`, and each overflow's and cut's container and `pixels`. On a tenth of them, a sweep's spans were compared with a preview at every width. Blame was only read, and tried by hand.
+- **Input.** About 75 odd requests: repeated and unknown fields, nulls, fractions, huge numbers, bad UTF-8, names at their limit, and names that look like HTTP.
+- **Connections.** Uploads racing with sweeps, an upload that arrives in pieces during a sweep, one that takes 75 s, a slow reader, an idle client, clients that vanish mid-sweep, a repeated delete, and a restart. With 200 clients sweeping, a small preview took at most 1 ms.
+- **Size.** About 10,000 boxes, side by side or 256 deep (at most 2.6 s to sweep 320 to 1,920), 64 such sweeps at once, 10,000 screens, and a full server at 256 MB, 512 MB and 1 GB.
+
+### For the owner to decide
+These follow from README.md or NOTES.md, or aren't ruled out by them, but could hurt a user.
+1. **The label that's blamed needn't be the one that translation lengthened.** A row holds `brand`, 200 wide in both editions, and `save`, 40 in English and 150 in Arabic. At width 320 only the Arabic overflows, and it names `brand`. Should blame compare editions?
+2. **A label can vanish with nothing reported.** A row holds a 150-wide label with `ellipsis` and `shrink`, and a 320-wide box. At width 320 the label is 0 wide, and there are no overflows unless `cuts` is asked for. Should a label that's cut to nothing always be reported?
+3. **Arabic text in a `never_mirror` box starts at the left.** A 30-wide label in a 200-wide marked box is at x 0. The ticket for `text_align` says that `start` is the right in Arabic, and doesn't mention marks. Which is wanted?
+4. **Short of memory, a large preview or a started sweep can be reset with no reply,** although NOTES.md says that previews still work. With `STET_MEMORY=256M`, and 10,000 boxes with 200-byte ids that all overflow:
+   - On a full server, one preview with `text` was answered, but three of four at once were reset.
+   - Of 20 clients that each asked for 8 sweeps, 12 were reset.
+   - On a full server, a preview whose reply is 32 MB was reset every time, even alone. That took a root id of 200 control characters. One of 22 MB was answered.
+
+   The server stayed up, and kept its screens. Should such a request wait, or get `full`?
+5. **A blank line ends the connection's sweeps.** A piped file with a sweep and then an empty line gets `started` and `not_json`, and no spans. Should blank lines be skipped?
+6. **Anyone who can connect can replace or delete any screen, and a restart loses them all.** Versions then begin again at 1, so a tool that remembers a version may take a different screen for the one it knew.
+7. **A heavy box among many light ones can be well off its exact share.** With `grow` 1,000 beside 100 boxes of `grow` 1, it gets 500 of 600 pixels, where its share is 545. With 10 beside twenty of 1, it gets 105 of 325, and not 108. No pixel is lost, and this rounding keeps a box from narrowing as the screen widens.
