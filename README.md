@@ -97,16 +97,20 @@ An overflow is anything that reaches into or past its `container`'s padding, on 
 ## What's proved
 - **A screen that's accepted is the one that was sent:** the same boxes, with the same settings, in the same tree and order. It's filed under its name and its version's number, and storing or deleting it changes no other screen. That a valid screen is accepted is only tested.
 - **Every box keeps to the minimum and maximum that it was sent with,** on both axes and in both directions.
-- **No pixel is lost** along any row, any column, or any line of a wrapped row. The children never overlap, and fill the room inside the padding exactly, with just the gaps between. They leave some empty only if each one that may grow is at its maximum, and run past the end only if each is as small as it may get. Working out what a box prefers, and how much room its contents need, is only tested. So are where a row breaks, and how its lines share its height.
-- **Every word is on exactly one line,** in order, and there are never more lines than `max_lines`. The `lines` in a preview follow the rule for breaking, at the width that the box has.
-- **A label that's measured in words is too wide for its box, or cut, only if no way of breaking it would fit.** If neither is reported, every line fits, unless the box has an ellipsis and `cuts` weren't asked for. The report's `pixels`, whether it's marked as a cut, and the height that the box asks for are only tested.
-- **Each line in a box's `text` has the size and the place that the rules give it,** and just the boxes with labels have one. Adding `text` changes nothing else about a box.
+- **No pixel is lost** along any row, any column, or any line of a wrapped row. Its children never overlap, and fill the room inside the padding exactly, with just the gaps between. They leave some empty only if each one that may grow is at its maximum, and run past the end only if each is as small as it may get. The rest of the layout is only tested: what a box prefers and needs, how the root fits the screen, `justify` and `align`, where a row breaks, and how its lines share its height.
+- **Every word is on exactly one line,** in order, and there are never more lines than `max_lines`. A box's `lines` follow the rule for breaking, at the width that it has.
+- **A label that's measured in words is reported as too wide for its box, or as cut, only if no way of breaking it would fit.** If it isn't reported, every line fits, unless the box has an ellipsis and `cuts` weren't asked for. The report's `pixels`, whether it's marked as a cut, and the height that the box asks for are only tested.
+- **Each line in a box's `text` has the size and the place that [Text](#text) describes.** Every box with a label gets `text`, and no other does. Adding `text` changes nothing else about a box.
 - **A line that's no wider than its room never reaches into the padding** on either side.
-- **Right-to-left is the exact mirror image** of left-to-right if two editions measure their labels alike, except that a box inside one that was sent with `never_mirror` keeps its place in its parent. Lines of text are mirrored too, except that in a marked box, or in a box inside one, they keep their places.
-- **A sweep keeps its version.** It begins with the screen whose version `started` names, every batch lays out that screen, and `done` names the same version. Each batch carries on from the last, whatever requests are answered in between. A cancel stops just the sweep that it names.
-- **A finished sweep has missed nothing and invented nothing.** Its spans cover exactly the widths at which the layout has that overflow, with cuts if it asked for them. Each is as long as it can be, has the worst `pixels`, and becomes one message. `done` comes only after the last width, and counts them. Apart from the rule for text above, finding the overflows at one width, and the box responsible for each, is only tested. Both proofs assume that it returns.
+- **Right-to-left is the exact mirror image** of left-to-right, for boxes and for lines of text, if two editions measure their labels alike. The exception is a `never_mirror` box: it moves, but its text and everything inside it keep their places within it.
+- **A sweep keeps its version.** Every width is tried on the version that `started` names, whatever requests are answered meanwhile, and `done` names the same one.
+- **A cancel stops no sweep but the one that it names.**
+- **A finished sweep has missed nothing and invented nothing.** Its spans cover exactly the widths at which the server finds that overflow, with cuts if it asked for them. Each span is as long as it can be, has the worst `pixels`, and becomes one message. `done` comes only after the last width, and counts them. Finding the overflows at one width, and the box responsible for each, is only tested, apart from the rule for labels above.
 
-These start from a request that has been parsed, and end before a message is written as JSON. Arithmetic and indexes are checked at run time, and a failed check ends that connection.
+These rules share three gaps:
+- Reading and writing JSON is only tested.
+- It's only tested that a preview or a sweep uses the edition that it names, that a preview's reply is the layout for the screen, size and options that it names, and that a cancel or a delete takes effect.
+- It isn't proved that the work finishes. Arithmetic and indexes are checked at run time, and a failed check ends that connection.
 
 ## What's only tested
 - Rectangles, lines and their places, every overflow or cut and its responsible box agree with a slow, separate model, on random screens. Asking for `cuts` changes no other overflow or span.
