@@ -248,6 +248,26 @@ test "text is responsible for the height that its lines add" {
   })
 }
 
+// A request to store "home" in Arabic, with the labels "title", "body", "t" and "long".
+fn put_article(root: Str) -> Text {
+  `{"type":"put","screen":"home","root":`
+    + root
+    + `,"editions":{"ar":{"direction":"rtl","labels":{"title":{"width":100,"height":48},`
+    + `"body":{"words":[200,200],"space":10,"height":20},`
+    + `"t":{"width":50,"height":20},"long":{"width":90000,"height":20}}}}}`
+}
+
+test "a heading is blamed for height only at the widths where the paragraph is on one line" {
+  with_server(() => {
+    children = `{"id":"title","label":"title"},{"id":"body","label":"body","max_lines":2}`
+    _ = send("a", [put_article(page(children))])
+    expect shown(with_field(in_arabic(preview_home(320)), `"height":80`))[2..]
+      == ["body in page: 8 vertical"]
+    expect swept(with_field(in_arabic(sweep_home(320, 500)), `"height":60`))
+      == ["320 to 409, body in page: 28 vertical", "410 to 500, title in page: 8 vertical"]
+  })
+}
+
 test "a squeezed box is held only if its text can't break to fit its maximum" {
   with_server(() => {
     root = `{"id":"bar","children":[{"id":"card","flow":"column","shrink":1,"max_width":100,`

@@ -1,5 +1,5 @@
 import ./design { Element, Padding, Pixels }
-import ./samples { label, plan_of }
+import ./samples { label, phrase, plan_of }
 
 fn reports(root: Element, width: Pixels, height: Pixels? = none) -> List<Text> {
   plan = plan_of(root)
@@ -168,4 +168,46 @@ test "a label with an ellipsis doesn't hold a squeezed box at its maximum" {
   card = Element { ..column("card", children), max_width: 100 }
   expect reports(row("bar", [card]), 50) == ["card in bar: 50 horizontal"]
   expect reports(row("bar", [Element { ..card, shrink: 1 }]), 50) == ["price in bar: 10 horizontal"]
+}
+
+fn heading() -> Element { label("title", 100, 48) }
+
+// This takes two lines if it has less than 410 pixels.
+fn body() -> Element {
+  Element { ..phrase("body", [200, 200], 10, 20), max_lines: 2 }
+}
+
+test "text that has broken is blamed ahead of a taller heading, through the boxes around it" {
+  page = column("page", [heading(), column("section", [body()])])
+  expect reports(page, 320, 80) == ["body in page: 8 vertical"]
+}
+
+test "a row that has wrapped is blamed ahead of a taller heading" {
+  children = List.filled_by(2, i => Element { id: "chip{i}", width: 200, height: 20 })
+  page = column("page", [heading(), Element { id: "chips", flow: :wrap, children }])
+  expect reports(page, 320, 80) == ["chips in page: 8 vertical"]
+}
+
+test "side by side, the tallest is blamed, though its neighbor has broken" {
+  beside = row("beside", [heading(), Element { ..body(), shrink: 1 }])
+  expect reports(column("page", [beside]), 320, 40) == ["title in page: 8 vertical"]
+
+  // So that row ranks as a heading does.
+  page = column("page", [beside, Element { ..body(), id: "below" }])
+  expect reports(page, 320, 80) == ["below in page: 8 vertical"]
+}
+
+test "a held box with broken text in it is blamed ahead of a taller heading" {
+  page = column("page", [heading(), Element { ..column("section", [body()]), max_height: 36 }])
+  expect reports(page, 320, 80) == ["section in page: 4 vertical", "body in section: 4 vertical"]
+}
+
+test "broken text in a box of fixed height isn't blamed ahead of a heading" {
+  page = column("page", [Element { ..body(), height: 50 }, heading()])
+  expect reports(page, 320, 90) == ["title in page: 8 vertical"]
+}
+
+test "breaking makes no difference to the blame for width" {
+  bar = row("bar", [Element { ..body(), shrink: 1 }, label("name", 250)])
+  expect reports(bar, 320) == ["name in bar: 130 horizontal"]
 }
