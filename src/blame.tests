@@ -85,6 +85,22 @@ test "a fixed box is never blamed if a shorter label would help" (seed: u64, axi
   }
 }
 
+// Shorter wording can save a line of text that has broken, but does nothing for a heading's height.
+test "a label on one line is never blamed for height that broken text adds to" (seed: u64) {
+  set_time_limit(120s)
+  for root in crowded_screens(seed, :vertical) {
+    blamed = blamed_box(root, :vertical) else continue
+    drawn = plan_of(root).rectangles(no_room(:vertical))
+    broken = drawn.filter(box => (box.lines?.size else 1) > 1).map(box => box.id)
+    if blamed.label is none or broken.has(blamed.id) { continue }
+
+    excess = excesses(root, :vertical)[0]
+    for id in broken {
+      expect excesses(resized(root, id, :vertical, -1), :vertical)[0] == excess
+    }
+  }
+}
+
 fn all_shrinking(box: Element) -> Element {
   Element { ..box, shrink: 1, children: box.children.map(child => all_shrinking(child)) }
 }

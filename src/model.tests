@@ -265,24 +265,30 @@ fn is_held(box: Element, is_width: Bool, width: Int, is_squeezed: Bool) -> Bool 
   wanted(unlimited, is_width, width).size(is_squeezed) > limits(box, is_width).1
 }
 
-// `is_text` says that the blame is for a label or for wrapped lines, which may be in a held box.
-data Blamed { id: Text, is_text: Bool }
+// `group` is 1 for the height of broken text or of a wrapped row, 2 for any other label, and 3 for
+// the rest. A held box has the group of what's inside it.
+data Blamed { id: Text, group: Int }
 
 // The box that makes this one as large as it is, which is itself if it's held, or if emptying it
 // would change nothing.
 fn culprit(box: Element, is_width: Bool, width: Int, is_squeezed: Bool) -> Blamed {
   if wanted(box, is_width, width).size(is_squeezed) == want(box, is_width, 0, 0).size(is_squeezed) {
-    return Blamed { id: box.id, is_text: false }
+    return Blamed { id: box.id, group: 3 }
   }
 
-  Blamed { id, is_text } = culprit_inside(box, is_width, width, is_squeezed)
-  Blamed { id: if is_held(box, is_width, width, is_squeezed) { box.id } else { id }, is_text }
+  Blamed { id, group } = culprit_inside(box, is_width, width, is_squeezed)
+  Blamed { id: if is_held(box, is_width, width, is_squeezed) { box.id } else { id }, group }
 }
 
 fn culprit_inside(box: Element, is_width: Bool, width: Int, is_squeezed: Bool) -> Blamed {
+  if wording_of(box) is some(text) {
+    has_broken = broken(box, text, width).size > 1
+    return Blamed { id: box.id, group: if has_broken and not is_width { 1 } else { 2 } }
+  }
+
   lines = lines_of(box, width)
-  if lines.is_empty() or (box.flow is :wrap and not is_width and lines.size > 1) {
-    return Blamed { id: box.id, is_text: true }
+  if box.flow is :wrap and not is_width and lines.size > 1 {
+    return Blamed { id: box.id, group: 1 }
   }
 
   is_along = (box.flow is :column) != is_width
@@ -296,7 +302,7 @@ fn culprit_inside(box: Element, is_width: Bool, width: Int, is_squeezed: Bool) -
   // A wrapping row that's squeezed has each box on its own line.
   is_end_to_end = is_along and not (is_squeezed and box.flow is :wrap)
   suspects = sized.sorted_by(((_, size)) => -size).map(((blamed, _)) => blamed)
-  suspects.first_where(each => each.is_text or not is_end_to_end) else suspects[0]
+  if is_end_to_end { suspects.sorted_by(each => each.group)[0] } else { suspects[0] }
 }
 
 data Drawing { boxes: List<Rectangle> = [], overflows: List<Text> = [], cuts: List<Text> = [] }
