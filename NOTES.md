@@ -35,7 +35,8 @@ None.
 - A row or column that doesn't fit end to end has one overflow. Otherwise, each child that sticks out has its own.
 - Editions aren't compared, so the label that's blamed needn't be the one that grew most in translation.
 - Blame compares the least that each child needs if their parent is squeezed, and what each prefers if it isn't. A box that may shrink counts as squeezed even if its contents let it give nothing, and its stated size doesn't make it fixed. Where children are side by side, or each on its own line, the largest is blamed even if it's fixed.
-- A box with a stated size can be held if it's squeezed, though that size is below its maximum. A held box goes ahead of a wider fixed sibling only if the blame would otherwise have gone on to a label or a wrapped row inside it.
+- A box with a stated size can be held if it's squeezed, though that size is below its maximum. Among its siblings, a held box ranks as the box that the blame would otherwise have reached inside it: broken text or a wrapped row, another label, or a fixed box.
+- Text that has broken counts as a fixed box if its box would be as tall without it. Breaking makes no difference to the blame for width.
 - Of equally large boxes, the first is blamed. If the blame moves to another box as the width changes, a new span begins.
 - A box with no label or children never overflows, even if it's smaller than its padding.
 - An unknown field is refused, and so is a size outside the box's own limits. A blank line isn't JSON.

@@ -92,6 +92,7 @@ An overflow is anything that reaches into or past its `container`'s padding, on 
 - A box that's too small for its own label, or its own wrapped lines, is responsible itself.
 - So is a child whose stated size or minimum makes it stick out across its parent.
 - If children don't fit end to end, it's the largest one whose size comes from a label, however deep inside it, or the largest of all if there's none. That rule is followed down until it reaches a label, a box of fixed size or, for height, a row that has wrapped, which counts as a label.
+- Where heights add up, a child whose height comes from text on more than one line, or from a row that has wrapped, goes ahead of one whose height comes from any other label. So a paragraph that has broken is blamed before a taller heading. Among children side by side, it's always the tallest.
 - On its way down, the blame also stops at a box that's *held*, such as a paragraph that's capped at a `max_width`. A box is held on an axis if its contents and padding ask for more than its maximum: by the least that they need if it's squeezed, and by what they prefer if it isn't. Being held doesn't change which sibling is chosen, and a container's own maximum doesn't affect the blame for its own overflow.
 
 ## What's proved
@@ -115,7 +116,7 @@ These rules share three gaps:
 ## What's only tested
 - Rectangles, lines and their places, every overflow or cut and its responsible box agree with a slow, separate model, on random screens. Asking for `cuts` changes no other overflow or span.
 - `text_align` changes no box's rectangle, `lines`, overflow or span. A preview has `text` only if it asks, and asking changes no overflow.
-- On random screens, a fixed box isn't blamed for a row or a column where a shorter label would help, though a held box with a label inside may be. If every box may shrink, a label that has room to spare isn't blamed.
+- On random screens, a fixed box isn't blamed for a row or a column where a shorter label would help, though a held box with a label inside may be. A label on one line isn't blamed for a column's height if broken text adds to it. If every box may shrink, a label that has room to spare isn't blamed.
 - On random screens, no overflow names a box inside a held one, unless its container is that held box or lies inside it.
 - Shares follow the weights, and one more pixel to share never costs a box a pixel.
 - A request gets the latest version, in the edition that it names, and a preview's reply has the rectangles and overflows that were worked out.

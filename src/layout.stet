@@ -119,6 +119,11 @@ fn Plan.label_heights(self, horizontal: [Extent]) -> List<Contents?> {
   heights
 }
 
+// The boxes whose text is taller than one line, given a layout's `label_heights`.
+pub fn Plan.broken_boxes(self, label_heights: [Contents?]) -> List<Size> {
+  @breakable.filter(at => label_heights[at] != @unbroken_heights[at])
+}
+
 // x and y are measured from the screen's top left corner. `lines` has the number of words on each
 // line, if the box has a label that's measured in words. Only `rectangles_with_text` sets `text`.
 pub data Rectangle {

@@ -26,6 +26,7 @@ pub fn find(plan: Plan, viewport: Viewport, with_cuts: Bool = false) -> List<Ove
     demands: plan.widths,
     extents: horizontal,
     wrapped,
+    has_breaks: List.filled(nodes.size, false),
   }
 
   tall = Side {
@@ -35,12 +36,28 @@ pub fn find(plan: Plan, viewport: Viewport, with_cuts: Bool = false) -> List<Ove
     demands: heights,
     extents: vertical,
     wrapped,
+    has_breaks: at_or_around(plan.broken_boxes(label_heights) + wrapped.keys(), nodes),
   }
 
   wide.overflows(viewport.width, with_cuts) + tall.overflows(viewport.height, with_cuts)
 }
 
-// One axis of a layout.
+// For each node, whether it's one of these boxes or has one inside it.
+fn at_or_around(boxes: [Size], nodes: [Node]) -> List<Bool> {
+  var is_marked = List.filled(nodes.size, false)
+  for box in boxes {
+    var next: Size? = box
+    while next is some(at) and not is_marked[at] {
+      is_marked[at] = true
+      next = nodes[at].parent
+    }
+  }
+
+  is_marked
+}
+
+// One axis of a layout. `has_breaks` marks each box that has broken text or a wrapped row in it, at
+// any depth. Those only add height, so it marks none on the horizontal axis.
 data Side {
   axis: Axis,
   nodes: [Node],
@@ -48,6 +65,7 @@ data Side {
   demands: [Demand],
   extents: [Extent],
   wrapped: read WrappedRows,
+  has_breaks: List<Bool>,
 }
 
 fn Side.overflows(self, screen_size: Int?, with_cuts: Bool) -> List<Overflow> {
@@ -113,16 +131,25 @@ fn Side.is_one_line(self, at: Size) -> Bool {
   @nodes[at].runs_along(@axis) and @nodes[at].flow is not :wrap
 }
 
-// A translation can change the size of a label, and the height of a row that has wrapped. A held
-// box is translatable if the box that it stands in for is.
-data Culprit { box: Size, is_translatable: Bool }
+// Where a box's size comes from. The more that shorter wording could help, the higher its priority.
+table Cause | priority: Int {
+  fixed     | 0
+  label     | 1
+  breaks    | 2
+}
+
+// A held box has the cause of the box that it stands in for.
+data Culprit { box: Size, cause: Cause }
+
+// The cause of a label's or a wrapped row's size. For any other box, it's the highest possible.
+fn Side.highest_cause(self, at: Size) -> Cause {
+  if @has_breaks[at] { :breaks } else { :label }
+}
 
 // The box that's responsible for this one's size: its least if it's squeezed, or else its
 // preferred.
 fn Side.blame(self, at: Size, is_squeezed: Bool) -> Culprit {
-  if not @is_sized_by_contents(at, is_squeezed) {
-    return Culprit { box: at, is_translatable: false }
-  }
+  if not @is_sized_by_contents(at, is_squeezed) { return Culprit { box: at, cause: :fixed } }
 
   // allow(may-not-terminate): each round goes down one level of a tree whose depth is limited.
   inside = @blame_inside(at, is_squeezed)
@@ -136,20 +163,20 @@ fn Side.blame(self, at: Size, is_squeezed: Bool) -> Culprit {
 fn Side.blame_inside(self, at: Size, is_squeezed: Bool) -> Culprit {
   parent = @nodes[at]
   if parent.label is not none or @has_lines(at) {
-    return Culprit { box: at, is_translatable: true }
+    return Culprit { box: at, cause: @highest_cause(at) }
   }
 
-  // Where sizes add up, shortening any child helps, so one that a translation can change goes
-  // first.
   do_sizes_add = if is_squeezed { @is_one_line(at) } else { parent.runs_along(@axis) }
-  var chosen = Culprit { box: at, is_translatable: false }, best_rank = (false, -1)
+  var chosen = Culprit { box: at, cause: :fixed }, best_rank = (0, -1)
   for child in parent.children {
     is_child_squeezed = is_squeezed and @gives_way(parent, child)
     size = @needed(child, is_child_squeezed)
-    if (do_sizes_add, size) <= best_rank { continue }  // It can't win, so don't look inside it.
+
+    // Don't look inside a child that can't win.
+    if rank_of(@highest_cause(child), size, do_sizes_add) <= best_rank { continue }
 
     culprit = @blame(child, is_child_squeezed)
-    rank = (do_sizes_add and culprit.is_translatable, size)
+    rank = rank_of(culprit.cause, size, do_sizes_add)
     if rank > best_rank {
       chosen = culprit
       best_rank = rank
@@ -157,6 +184,11 @@ fn Side.blame_inside(self, at: Size, is_squeezed: Bool) -> Culprit {
   }
 
   chosen
+}
+
+// Where sizes add up, shortening any child helps, so its cause counts before its size.
+fn rank_of(cause: Cause, size: Int, do_sizes_add: Bool) -> (Int, Int) {
+  (if do_sizes_add { cause.priority } else { 0 }, size)
 }
 
 // Whether squeezing the parent squeezes this child too.
