@@ -268,6 +268,23 @@ test "a heading is blamed for height only at the widths where the paragraph is o
   })
 }
 
+// A request to store a row with a card, which has 400 pixels of padding around a dot of 4.
+fn put_card() -> Text {
+  put_article(
+    `{"id":"bar","children":[{"id":"card","padding":{"start":200,"end":200},`
+      + `"children":[{"id":"dot","width":4}]}]}`
+  )
+}
+
+test "a card is blamed at the widths where its padding doesn't fit" {
+  with_server(() => {
+    _ = send("a", [put_card()])
+    expect shown(in_arabic(preview_home(320)))[2..] == ["card in bar: 84 horizontal"]
+    expect swept(in_arabic(sweep_home(320, 500)))
+      == ["320 to 399, card in bar: 84 horizontal", "400 to 403, dot in bar: 4 horizontal"]
+  })
+}
+
 test "a squeezed box is held only if its text can't break to fit its maximum" {
   with_server(() => {
     root = `{"id":"bar","children":[{"id":"card","flow":"column","shrink":1,"max_width":100,`

@@ -211,3 +211,44 @@ test "breaking makes no difference to the blame for width" {
   bar = row("bar", [Element { ..body(), shrink: 1 }, label("name", 250)])
   expect reports(bar, 320) == ["name in bar: 130 horizontal"]
 }
+
+fn padded(box: Element, each_side: Pixels) -> Element {
+  Element { ..box, padding: Padding { start: each_side, end: each_side } }
+}
+
+fn dot() -> Element { Element { id: "dot", width: 4 } }
+
+test "blame stops at the box whose padding uses up the container" {
+  bar = row("bar", [padded(row("card", [padded(row("inner", [dot()]), 100)]), 100)])
+  expect reports(bar, 400) == ["dot in bar: 4 horizontal"]
+  expect reports(bar, 320) == ["inner in bar: 84 horizontal"]
+  expect reports(bar, 200) == ["inner in bar: 204 horizontal"]
+  expect reports(bar, 199) == ["card in bar: 205 horizontal"]
+}
+
+test "the container's own padding counts toward that, in a wrapping row too" {
+  card = padded(row("card", [dot()]), 100)
+  bar = Element { ..padded(row("bar", [card]), 50), flow: each(:row, :wrap) }
+  expect reports(bar, 300) == ["dot in bar: 4 horizontal"]
+  expect reports(bar, 299) == ["card in bar: 5 horizontal"]
+}
+
+test "a box that's smaller than its padding has one overflow, and its children keep theirs" {
+  page = padded(column("page", [Element { id: "spacer" }, dot(), label("t", 50, 20)]), 200)
+  expect reports(page, 320) == ["page in page: 84 horizontal", "t in t: 50 horizontal"]
+  expect reports(page, 400) == ["dot in page: 4 horizontal", "t in t: 50 horizontal"]
+}
+
+test "padding stops the blame for height" {
+  card = Element { ..row("card", [heading()]), padding: Padding { top: 50, bottom: 50 } }
+  expect reports(column("page", [card]), 320, 80) == ["card in page: 68 vertical"]
+}
+
+test "padding that doesn't fit doesn't change which sibling is chosen" {
+  card = padded(row("card", [dot()]), 200)
+  expect reports(row("bar", [card, label("t", 50)]), 320) == ["t in bar: 134 horizontal"]
+
+  section = Element { ..column("section", [body()]), padding: Padding { top: 90 } }
+  page = column("page", [label("title", 100, 200), section])
+  expect reports(page, 320, 80) == ["section in page: 250 vertical"]
+}
