@@ -3,7 +3,7 @@
 import ./design { Element, Flow, Pixels }
 import ./layout { Viewport }
 import ./overflow
-import ./samples { label, phrase, plan_of, random_tree, size_of }
+import ./samples { label, path_to, phrase, plan_of, random_tree, size_of }
 import ./screen { Axis }
 
 // Leaves the root no room on this axis.
@@ -122,13 +122,6 @@ test "a label with room to spare is never blamed" (seed: u64, axis: Axis) {
     after = excesses(resized(root, blamed.id, axis, 1), axis)
     expect any at in 0..before.size { after[at] > before[at] }
   }
-}
-
-// The boxes from this one down to the one with this id. It's empty if there's no such box.
-fn path_to(box: Element, id: Str) -> List<Element> {
-  if box.id == id { return [box] }
-  below = box.children.flat_map(child => path_to(child, id))
-  if below.is_empty() { [] } else { [box] + below }
 }
 
 fn without_maximum(box: Element, id: Str, axis: Axis) -> Element {

@@ -3,7 +3,7 @@ import ./aligning { Line }
 import ./design { Direction, Element, Pixels }
 import ./layout { Rectangle, Viewport }
 import ./overflow
-import ./samples { plan_of, random_tree, size_of }
+import ./samples { path_to, plan_of, random_tree, size_of }
 
 // One axis of a box, or the height of a line.
 data Want { least: Int, preferred: Int, most: Int, grow: Int, shrink: Int }
@@ -89,13 +89,12 @@ fn typeset(box: Element, text: Wording, at: Rectangle, is_mirrored: Bool) -> Lis
   lines
 }
 
-fn want(box: Element, is_width: Bool, least: Int, preferred: Int) -> Want {
-  padding = if is_width {
-    box.padding.start + box.padding.end
-  } else {
-    box.padding.top + box.padding.bottom
-  }
+fn padding_of(box: Element, is_width: Bool) -> Int {
+  if is_width { box.padding.start + box.padding.end } else { box.padding.top + box.padding.bottom }
+}
 
+fn want(box: Element, is_width: Bool, least: Int, preferred: Int) -> Want {
+  padding = padding_of(box, is_width)
   size = limited(box, is_width, preferred + padding)
   (low, high) = limits(box, is_width)
   Want {
@@ -305,6 +304,17 @@ fn culprit_inside(box: Element, is_width: Bool, width: Int, is_squeezed: Bool) -
   if is_end_to_end { suspects.sorted_by(each => each.group)[0] } else { suspects[0] }
 }
 
+// The first box on the way down to `blamed` whose padding doesn't fit, or else `blamed` itself.
+fn unless_padding(blamed: Str, container: Element, is_width: Bool, size: Int) -> Text {
+  var left = size
+  for box in path_to(container, blamed) {
+    left -= padding_of(box, is_width)
+    if left < 0 { return box.id }
+  }
+
+  blamed
+}
+
 data Drawing { boxes: List<Rectangle> = [], overflows: List<Text> = [], cuts: List<Text> = [] }
 
 fn Drawing.note(edit self, box: Str, container: Str, is_width: Bool, pixels: Int) {
@@ -350,9 +360,9 @@ fn Drawing.draw(edit self, box: Element, at: Rectangle, is_parent_mirrored: Bool
 
       right = max(right, offset + width)
       bottom = max(bottom, top + drop + height)
-      if not is_one_row {
+      if not is_one_row and inner_width >= 0 {
         blamed = if box.flow is :wrap {
-          culprit(child, true, width, child.shrink > 0).id
+          unless_padding(culprit(child, true, width, child.shrink > 0).id, box, true, at.width)
         } else {
           child.id
         }
@@ -360,7 +370,9 @@ fn Drawing.draw(edit self, box: Element, at: Rectangle, is_parent_mirrored: Bool
         @note(blamed, box.id, true, offset + width - inner_width)
       }
 
-      if not is_stack { @note(child.id, box.id, false, drop + height - inner_height) }
+      if not is_stack and inner_height >= 0 {
+        @note(child.id, box.id, false, drop + height - inner_height)
+      }
 
       inset = box.padding.start + offset
       x = if is_mirrored { at.x + at.width - inset - width } else { at.x + inset }
@@ -370,18 +382,14 @@ fn Drawing.draw(edit self, box: Element, at: Rectangle, is_parent_mirrored: Bool
   }
 
   if lines.is_empty() { return }
-  if is_one_row {
-    @note(
-      culprit_inside(box, true, at.width, is_squeezed: true).id,
-      box.id,
-      true,
-      right - inner_width,
-    )
+  if is_one_row or inner_width < 0 {
+    blamed = culprit_inside(box, true, at.width, is_squeezed: true).id
+    @note(unless_padding(blamed, box, true, at.width), box.id, true, right - inner_width)
   }
 
-  if is_stack {
+  if is_stack or inner_height < 0 {
     blamed = culprit_inside(box, false, at.width, is_squeezed: true).id
-    @note(blamed, box.id, false, bottom - inner_height)
+    @note(unless_padding(blamed, box, false, at.height), box.id, false, bottom - inner_height)
   }
 }
 

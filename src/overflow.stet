@@ -4,7 +4,7 @@ import ./breaking { all_fit }
 import ./layout { Layout, Plan, Viewport }
 import ./measure { Contents }
 import ./place
-import ./screen { Axis, Node }
+import ./screen { Axis, Node, has_its_children }
 import ./flex { Demand, Extent }
 import ./wrapping { WrappedRows }
 
@@ -58,7 +58,7 @@ fn at_or_around(boxes: [Size], nodes: [Node]) -> List<Bool> {
 
 // One axis of a layout. `has_breaks` marks each box that has broken text or a wrapped row in it, at
 // any depth. Those only add height, so it marks none on the horizontal axis.
-data Side {
+type Side {
   axis: Axis,
   nodes: [Node],
   labels: [Contents?],
@@ -67,10 +67,18 @@ data Side {
   wrapped: read WrappedRows,
   has_breaks: List<Bool>,
 }
+  claim every at in 0..@nodes.size { has_its_children(@nodes, at) }
+  claim place.keeps_limits(@extents, @nodes, @axis)
 
 fn Side.overflows(self, screen_size: Int?, with_cuts: Bool) -> List<Overflow> {
   claim every each in result {
     each.fault.axis == @axis and @is_true_of_label(each, with_cuts)
+  }
+
+  claim every each in result {
+    if each.fault.container is some(at) {
+      @extents.get(at) is some(extent) and has_room(each.fault.box, at, extent.size, @nodes, @axis)
+    }
   }
 
   claim every at in 0..@nodes.size {
@@ -253,6 +261,45 @@ pub proof fn text_overflows_only_if_it_must(
     room = drawn[at].width - box.padding.start - box.padding.end
     breaking.fits_if_any_way_does(words, space, box.max_lines, room, width.least, way)
   }
+}
+
+// No box is blamed if the padding around it is alone more than its container's size.
+pub proof fn padding_is_not_blamed_on_its_contents(
+  plan: Plan,
+  viewport: Viewport,
+  with_cuts: Bool,
+) {
+  claim if plan.rectangles(viewport) returns drawn
+      and find(plan, viewport, with_cuts) returns overflows {
+    every found in overflows {
+      if found.fault.container is some(at) {
+        drawn.get(at) is some(container)
+          and has_room(
+            found.fault.box,
+            at,
+            if found.fault.axis is :horizontal { container.width } else { container.height },
+            plan.screen.nodes,
+            found.fault.axis,
+          )
+      }
+    }
+  }
+}
+
+// The box is the container or is inside it, and the padding around it fits in this size.
+pub spec fn has_room(box: Int, container: Int, size: Int, nodes: [Node], axis: Axis) -> Bool {
+  padding_around(box, container, nodes, axis) is some(padding) and padding <= size
+}
+
+// The padding of the boxes around this one, up to and including the container, if it's in there.
+pub spec fn padding_around(box: Int, container: Int, nodes: [Node], axis: Axis) -> Int? {
+  decreases max(box, 0)
+
+  if box == container { return 0 }
+  parent = nodes.get(box)?.parent else return none
+  if parent >= box { return none }
+  outer = padding_around(parent, container, nodes, axis) else return none
+  outer + nodes[parent].sizing(axis).padding_before + nodes[parent].sizing(axis).padding_after
 }
 
 // ## For the proof

@@ -45,6 +45,13 @@ pub fn plan_of(root: Element, direction: Direction = :ltr) -> Plan {
   Plan(Frozen.of(Screen(root, editions)), "sample")
 }
 
+// The boxes from this one down to the one with this id. It's empty if there's no such box.
+pub fn path_to(box: Element, id: Str) -> List<Element> {
+  if box.id == id { return [box] }
+  below = box.children.flat_map(child => path_to(child, id))
+  if below.is_empty() { [] } else { [box] + below }
+}
+
 // A tree that uses every feature, with sizes so small that ties and exact fits are common.
 pub fn random_tree(seed: u64) -> Element {
   var rng = random.new(seed)
