@@ -18,6 +18,7 @@ None.
 12. A screen with no `words`, `max_lines` or `ellipsis` pays next to nothing for them: its answers don't depend on them, and it's about as fast as it would be without them.
 13. A line that's no wider than its room never reaches into the padding on either side.
 14. `text_align` and `text` change no box's own rectangle, and no `lines`, overflow or span.
+15. No box is blamed if the padding of the boxes around it, up to and including the container, is alone more than the container's size.
 
 ## Other rules
 - Only rows wrap their children, and a label breaks only if it's measured in `words`.
@@ -32,10 +33,10 @@ None.
 - The text of a marked box, or of any box inside one, is placed from left to right in every edition (rule 3). So there `start` is the left, even in Arabic.
 - An ellipsis cuts every line that's too wide, and not just the last. If the room is negative, the line of width 0 is where the start padding ends, even if that's outside the box.
 - A sweep is refused if it has the field `text` at all, even as `false`.
-- A row or column that doesn't fit end to end has one overflow. Otherwise, each child that sticks out has its own.
+- A row or column that doesn't fit end to end, or is smaller than its padding, has one overflow. Otherwise, each child that sticks out has its own.
 - Editions aren't compared, so the label that's blamed needn't be the one that grew most in translation.
 - Blame compares the least that each child needs if their parent is squeezed, and what each prefers if it isn't. A box that may shrink counts as squeezed even if its contents let it give nothing, and its stated size doesn't make it fixed. Where children are side by side, or each on its own line, the largest is blamed even if it's fixed.
-- A box with a stated size can be held if it's squeezed, though that size is below its maximum. Among its siblings, a held box ranks as the box that the blame would otherwise have reached inside it: broken text or a wrapped row, another label, or a fixed box.
+- A box with a stated size can be held if it's squeezed, though that size is below its maximum. Among its siblings, a held box, or one whose padding doesn't fit, ranks as the box that the blame would otherwise have reached inside it: broken text or a wrapped row, another label, or a fixed box.
 - Text that has broken counts as a fixed box if its box would be as tall without it. Breaking makes no difference to the blame for width.
 - Of equally large boxes, the first is blamed. If the blame moves to another box as the width changes, a new span begins.
 - A box with no label or children never overflows, even if it's smaller than its padding.

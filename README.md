@@ -90,10 +90,12 @@ It's a `bad_screen` if a box with no label has `max_lines` above 1, a true `elli
 An overflow is anything that reaches into or past its `container`'s padding, on either `axis`. There's no `container` if the root is larger than the screen. `box` is the one responsible:
 
 - A box that's too small for its own label, or its own wrapped lines, is responsible itself.
-- So is a child whose stated size or minimum makes it stick out across its parent.
+- So is a box that has children and is smaller than its own padding. On that axis it's the container of just one overflow, whose `pixels` is the furthest that any child reaches. Its children keep their own overflows.
+- Otherwise, a child whose stated size or minimum makes it stick out across its parent is responsible for that.
 - If children don't fit end to end, it's the largest one whose size comes from a label, however deep inside it, or the largest of all if there's none. That rule is followed down until it reaches a label, a box of fixed size or, for height, a row that has wrapped, which counts as a label.
 - Where heights add up, a child whose height comes from text on more than one line, or from a row that has wrapped, goes ahead of one whose height comes from any other label. So a paragraph that has broken is blamed before a taller heading. Among children side by side, it's always the tallest.
 - On its way down, the blame also stops at a box that's *held*, such as a paragraph that's capped at a `max_width`. A box is held on an axis if its contents and padding ask for more than its maximum: by the least that they need if it's squeezed, and by what they prefer if it isn't. Being held doesn't change which sibling is chosen, and a container's own maximum doesn't affect the blame for its own overflow.
+- The blame also stops where padding doesn't fit. Start with the container's size, and take away its padding, and then that of each box on the way down. The box whose padding takes this below zero is responsible, and exactly zero fits. This doesn't change which sibling is chosen either.
 
 ## What's proved
 - **A screen that's accepted is the one that was sent:** the same boxes, with the same settings, in the same tree and order. It's filed under its name and its version's number, and storing or deleting it changes no other screen. That a valid screen is accepted is only tested.
@@ -101,12 +103,13 @@ An overflow is anything that reaches into or past its `container`'s padding, on 
 - **No pixel is lost** along any row, any column, or any line of a wrapped row. Its children never overlap, and fill the room inside the padding exactly, with just the gaps between. They leave some empty only if each one that may grow is at its maximum, and run past the end only if each is as small as it may get. The rest of the layout is only tested: what a box prefers and needs, how the root fits the screen, `justify` and `align`, where a row breaks, and how its lines share its height.
 - **Every word is on exactly one line,** in order, and there are never more lines than `max_lines`. A box's `lines` follow the rule for breaking, at the width that it has.
 - **A label that's measured in words is reported as too wide for its box, or as cut, only if no way of breaking it would fit.** If it isn't reported, every line fits, unless the box has an ellipsis and `cuts` weren't asked for. The report's `pixels`, whether it's marked as a cut, and the height that the box asks for are only tested.
+- **No box is blamed if the padding of the boxes around it, up to and including the container, is alone more than the container's size.** The box that's named is always the container or inside it. That the blame stops no sooner than it should is only tested.
 - **Each line in a box's `text` has the size and the place that [Text](#text) describes.** Every box with a label gets `text`, and no other does. Adding `text` changes nothing else about a box.
 - **A line that's no wider than its room never reaches into the padding** on either side.
 - **Right-to-left is the exact mirror image** of left-to-right, for boxes and for lines of text, if two editions measure their labels alike. The exception is a `never_mirror` box: it moves, but its text and everything inside it keep their places within it.
 - **A sweep keeps its version.** Every width is tried on the version that `started` names, whatever requests are answered meanwhile, and `done` names the same one.
 - **A cancel stops no sweep but the one that it names.**
-- **A finished sweep has missed nothing and invented nothing.** Its spans cover exactly the widths at which the server finds that overflow, with cuts if it asked for them. Each span is as long as it can be, has the worst `pixels`, and becomes one message. `done` comes only after the last width, and counts them. Finding the overflows at one width, and the box responsible for each, is only tested, apart from the rule for labels above.
+- **A finished sweep has missed nothing and invented nothing.** Its spans cover exactly the widths at which the server finds that overflow, with cuts if it asked for them. Each span is as long as it can be, has the worst `pixels`, and becomes one message. `done` comes only after the last width, and counts them. Finding the overflows at one width, and the box responsible for each, is only tested, apart from the rules for labels and padding above.
 
 These rules share three gaps:
 - Reading and writing JSON is only tested.
@@ -116,7 +119,7 @@ These rules share three gaps:
 ## What's only tested
 - Rectangles, lines and their places, every overflow or cut and its responsible box agree with a slow, separate model, on random screens. Asking for `cuts` changes no other overflow or span.
 - `text_align` changes no box's rectangle, `lines`, overflow or span. A preview has `text` only if it asks, and asking changes no overflow.
-- On random screens, a fixed box isn't blamed for a row or a column where a shorter label would help, though a held box with a label inside may be. A label on one line isn't blamed for a column's height if broken text adds to it. If every box may shrink, a label that has room to spare isn't blamed.
+- On random screens, a fixed box isn't blamed for a row or a column where a shorter label would help, though a box with a label inside may be if it's held or its padding doesn't fit. A label on one line isn't blamed for a column's height if broken text adds to it. If every box may shrink, a label that has room to spare isn't blamed.
 - On random screens, no overflow names a box inside a held one, unless its container is that held box or lies inside it.
 - Shares follow the weights, and one more pixel to share never costs a box a pixel.
 - A request gets the latest version, in the edition that it names, and a preview's reply has the rectangles and overflows that were worked out.

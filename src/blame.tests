@@ -6,14 +6,21 @@ import ./overflow
 import ./samples { label, path_to, phrase, plan_of, random_tree, size_of }
 import ./screen { Axis }
 
-// Leaves the root no room on this axis.
+// The padding of three random boxes, one inside another, always fits in this. In a root of this
+// size, padding never stops the blame short of the labels that these tests are about.
+const root_size = 12
+
+// Leaves the root's children no room on this axis, since a gap takes it all.
 fn no_room(axis: Axis) -> Viewport {
-  if axis is :horizontal { Viewport { width: 0 } } else { Viewport { width: 60, height: 0 } }
+  match axis {
+    :horizontal => Viewport { width: root_size }
+    :vertical => Viewport { width: 60, height: root_size }
+  }
 }
 
 fn end_to_end(take children: List<Element>, axis: Axis) -> Element {
   flow: Flow = if axis is :horizontal { :row } else { :column }
-  Element { id: "root", flow, children }
+  Element { id: "root", flow, gap: root_size, children: children + [Element { id: "last" }] }
 }
 
 // Rows or columns of random trees. There are several, since few of them are hard to blame.

@@ -9,7 +9,7 @@ import ./flex { Demand, Extent }
 import ./wrapping { WrappedRows }
 
 // `box` is responsible for something not fitting in `container`, which is none for the screen
-// itself. They're the same if a box is too small for its own label, or for its own lines. A cut
+// itself. They're the same if a box is too small for its own label, lines or padding. A cut
 // is the overflow that a box would have had without its ellipsis.
 pub data Fault { box: Size, container: Size?, axis: Axis, is_cut: Bool = false }
 
@@ -67,7 +67,7 @@ type Side {
   wrapped: read WrappedRows,
   has_breaks: List<Bool>,
 }
-  claim every at in 0..@nodes.size { has_its_children(@nodes, at) }
+  claim every at in 0..@nodes.size { @nodes[at].is_as_sent() and has_its_children(@nodes, at) }
   claim place.keeps_limits(@extents, @nodes, @axis)
 
 fn Side.overflows(self, screen_size: Int?, with_cuts: Bool) -> List<Overflow> {
@@ -98,12 +98,13 @@ fn Side.overflows(self, screen_size: Int?, with_cuts: Bool) -> List<Overflow> {
       excess = label.least - room.size
       is_cut = node.cuts_short(@axis)
       if excess > 0 and (with_cuts or not is_cut) { found.push(@overflow(at, at, excess, is_cut)) }
-    } else if @has_lines(at) or @is_one_line(at) {
+    } else if @has_lines(at) or @is_one_line(at) or room.size < 0 {
       // The children overflow together, so there's one report for all of them.
       furthest = node.children.max_by(child => @extents[child].end()) else continue
       excess = @extents[furthest].end() - room.end()
       if excess > 0 {
-        found.push(@overflow(@blame_inside(at, is_squeezed: true).box, at, excess))
+        box = if room.size < 0 { at } else { @blame_inside(at, room.size, is_squeezed: true).box }
+        found.push(@overflow(box, at, excess))
       }
     } else {
       for child in node.children {
@@ -111,11 +112,12 @@ fn Side.overflows(self, screen_size: Int?, with_cuts: Bool) -> List<Overflow> {
         if excess > 0 {
           // Across its parent, only a child's own stated size or minimum can make it stick out.
           box = if node.runs_along(@axis) {
-            @blame(child, @gives_way(node, child)).box
+            @blame(child, room.size, @gives_way(node, child)).box
           } else {
             child
           }
 
+          proof padding_adds_up(box, child, at, @nodes, @axis)
           found.push(@overflow(box, at, excess))
         }
       }
@@ -146,7 +148,7 @@ table Cause | priority: Int {
   breaks    | 2
 }
 
-// A held box has the cause of the box that it stands in for.
+// A box that stops the blame has the cause of the box that it stands in for.
 data Culprit { box: Size, cause: Cause }
 
 // The cause of a label's or a wrapped row's size. For any other box, it's the highest possible.
@@ -155,20 +157,29 @@ fn Side.highest_cause(self, at: Size) -> Cause {
 }
 
 // The box that's responsible for this one's size: its least if it's squeezed, or else its
-// preferred.
-fn Side.blame(self, at: Size, is_squeezed: Bool) -> Culprit {
+// preferred. `room` is the container's size, less all the padding on the way down to this box.
+fn Side.blame(self, at: Size, room: Int, is_squeezed: Bool) -> Culprit {
+  claim if room >= 0 { has_room(result.box, at, room, @nodes, @axis) }
+
   if not @is_sized_by_contents(at, is_squeezed) { return Culprit { box: at, cause: :fixed } }
 
-  // allow(may-not-terminate): each round goes down one level of a tree whose depth is limited.
-  inside = @blame_inside(at, is_squeezed)
+  room_left = room - @nodes[at].sizing(@axis).padding()
 
-  // A held box takes the blame itself, but what's in it still decides its rank among its siblings.
-  if @is_held(at, is_squeezed) { Culprit { ..inside, box: at } } else { inside }
+  // allow(may-not-terminate): each round goes down one level of a tree whose depth is limited.
+  inside = @blame_inside(at, room_left, is_squeezed)
+
+  // A box takes the blame itself if it's held or its padding doesn't fit, but what's in it still
+  // decides its rank among its siblings.
+  if room_left < 0 or @is_held(at, is_squeezed) { Culprit { ..inside, box: at } } else { inside }
 }
 
 // The box that's responsible for the size of this one's contents. If they're squeezed, what
 // counts is the least that each child needs, and otherwise it's what each prefers.
-fn Side.blame_inside(self, at: Size, is_squeezed: Bool) -> Culprit {
+fn Side.blame_inside(self, at: Size, room: Int, is_squeezed: Bool) -> Culprit {
+  claim if room >= 0 {
+    has_room(result.box, at, room + padding_as_sent(@nodes[at], @axis), @nodes, @axis)
+  }
+
   parent = @nodes[at]
   if parent.label is not none or @has_lines(at) {
     return Culprit { box: at, cause: @highest_cause(at) }
@@ -183,7 +194,8 @@ fn Side.blame_inside(self, at: Size, is_squeezed: Bool) -> Culprit {
     // Don't look inside a child that can't win.
     if rank_of(@highest_cause(child), size, do_sizes_add) <= best_rank { continue }
 
-    culprit = @blame(child, is_child_squeezed)
+    culprit = @blame(child, room, is_child_squeezed)
+    proof padding_adds_up(culprit.box, child, at, @nodes, @axis)
     rank = rank_of(culprit.cause, size, do_sizes_add)
     if rank > best_rank {
       chosen = culprit
@@ -299,10 +311,28 @@ pub spec fn padding_around(box: Int, container: Int, nodes: [Node], axis: Axis) 
   parent = nodes.get(box)?.parent else return none
   if parent >= box { return none }
   outer = padding_around(parent, container, nodes, axis) else return none
-  outer + nodes[parent].sizing(axis).padding_before + nodes[parent].sizing(axis).padding_after
+  outer + padding_as_sent(nodes[parent], axis)
+}
+
+pub spec fn padding_as_sent(node: Node, axis: Axis) -> Int {
+  padding = node.sent.padding
+  if axis is :horizontal { padding.start + padding.end } else { padding.top + padding.bottom }
 }
 
 // ## For the proof
+
+proof fn padding_adds_up(box: Size, child: Size, parent: Size, nodes: [Node], axis: Axis) {
+  require parent < child < nodes.size and nodes[child].parent == parent
+  decreases box
+  claim if padding_around(box, child, nodes, axis) is some(padding) {
+    child <= box
+      and padding_around(box, parent, nodes, axis) == padding + padding_as_sent(nodes[parent], axis)
+  }
+
+  if nodes.get(box)?.parent is some(outer) and outer < box {
+    padding_adds_up(outer, child, parent, nodes, axis)
+  }
+}
 
 // By how many pixels this box's label should be reported as too large for it, if at all.
 spec fn Side.label_overflow(self, at: Int, with_cuts: Bool) -> Int? {
