@@ -737,6 +737,58 @@ test "a canceled sweep says no more, and the others carry on" {
   })
 }
 
+const cancel_first = `{"type":"cancel","sweep":1}`
+
+// Sweeps these children of a row or a column that also holds 400 empty boxes, and cancels the sweep
+// after a few batches. Returns what it sent, and the width of its last `progress`.
+fn canceled_partway(flow: Str, children: Str, sweep: Str) -> (List<Text>, Int) {
+  empty = List.filled_by(400, i => "\{\"id\":\"e{i}\"}").join(",")
+  _ = send("a", [put_article(page("{children},{empty}").replace("column", flow))])
+  lines = send("a", [in_arabic(sweep)] + List.filled(6, list_screens) + [cancel_first])
+  progress = of_type(lines, "progress").last() else panic("no progress was sent")
+  (of_type(lines, "span") + of_type(lines, "canceled"), number_in(progress, "width"))
+}
+
+test "a canceled sweep says what overflowed at every width that it tried" {
+  with_server(() => {
+    (lines, width) =
+      canceled_partway("row", `{"id":"long","label":"long"}`, sweep_home(320, 100_000))
+    expect lines == [
+      `{"type":"canceled","sweep":1,"open":[{"from":320,"to":`
+        + "{width}"
+        + `,"box":"long","container":"page","axis":"horizontal","pixels":89680}]}`,
+    ]
+  })
+}
+
+test "a canceled sweep that found nothing has nothing open" {
+  with_server(() => {
+    (lines, _) = canceled_partway("row", `{"id":"t","label":"t"}`, sweep_home(320, 100_000))
+    expect lines == [`{"type":"canceled","sweep":1,"open":[]}`]
+  })
+}
+
+test "a span that has been sent isn't open, and an open cut says that it's one" {
+  with_server(() => {
+    children = `{"id":"long","label":"long","ellipsis":true},{"id":"wide","width":330}`
+    (lines, width) = canceled_partway("column", children, with_cuts(sweep_home(320, 100_000)))
+    expect lines == [
+      `{"type":"span","sweep":1,"from":320,"to":329,"box":"wide","container":"page",`
+        + `"axis":"horizontal","pixels":10}`,
+      `{"type":"canceled","sweep":1,"open":[{"from":320,"to":`
+        + "{width}"
+        + `,"box":"long","container":"long","axis":"horizontal","pixels":89680,"cut":true}]}`,
+    ]
+  })
+}
+
+test "a sweep that's canceled before any progress has nothing open" {
+  with_server(() => {
+    expect send("a", [put_home(30_000), sweep_home(0, 40_000), cancel_first])[2..]
+      == [`{"type":"canceled","sweep":1,"open":[]}`]
+  })
+}
+
 const delete_home = `{"type":"delete","screen":"home"}`
 
 test "another client can't stop a sweep, even by deleting its screen" {

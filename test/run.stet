@@ -143,6 +143,55 @@ fn check_requests_during_a_sweep(port: net.Port) {
   }
 }
 
+// Cancels a sweep once it has got to this width, and checks all that it sends. In `expected`, LAST
+// stands for the width of its last `progress`.
+fn Client.cancel_at(edit self, width: Int, expected: [Str]) {
+  var lines = List<Text>(), last = -1
+  while not (lines.last() is some(line) and line.contains(`"canceled"`)) {
+    received = @receive()
+    message = json.parse(received)
+    if message.at("type").text() != "progress" {
+      lines.push(received)
+      continue
+    }
+
+    was_asked = last >= width
+    last = message.at("width").int()
+    if last >= width and not was_asked { @send(`{"type":"cancel","sweep":1}`) }
+  }
+
+  if lines.join("\n") != expected.join("\n").replace("LAST", "{last}") {
+    Log.line("the sweep sent {lines.join(" ").first_bytes(500)}")
+    panic("a canceled sweep didn't say what it had found")
+  }
+}
+
+// Starts a sweep that would take minutes, of these boxes and 9,000 empty ones.
+fn long_sweep(port: net.Port, root: Str, flow: Str, children: Str, label_width: Int) -> Client {
+  var client = Client(port)
+  empty = boxes("e", 9000, `"grow":0`)
+  client.ask(put(group(root, flow, "{children},{empty}"), label_width), `"stored"`)
+  client.ask(sweep(320, 100_000).replace("}", `,"cuts":true}`), `"started"`)
+  client
+}
+
+fn check_open_spans(port: net.Port) {
+  var client = long_sweep(port, "bar", "row", `{"id":"long","label":"word"}`, 90_000)
+  client.cancel_at(320, [
+    `{"type":"canceled","sweep":1,"open":[{"from":320,"to":LAST,"box":"long","container":"bar","axis":"horizontal","pixels":89680}]}`,
+  ])
+
+  client = long_sweep(port, "bar", "row", `{"id":"t","label":"word"}`, 50)
+  client.cancel_at(320, [`{"type":"canceled","sweep":1,"open":[]}`])
+
+  children = `{"id":"long","label":"word","ellipsis":true},{"id":"wide","width":330}`
+  client = long_sweep(port, "page", "column", children, 90_000)
+  client.cancel_at(340, [
+    `{"type":"span","sweep":1,"from":320,"to":329,"box":"wide","container":"page","axis":"horizontal","pixels":10}`,
+    `{"type":"canceled","sweep":1,"open":[{"from":320,"to":LAST,"box":"long","container":"long","axis":"horizontal","pixels":89680,"cut":true}]}`,
+  ])
+}
+
 fn check_half_closed_client(port: net.Port) {
   var client = Client(port)
   client.ask(put(largest_row(), 1), `"stored"`)
@@ -248,6 +297,7 @@ fn main() {
   check_limits(port)
   check_most_words(port)
   check_requests_during_a_sweep(port)
+  check_open_spans(port)
   check_half_closed_client(port)
   check_last_lines(port)
 
