@@ -4,6 +4,12 @@ import net
 import runtime
 import tasks
 import server/scenarios { checkpoint, kill, send_sigterm, start, wait, write_bytes }
+import ./design { Element, LabelSize, Pixels }
+import ./layout { Plan, Viewport }
+import ./overflow
+import ./protocol { Request }
+import ./samples { plan_of, random_tree }
+import ./screen { Screen }
 
 with scenarios
 
@@ -176,6 +182,10 @@ fn summary(found: json.Node) -> Text {
   "{box} in {container}: {found.at("pixels").int()} {found.at("axis").text()}{cut}"
 }
 
+fn span_summary(span: json.Node) -> Text {
+  "{span.at("from").int()} to {span.at("to").int()}, {summary(span)}"
+}
+
 // Sends a preview, and returns each box but the root, and then each overflow.
 fn shown(request: Str) -> List<Text> {
   reply = json.parse(send("a", [request])[0])
@@ -191,10 +201,7 @@ fn shown(request: Str) -> List<Text> {
 // Sends a sweep, and returns its spans.
 fn swept(request: Str) -> List<Text> {
   lines = send("a", [request])
-  spans = of_type(lines, "span").map(line => {
-    "{number_in(line, "from")} to {number_in(line, "to")}, {summary(json.parse(line).root())}"
-  })
-
+  spans = of_type(lines, "span").map(line => span_summary(json.parse(line).root()))
   expect number_in(of_type(lines, "done")[0], "spans") == spans.size
   spans
 }
@@ -786,6 +793,78 @@ test "a sweep that's canceled before any progress has nothing open" {
   with_server(() => {
     expect send("a", [put_home(30_000), sweep_home(0, 40_000), cancel_first])[2..]
       == [`{"type":"canceled","sweep":1,"open":[]}`]
+  })
+}
+
+// A random screen, above so many words that a batch is only some twenty widths.
+fn wordy_screen(seed: u64) -> protocol.Put {
+  tree = random_tree(seed)
+  var editions = plan_of(tree).screen.editions
+  editions["sample"].labels["filler"] = LabelSize {
+    words: List.filled(1000, 0),
+    space: 0,
+    height: 0,
+  }
+
+  filler = List.filled_by(60, i => Element { id: "f{i}", label: "filler" })
+  root = Element { id: "page", flow: :column, children: [tree] + filler }
+  protocol.Put { screen: "home", root, editions }
+}
+
+// The spans that previews show up to the width `to`, in the words of `span_summary`.
+fn previewed_spans(plan: Plan, to: Int, height: Pixels?, with_cuts: Bool) -> List<Text> {
+  previews = List.filled_by(to + 1, width => {
+    found = overflow.find(plan, Viewport { width, height }, with_cuts)
+    Map.of(found, each => (each.fault, each.pixels))
+  })
+
+  var spans = List<Text>()
+  for from, preview in previews {
+    for fault, _ in preview {
+      if from > 0 and previews[from - 1].has(fault) { continue }
+      count = previews[from..].find_where(each => not each.has(fault)) else previews.size - from
+      worst = previews[from..from + count].map(each => each[fault]).max() else panic("it's empty")
+      box = plan.screen.nodes[fault.box].id
+      container = plan.screen.nodes[fault.container else panic("the page fits its screen")].id
+      cut = if fault.is_cut { ", cut true" } else { "" }
+      spans.push("{from} to {from + count - 1}, {box} in {container}: {worst} {fault.axis}{cut}")
+    }
+  }
+
+  spans
+}
+
+test "a canceled sweep's spans, with its open ones, are those that previews show" (
+  seed: u64,
+  height: u8?,
+  cuts: Bool,
+  delay: u8,
+  has_neighbor: Bool,
+) {
+  set_time_limit(120s)
+  upload = wordy_screen(seed)
+  plan = Plan(Frozen.of(Screen(upload.root, upload.editions)), "sample")
+  screen_height = height.map(n => Pixels(n))
+  sweep = protocol.Sweep { screen: "home", edition: "sample", from: 0, to: 100_000 }
+
+  var requests: List<Request> = [
+    :put(upload),
+    :sweep(protocol.Sweep { ..sweep, height: screen_height, cuts }),
+  ]
+  if has_neighbor { requests.push(:sweep(protocol.Sweep { ..sweep, from: 5 })) }
+  requests.extend(List.filled(Int(delay) % 10, Request.list))
+  for sweep_number in 1..=2 {
+    requests.push(:cancel(protocol.SweepNumber { sweep: sweep_number }))
+  }
+
+  with_server(() => {
+    lines = send("a", requests.map(request => json.encode_deep(request)))
+      .filter(line => line.contains(`"sweep":1`))
+    reached = of_type(lines, "progress").last().map(line => number_in(line, "width")) else -1
+    canceled = json.parse(of_type(lines, "canceled")[0])
+    told = of_type(lines, "span").map(line => span_summary(json.parse(line).root()))
+      + canceled.at("open").items().map(span => span_summary(span))
+    expect told.sorted() == previewed_spans(plan, reached, screen_height, cuts).sorted()
   })
 }
 
