@@ -19,6 +19,7 @@ None.
 13. A line that's no wider than its room never reaches into the padding on either side.
 14. `text_align` and `text` change no box's own rectangle, and no `lines`, overflow or span.
 15. No box is blamed if the padding of the boxes around it, up to and including the container, is alone more than the container's size.
+16. A canceled sweep's spans, with its `open` ones, cover exactly the overflows that previews show, up to its last `progress`.
 
 ## Other rules
 - Only rows wrap their children, and a label breaks only if it's measured in `words`.

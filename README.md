@@ -36,7 +36,7 @@ Each request gets one reply, in order. When a client closes its sending side, an
 | `put` | `screen`, `root`, `editions` | `stored`, with the new `version`. Every edition has to measure every label that the screen uses. |
 | `preview` | `screen`, `edition`, `width`, optional `height`, `cuts` and `text` | `layout`, with `boxes` in the order they were written, and `overflows`. `x` and `y` count from the screen's top left. |
 | `sweep` | `screen`, `edition`, `from`, `to`, optional `height` and `cuts` | `started`, with the `sweep`'s number on this connection and the `version` that it uses throughout. |
-| `cancel` | `sweep` | `canceled`. That sweep sends nothing more. |
+| `cancel` | `sweep` | `canceled`, with the spans that were still `open`. That sweep sends nothing more. |
 | `list` | | `screens`, with each one's latest version. |
 | `delete` | `screen` | `deleted`. Sweeps that have started carry on. |
 
@@ -49,6 +49,8 @@ Sweeps send these between the replies, so keep reading while you write:
 | `span` | One overflow shows at every width `from` to `to`, inclusive, by at most `pixels`. It's sent once it has ended. |
 | `progress` | Every width up to `width` has been tried. A short sweep sends none. |
 | `done` | The sweep is complete, and sent this many `spans`. If the connection ends first, it wasn't complete. |
+
+A `canceled` always has `open`, which lists, in any order, each span that had begun and hadn't been sent at that sweep's last `progress`. Each has a span's fields, without `type` and `sweep`. Its `to` is that `progress`'s width, and its `pixels` is the worst up to there. The list is empty if there's no such span, or no `progress` was sent.
 
 A refused request changes nothing. It gets an `error` with a `message`, and one of these as its `code`: `bad_request`, `bad_screen`, `no_such_screen`, `no_such_edition`, `no_such_sweep`, `too_many_sweeps`, `full`, or `not_json`, which also closes the connection. Before the server closes one for being `idle` (a minute with no request or sweep), `full`, `line_too_long` or `shutting_down`, it sends a `goodbye` with that `reason`.
 

@@ -1,4 +1,5 @@
 // The sweeps that one connection has running. They take turns, one short batch of widths each.
+import format { Flat }
 import ./layout { Plan }
 import ./protocol { Message }
 import ./refusal { Refusal }
@@ -83,7 +84,8 @@ pub fn Background.start(edit self, version: Int, take sweep: Sweep) -> Int {
   @last_number
 }
 
-pub fn Background.cancel(edit self, number: Int) {
+// A job in the queue is as it was at its last `progress`, even while its next batch is running.
+pub fn Background.cancel(edit self, number: Int) -> protocol.Canceled {
   claim @follows(old self)
 
   // Just that sweep is stopped.
@@ -92,11 +94,11 @@ pub fn Background.cancel(edit self, number: Int) {
     job.number == number or any kept in @jobs.items() { identical(kept, job) }
   }
 
-  if not @jobs.any(job => job.number == number) {
-    fail Refusal(:no_such_sweep, "sweep {number} isn't running on this connection")
-  }
-
+  stopped = @jobs.filter(job => job.number == number).first()
+    else fail Refusal(:no_such_sweep, "sweep {number} isn't running on this connection")
+  open = stopped.sweep.open_spans().map(span => stopped.name_span(span))
   @jobs.retain(job => job.number != number)
+  protocol.Canceled { sweep: number, open }
 }
 
 // The job whose turn it is. Its batch runs on a copy, so requests can be answered meanwhile.
@@ -159,10 +161,12 @@ pub fn Background.finish(edit self, take batch: Batch) -> List<Message> {
 }
 
 spec fn Job.reports(self, span: Span, message: Message) -> Bool {
-  nodes = @sweep.scope.plan.screen.nodes
-  message is :span(told)
-    and (told.sweep, told.from, told.to, told.pixels) == (@number, span.from, span.to, span.pixels)
-    and protocol.names(told.fault.value, span.fault, nodes)
+  message is :span(told) and told.sweep == @number and @names(span, told.span.value)
+}
+
+spec fn Job.names(self, span: Span, told: protocol.NamedSpan) -> Bool {
+  (told.from, told.to, told.pixels) == (span.from, span.to, span.pixels)
+    and protocol.names(told.fault.value, span.fault, @sweep.scope.plan.screen.nodes)
     and if span.fault.is_cut { told.cut == true } else { told.cut is none }
 }
 
@@ -180,15 +184,17 @@ spec fn Job.has_status(self, message: Message) -> Bool {
 fn Job.span_message(self, span: Span) -> Message {
   claim @reports(span, result)
 
-  fault = protocol.name_fault(span.fault, @sweep.scope.plan.screen.nodes)
-  :span(protocol.Span {
-    sweep: @number,
+  :span(protocol.Span { sweep: @number, span: Flat(@name_span(span)) })
+}
+
+fn Job.name_span(self, span: Span) -> protocol.NamedSpan {
+  protocol.NamedSpan {
     from: span.from,
     to: span.to,
-    fault,
+    fault: protocol.name_fault(span.fault, @sweep.scope.plan.screen.nodes),
     pixels: span.pixels,
     cut: protocol.cut_field(span.fault),
-  })
+  }
 }
 
 fn Job.status_message(self) -> Message {

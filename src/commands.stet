@@ -22,10 +22,7 @@ pub fn run(request: Request, edit sweeps: Background) -> Message {
     :put(upload) => :stored(put(upload))
     :preview(asked) => :layout(preview(asked))
     :sweep(asked) => :started(start_sweep(asked, edit sweeps))
-    :cancel(asked) => {
-      sweeps.cancel(asked.sweep)
-      :canceled(asked)
-    }
+    :cancel(asked) => :canceled(sweeps.cancel(asked.sweep))
     :list => :screens(list())
     :delete(asked) => {
       shared_state.change(Screens, (screens, _) => screens.delete(asked.screen))

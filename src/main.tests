@@ -655,7 +655,12 @@ test "a client that stops reading pauses its own sweeps, and loses nothing if it
     lines = send("a", [`{"type":"cancel","sweep":1}`])
     ends = of_type(lines, "span").map(line => number_in(line, "to"))
     expect ends.size > 0 and ends == List.filled_by(ends.size, i => i)
-    expect lines.last() == `{"type":"canceled","sweep":1}`
+
+    // Each label that's too wide for the last width tried is still open.
+    canceled = json.parse(lines[lines.size - 1])
+    expect canceled.at("type").text() == "canceled" and canceled.at("sweep").int() == 1
+    open = canceled.at("open").items().map(span => (span.at("pixels").int(), span.at("to").int()))
+    expect open.sorted() == List.filled_by(400 - ends.size, i => (ends.size + 1 + i, ends.size))
   })
 }
 
@@ -737,7 +742,9 @@ test "a canceled sweep says no more, and the others carry on" {
     sweeps = [sweep_home(0, 40_000), sweep_home(50_000, 70_000)]
     lines = send("a", [put_home(30_000)] + sweeps + [cancel, cancel])
     answers = without_progress(lines)
-    expect answers[3] == `{"type":"canceled","sweep":1}`
+    expect answers[3]
+      == `{"type":"canceled","sweep":1,"open":[{"from":0,"to":13333,`
+        + `"box":"title","container":"bar","axis":"horizontal","pixels":30040}]}`
     expect answers[4].contains(`"code":"no_such_sweep"`)
     expect answers[5..] == [`{"type":"done","sweep":2,"version":1,"spans":0}`]
     expect lines.last_where(line => line.contains(`"sweep":1`)) == answers[3]

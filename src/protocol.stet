@@ -48,7 +48,7 @@ pub type Message =
   | span(Span)
   | progress(Progress)
   | done(Done)
-  | canceled(SweepNumber)
+  | canceled(Canceled)
   | screens(Listing)
   | deleted(ScreenName)
   | error(Refusal)
@@ -59,18 +59,11 @@ pub data Layout { version: Int, boxes: List<Rectangle>, overflows: List<Overflow
 pub data Overflow { fault: Flat<NamedFault>, pixels: Int, cut: Bool? = none }
 pub data NamedFault { box: Text, container: Text?, axis: Axis }
 pub data Started { sweep: Int, version: Int }
-
-pub data Span {
-  sweep: Int,
-  from: Int,
-  to: Int,
-  fault: Flat<NamedFault>,
-  pixels: Int,
-  cut: Bool? = none,
-}
-
+pub data Span { sweep: Int, span: Flat<NamedSpan> }
+pub data NamedSpan { from: Int, to: Int, fault: Flat<NamedFault>, pixels: Int, cut: Bool? = none }
 pub data Progress { sweep: Int, width: Int }
 pub data Done { sweep: Int, version: Int, spans: Int }
+pub data Canceled { sweep: Int, open: List<NamedSpan> }
 pub data Listing { screens: List<ScreenVersion> }
 pub data Goodbye { reason: GoodbyeReason }
 pub type GoodbyeReason = full | idle | line_too_long | shutting_down

@@ -48,6 +48,9 @@ pub fn Sweep.new(
 
 pub fn Sweep.is_done(self) -> Bool { @next_width > @scope.to }
 
+// The spans that have begun and haven't been returned. Each goes up to the latest width tried.
+pub fn Sweep.open_spans(self) -> List<Span> { @open.values() }
+
 // Tries up to `count` more widths, and returns the spans that are now known to have ended.
 pub fn Sweep.advance(edit self, count: Size) -> List<Span> uses nothing {
   // Every width is tried on the plan that the sweep began with.
