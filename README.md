@@ -112,6 +112,7 @@ An overflow is anything that reaches into or past its `container`'s padding, on 
 - **A sweep keeps its version.** Every width is tried on the version that `started` names, whatever requests are answered meanwhile, and `done` names the same one.
 - **A cancel stops no sweep but the one that it names.**
 - **A finished sweep has missed nothing and invented nothing.** Its spans cover exactly the widths at which the server finds that overflow, with cuts if it asked for them. Each span is as long as it can be, has the worst `pixels`, and becomes one message. `done` comes only after the last width, and counts them. Finding the overflows at one width, and the box responsible for each, is only tested, apart from the rules for labels and padding above.
+- **Nor has a canceled sweep, up to its last `progress`.** Its spans, with its `open` ones, cover exactly the widths at which the server finds that overflow. Each open one ends at that `progress`'s width, has the worst `pixels` up to there, and is in the reply once. That the `progress` and the spans are written before the reply is only tested.
 
 These rules share three gaps:
 - Reading and writing JSON is only tested.

@@ -94,6 +94,16 @@ pub fn Background.cancel(edit self, number: Int) -> protocol.Canceled {
     job.number == number or any kept in @jobs.items() { identical(kept, job) }
   }
 
+  // The reply has each of its open spans, and no other.
+  claim every job in (old @jobs).items() {
+    if job.number == number {
+      succeeds
+        and result.sweep == number
+        and result.open.size == job.sweep.open_spans().size
+        and every i, span in job.sweep.open_spans() { job.names(span, result.open[i]) }
+    }
+  }
+
   stopped = @jobs.filter(job => job.number == number).first()
     else fail Refusal(:no_such_sweep, "sweep {number} isn't running on this connection")
   open = stopped.sweep.open_spans().map(span => stopped.name_span(span))

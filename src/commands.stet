@@ -14,6 +14,10 @@ import ./sweep { Sweep }
 pub fn run(request: Request, edit sweeps: Background) -> Message {
   claim sweeps.follows(old sweeps)
   claim before Background.cancel(_, number) { request is :cancel(asked) and asked.sweep == number }
+  claim if succeeds and request is :cancel(_) {
+    last Background.cancel returned stopped and result is :canceled(told) and told == stopped
+  }
+
   claim before catalog.Catalog.delete(_, name) {
     request is :delete(asked) and asked.screen == name
   }

@@ -49,7 +49,12 @@ pub fn Sweep.new(
 pub fn Sweep.is_done(self) -> Bool { @next_width > @scope.to }
 
 // The spans that have begun and haven't been returned. Each goes up to the latest width tried.
-pub fn Sweep.open_spans(self) -> List<Span> { @open.values() }
+pub fn Sweep.open_spans(self) -> List<Span> {
+  claim every span in result { span.to == @next_width - 1 and is_exact_so_far(span, @scope) }
+  claim has_no_repeats(@given + result)
+
+  @open.values()
+}
 
 // Tries up to `count` more widths, and returns the spans that are now known to have ended.
 pub fn Sweep.advance(edit self, count: Size) -> List<Span> uses nothing {
@@ -155,6 +160,19 @@ pub proof fn spans_match_previews(sweep: Sweep, viewport: Viewport, fault: Fault
     sweep.scope.plan.value, viewport, sweep.scope.with_cuts,
   ) returns overflows {
     covers(sweep.given, fault, viewport.width) == any found in overflows { found.fault == fault }
+  }
+}
+
+// Nor does one that's stopped early, up to the latest width tried, if its open spans are counted.
+pub proof fn spans_so_far_match_previews(sweep: Sweep, viewport: Viewport, fault: Fault) {
+  require sweep.scope.from <= viewport.width < sweep.next_width
+    and viewport.height == sweep.scope.height
+  claim if overflow.find(
+    sweep.scope.plan.value, viewport, sweep.scope.with_cuts,
+  ) returns overflows {
+    (covers(sweep.given, fault, viewport.width)
+        or covers(sweep.open_spans(), fault, viewport.width))
+      == any found in overflows { found.fault == fault }
   }
 }
 
