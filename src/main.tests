@@ -975,6 +975,51 @@ test "nothing after the last newline gets no reply" {
   })
 }
 
+// The replies to `put_card`, and to a sweep from 320 to 500.
+const card_replies: List<Text> = [
+  `{"type":"stored","screen":"home","version":1}`,
+  `{"type":"started","sweep":1,"version":1}`,
+  `{"type":"span","sweep":1,"from":320,"to":399,"box":"card","container":"bar",`
+    + `"axis":"horizontal","pixels":84}`,
+  `{"type":"span","sweep":1,"from":400,"to":403,"box":"dot","container":"bar",`
+    + `"axis":"horizontal","pixels":4}`,
+  `{"type":"done","sweep":1,"version":1,"spans":2}`,
+]
+
+test "a blank line before or after a sweep is skipped" {
+  (before, after) = each(("", "\n"), ("\n\r\n", ""), ("", " "), ("\t\r \n", " \r\t\n\r"))
+  with_server(() => {
+    sweep = in_arabic(sweep_home(320, 500))
+    expect pipe("{put_card()}\n{before}{sweep}\n{after}") == card_replies
+  })
+}
+
+test "a client that sends only a newline gets nothing" {
+  with_server(() => { expect pipe("\n").is_empty() })
+}
+
+test "a line with anything else on it isn't blank" {
+  with_server(() => {
+    line = each(" x", "\u{b}", "\u{c}", "\u{a0}", "\u{0}")
+    reply = write_bytes("a", "{line}\n{list_screens}\n", 1s)
+    expect json.parse(reply.bytes()).at("code").text() == "not_json"
+    expect reply.is_closed()
+  })
+}
+
+test "a blank line keeps a connection from being idle" {
+  with_server(() => {
+    for _ in 0..3 {
+      expect send("a", [""]).is_empty()
+      wait(45s)
+    }
+
+    expect send("a", []).is_empty()
+    wait(20s)
+    expect send("a", []) == [`{"type":"goodbye","reason":"idle"}`]
+  })
+}
+
 // What a client's last line may have been through.
 type Damage = intact | cut(u8) | blanked | carriage_return | suffix(Text)
 
