@@ -1053,6 +1053,41 @@ test "a client that closes gets the same replies with or without a last newline"
   })
 }
 
+table Blank       | text: Str {
+  space           | " "
+  tab             | "\t"
+  carriage_return | "\r"
+  newline         | "\n"
+}
+
+fn blank_text(blanks: [Blank]) -> Text { blanks.map(blank => blank.text).join("") }
+
+// A cancel's reply shows how far the sweep had got, so it notices a blank line that takes a turn.
+type Step = errand(Errand) | long_sweep | cancel
+type Script = List<(List<Blank>, Step)> where it.size <= 5
+
+test "blank lines change no reply, and lose no span" (script: Script, ending: List<Blank>) {
+  set_time_limit(120s)
+  var plain = "{put_home(13_400)}\n{sweep_home(0, 14_000)}\n", spaced = copy plain
+  for (blanks, step) in script {
+    request = match step {
+      :errand(errand) => request_for(errand)
+      :long_sweep => sweep_home(0, 14_000)
+      :cancel => cancel_first
+    }
+
+    plain.add("{request}\n")
+    spaced.add("{blank_text(blanks)}\n{request}\n")
+  }
+
+  with_server(() => {
+    expected = pipe(plain)
+    kill()
+    start([])
+    expect pipe(spaced + blank_text(ending)) == expected
+  })
+}
+
 test "an idle client's unfinished line isn't carried out" {
   with_server(() => {
     expect write_bytes("a", put_home(60), 1s).bytes().is_empty()

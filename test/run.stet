@@ -225,6 +225,25 @@ fn check_last_lines(port: net.Port) {
   }
 }
 
+fn check_blank_lines(port: net.Port) {
+  var client = Client(port)
+  client.ask(put(nested(1), 1), `"stored"`)
+
+  // A flood of them doesn't hold up a sweep.
+  client.send(sweep(0, 9) + "\n".repeat(16 << 20) + preview)
+  for expected in [`"started"`, `"done"`, `"layout"`] { _ = client.wait_for(expected) }
+
+  // They have the same limit as any line, even while a sweep is running.
+  client.ask(put(largest_row(), 1), `"stored"`)
+  longest = " ".repeat(4 << 20)
+  for is_sweeping in [false, true] {
+    client = Client(port)
+    if is_sweeping { client.ask(sweep(0, 100_000), `"started"`) }
+    client.ask("{longest}\r\n{preview}", `"layout"`)
+    client.ask("{longest}\n{longest} ", `"line_too_long"`)
+  }
+}
+
 // Stores copies of a screen under new names until one is refused, and returns their names.
 fn Client.fill_memory(edit self, prefix: Str, root: Str) -> List<Text> {
   var names = List<Text>()
@@ -300,6 +319,7 @@ fn main() {
   check_open_spans(port)
   check_half_closed_client(port)
   check_last_lines(port)
+  check_blank_lines(port)
 
   // A shutdown doesn't wait for sweeps, and says why they stopped.
   var sweepers = [Client(port), Client(port)]
