@@ -9,7 +9,7 @@ None.
 3. With the same labels, right-to-left is the exact mirror image of left-to-right, except inside marked boxes, where nothing changes places. That goes for lines of text as well as boxes.
 4. A sweep reports on the version of the screen that it began with, whatever is uploaded or deleted meanwhile.
 5. A sweep misses nothing and invents nothing: its spans cover exactly the widths at which a preview with the same `cuts` shows that overflow.
-6. A preview never waits for a sweep to finish, and a stream of requests never stops a sweep.
+6. A preview never waits for a sweep to finish, and a stream of requests or blank lines never stops a sweep.
 7. An overflow never names a box inside one that's held on its axis, unless its container is that held box or lies inside it.
 8. A client that closes its sending side gets the same replies with or without a final newline after its last request.
 9. Every word is on exactly one line, in order, and there are never more lines than `max_lines`.
@@ -20,6 +20,7 @@ None.
 14. `text_align` and `text` change no box's own rectangle, and no `lines`, overflow or span.
 15. No box is blamed if the padding of the boxes around it, up to and including the container, is alone more than the container's size.
 16. A canceled sweep's spans, with its `open` ones, cover exactly the overflows that previews show, up to its last `progress`.
+17. Adding blank lines between requests changes no reply, and loses no span.
 
 ## Other rules
 - Only rows wrap their children, and a label breaks only if it's measured in `words`.
@@ -41,9 +42,10 @@ None.
 - Text that has broken counts as a fixed box if its box would be as tall without it. Breaking makes no difference to the blame for width.
 - Of equally large boxes, the first is blamed. If the blame moves to another box as the width changes, a new span begins.
 - A box with no label or children never overflows, even if it's smaller than its padding.
-- An unknown field is refused, and so is a size outside the box's own limits. A blank line isn't JSON.
+- An unknown field is refused, and so is a size outside the box's own limits.
 - All screens take their version numbers from one counter, which starts again when the server does.
 - A connection's sweeps take turns, and end with it. They still finish if the client closes only its sending side.
+- Blank lines that arrive with the next request take no turn. But sweeps carry on while more input is read (rule 6), so a cancel behind kilobytes of blank lines can find its sweep further on, or done, as it would if it had been sent later.
 - A last line with no newline is carried out when the close arrives, so running sweeps may get further before it than they would have. It's dropped if the connection is reset.
 - A connection that begins as HTTP or TLS is closed with no reply. If it sends only an HTTP request line with no line ending, that gets `not_json`.
 - A client that stops reading pauses its own sweeps, and is disconnected after a minute.

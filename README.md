@@ -31,6 +31,8 @@ So from 320 to 347 pixels, the title makes the bar overflow, by up to 28.
 ## The protocol
 Each request gets one reply, in order. When a client closes its sending side, any bytes after its last newline are one more request, so a file can be piped in without a final newline. An unfinished line isn't carried out if it's the server that ends the connection.
 
+A line that's empty, or has only spaces, tabs and carriage returns, is skipped with no reply, even if it's the last and has no newline. Like a request, it keeps the connection from being idle, never stops a sweep, and is subject to the limit on a line's length.
+
 | Request | Fields | Reply |
 |-|-|-|
 | `put` | `screen`, `root`, `editions` | `stored`, with the new `version`. Every edition has to measure every label that the screen uses. |
@@ -52,7 +54,7 @@ Sweeps send these between the replies, so keep reading while you write:
 
 A `canceled` always has `open`, which lists, in any order, each span that had begun and hadn't been sent at that sweep's last `progress`. Each has a span's fields, without `type` and `sweep`. Its `to` is that `progress`'s width, and its `pixels` is the worst up to there. The list is empty if there's no such span, or no `progress` was sent.
 
-A refused request changes nothing. It gets an `error` with a `message`, and one of these as its `code`: `bad_request`, `bad_screen`, `no_such_screen`, `no_such_edition`, `no_such_sweep`, `too_many_sweeps`, `full`, or `not_json`, which also closes the connection. Before the server closes one for being `idle` (a minute with no request or sweep), `full`, `line_too_long` or `shutting_down`, it sends a `goodbye` with that `reason`.
+A refused request changes nothing. It gets an `error` with a `message`, and one of these as its `code`: `bad_request`, `bad_screen`, `no_such_screen`, `no_such_edition`, `no_such_sweep`, `too_many_sweeps`, `full`, or `not_json`, which also closes the connection. Before the server closes one for being `idle` (a minute with no request, blank line or sweep), `full`, `line_too_long` or `shutting_down`, it sends a `goodbye` with that `reason`.
 
 Sizes are whole pixels up to 100,000, weights go up to 1,000, and names up to 200 bytes. A line can be 4 MiB, and a screen can have 10,000 boxes, 256 deep. In each edition its boxes can show 100,000 words, counting a label once for each box that shows it. The server holds 10,000 screens, and a connection runs 64 sweeps at once.
 
@@ -128,6 +130,7 @@ These rules share three gaps:
 - A request gets the latest version, in the edition that it names, and a preview's reply has the rectangles and overflows that were worked out.
 - A sweep that isn't canceled finishes, and its messages are all written. It takes turns with its connection's requests, so neither holds up the other.
 - A client that closes its sending side gets the same replies with or without a final newline.
+- Blank lines between requests change no reply, and lose no span.
 - The rest of the protocol, including uploads, deletions and cancels in the middle of a sweep, several clients at once, a client that stops reading, and the largest screens.
 - The refusals when memory is short, both simulated and on a real server that's limited to 256 MB.
 

@@ -1020,6 +1020,14 @@ test "a blank line keeps a connection from being idle" {
   })
 }
 
+test "a sweep doesn't wait for the blank lines behind it" {
+  with_server(() => {
+    blanks = List.filled(2000, " ".repeat(99))
+    lines = send("a", [put_card(), in_arabic(sweep_home(320, 500))] + blanks + [delete_home])
+    expect lines == card_replies + [`{"type":"deleted","screen":"home"}`]
+  })
+}
+
 // What a client's last line may have been through.
 type Damage = intact | cut(u8) | blanked | carriage_return | suffix(Text)
 

@@ -11,6 +11,9 @@ import ./protocol { Goodbye, GoodbyeReason, Message }
 const max_line_size = 4 << 20
 const messages_per_write = 256
 
+// Blank lines are made of these bytes, and are skipped.
+const blank = ascii_set(" \t\r\n")
+
 pub const options: listener.Options = listener.Options {
   shutdown_timeout: 4s,
   files_per_connection: 0,
@@ -95,6 +98,7 @@ fn answer_until_batch_ends(
   claim sweeps.follows(old sweeps)
 
   loop {
+    skip_buffered_blank_lines(edit connection)
     connection.mark_idle()
     arrived = connection.read_line_or(
       max_line_size,
@@ -112,6 +116,15 @@ fn answer_until_batch_ends(
   }
 }
 
+// Reading a blank line would use up a request's turn, and a sweep could finish ahead of the cancel
+// behind it. This doesn't wait for more, so a stream of blank lines can't hold up a sweep either.
+// It leaves a line that may be too long for the next read to refuse.
+fn skip_buffered_blank_lines(edit connection: listener.Connection) {
+  arrived = connection.buffered().first_items(max_line_size)
+  newline = arrived[..arrived.skip(0, blank)].find_last('\n') else return
+  connection.skip(newline + 1)
+}
+
 // Reads what a client that has closed its sending side sent after its last newline, as if a newline
 // had followed it. This fails with :closed if there's nothing. So it does if the listener has shut
 // out a web browser, whose bytes `buffered` would still show.
@@ -124,6 +137,8 @@ fn last_line(edit connection: listener.Connection) -> List<u8> {
 
 fn answer(edit connection: listener.Connection, edit sweeps: Background, line: [u8]) {
   claim sweeps.follows(old sweeps)
+
+  if line.skip(0, blank) == line.size { return }
 
   reply = commands.run(protocol.parse(line), edit sweeps) catch refusal { Message.error(refusal) }
   connection.send(reply.line())

@@ -228,12 +228,11 @@ fn check_last_lines(port: net.Port) {
 fn check_blank_lines(port: net.Port) {
   var client = Client(port)
   client.ask(put(nested(1), 1), `"stored"`)
+  client.send(sweep(0, 9) + "\n".repeat(16 << 20))
+  for expected in [`"started"`, `"done"`] { _ = client.wait_for(expected) }
+  client.ask(preview, `"layout"`)
 
-  // A flood of them doesn't hold up a sweep.
-  client.send(sweep(0, 9) + "\n".repeat(16 << 20) + preview)
-  for expected in [`"started"`, `"done"`, `"layout"`] { _ = client.wait_for(expected) }
-
-  // They have the same limit as any line, even while a sweep is running.
+  // Blank lines have the same limit as any line, even while a sweep is running.
   client.ask(put(largest_row(), 1), `"stored"`)
   longest = " ".repeat(4 << 20)
   for is_sweeping in [false, true] {
