@@ -7,6 +7,8 @@ A TCP server that lays out nested boxes from left to right or from right to left
 
 Screens are kept only in memory, and there's no sign-in, so listen only where you trust everyone. To limit the server's memory, set `STET_MEMORY`, as in `STET_MEMORY=1G`. The largest screens need 256M or more. A connection that needs more memory than is left may be reset. The client can then connect again, and repeat any request that had no reply and any sweep that had no `done`.
 
+The server allows one connection for each whole 8M of its memory limit, so 32 at `256M` and 128 at `1G`. Idle connections count, and the next gets a `goodbye` with `full`. Without `STET_MEMORY`, the limit is the container's, or else the machine's memory. Connections also can't take more than three quarters of the process's file descriptors.
+
 ## An example
 Each message is one line of JSON, and ends with a newline. This stores a toolbar in English and Arabic, then previews and sweeps the Arabic:
 
@@ -133,5 +135,6 @@ These rules share three gaps:
 - Blank lines between requests change no reply, and lose no span.
 - The rest of the protocol, including uploads, deletions and cancels in the middle of a sweep, several clients at once, a client that stops reading, and the largest screens.
 - The refusals when memory is short, both simulated and on a real server that's limited to 256 MB.
+- The number of connections at `256M` and at `1G`.
 
 Sweeping from 320 to 1,920 pixels took 0.07 s for 300 boxes, 2.5 s for 10,000, and 0.2 s for 100 boxes of 1,000 words each. A preview of 300 boxes took 1 to 2 ms while 200 clients were sweeping. One of 10,000 boxes with the `text` of 100,000 lines took 0.04 s, and its reply was 18 MB.

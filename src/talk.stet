@@ -17,7 +17,7 @@ const blank = ascii_set(" \t\r\n")
 pub const options: listener.Options = listener.Options {
   shutdown_timeout: 4s,
   files_per_connection: 0,
-  memory_per_connection: max_line_size,
+  memory_per_connection: max_line_size,  // This sets the limit on connections in README.md.
   limits: tasks.Limits { cpu: :per_slice(10s), memory: 512 << 20 },
 }
 

@@ -293,6 +293,22 @@ fn check_short_memory(port: net.Port) {
   if exec.stop(server, :term, 10s) is not :exited(0) { panic("the server didn't stop cleanly") }
 }
 
+// README.md says how many connections a memory limit allows.
+fn check_connection_limit(port: net.Port, memory: Setting, allowed: Size) {
+  server = start_server(port, [exec.EnvVar { name: "STET_MEMORY", value: memory }])
+  var clients = List<Client>()
+  for _ in 0..allowed {
+    var client = Client(port)
+    client.ask(`{"type":"list"}`, `"screens"`)
+    clients.push(client)
+  }
+
+  var one_more = Client(port)
+  _ = one_more.wait_for(`{"type":"goodbye","reason":"full"}`)
+  for edit client in clients { client.ask(`{"type":"list"}`, `"screens"`) }
+  if exec.stop(server, :term, 10s) is not :exited(0) { panic("the server didn't stop cleanly") }
+}
+
 fn start_server(port: net.Port, take variables: List<exec.EnvVar> = []) -> exec.Child {
   program = Env.get("PROGRAM") else panic("PROGRAM isn't set")
   command = exec.any_program(program, ["--listen", "127.0.0.1:{port}"])
@@ -309,6 +325,8 @@ fn start_server(port: net.Port, take variables: List<exec.EnvVar> = []) -> exec.
 fn main() {
   port = settings.port("PORT") else panic("PORT isn't set")
   check_short_memory(port + 1)
+  check_connection_limit(port + 2, "256M", 32)
+  check_connection_limit(port + 3, "1G", 128)
 
   server = start_server(port)
   check_many_clients(port)
