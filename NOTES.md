@@ -29,7 +29,7 @@ None.
 - A squeezed box with an ellipsis keeps its padding, and counts as a fixed box in the blame for width. One that isn't squeezed is blamed like any label.
 - A measurement that no box shows has to be valid, but its words don't count toward the 100,000. In a measurement, a `width`, `words` or `space` of `null` counts as left out.
 - When equal boxes can't share evenly, the earlier ones grow or shrink by the odd pixels. Centering leaves the odd pixel after the box or the line of text, in reading order.
-- Shrinking goes by weight alone, and isn't scaled by size as it is in CSS.
+- Shrinking goes by weight alone, and isn't scaled by size as it is in CSS. An empty box with no minimum, such as an icon, can shrink to nothing without being reported.
 - What doesn't fit runs past the end of its container, however it's justified or aligned. In a right-to-left edition that can make `x` negative.
 - A marked box's own padding isn't mirrored, and a mark inside another mark changes nothing.
 - The text of a marked box, or of any box inside one, is placed from left to right in every edition (rule 3). So there `start` is the left, even in Arabic.

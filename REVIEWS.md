@@ -1,5 +1,7 @@
 # Reviews
 
+The owner has settled all twelve questions below. Numbers 5, 8, 10, 11 and 12 led to changes, which README.md describes, and the others stand as the program has them.
+
 ## 2027-01-08, of commit 2c49aad
 **No bug found.** All of this was tried on the built server, over TCP:
 - **Layout.** About 138,000 random screens, at four widths in both directions, against a checker written outside the project. It checked limits, overlaps, `lines`, `text`, and each overflow's and cut's container and `pixels`. On a tenth of them, a sweep's spans were compared with a preview at every width. Blame was only read, and tried by hand.
