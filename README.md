@@ -132,7 +132,7 @@ These rules share three gaps:
 - A request gets the latest version, in the edition that it names, and a preview's reply has the rectangles and overflows that were worked out.
 - A sweep that isn't canceled finishes, and its messages are all written. It takes turns with its connection's requests, so neither holds up the other.
 - A client that closes its sending side gets the same replies with or without a final newline.
-- Blank lines between requests change no reply, and lose no span.
+- Blank lines between requests change no reply, and lose no span. That's tested for short runs of them, since a sweep carries on while a long one is read.
 - The rest of the protocol, including uploads, deletions and cancels in the middle of a sweep, several clients at once, a client that stops reading, and the largest screens.
 - The refusals when memory is short, both simulated and on a real server that's limited to 256 MB.
 - The number of connections at `256M` and at `1G`.
