@@ -1,7 +1,7 @@
 import ./design { Direction, Element, Padding, TextAlign }
 import ./layout { Viewport }
 import ./overflow
-import ./samples { label, phrase, plan_of, random_tree }
+import ./samples { column, label, phrase, plan_of, random_tree }
 
 // The x and the width of each line in the last box.
 fn placed(root: Element, direction: Direction, width: Pixels) -> List<(Int, Int)> {
@@ -20,8 +20,8 @@ test "text stays left to right in a marked box, and anywhere inside one" {
     never_mirror: marked == "t",
   }
 
-  card = Element { id: "card", flow: :column, children: [text], never_mirror: marked == "card" }
-  page = Element { id: "page", flow: :column, children: [card], never_mirror: marked == "page" }
+  card = Element { ..column("card", [text]), never_mirror: marked == "card" }
+  page = Element { ..column("page", [card]), never_mirror: marked == "page" }
   expect placed(page, each(Direction.all), 100) == [(x, 20)]
 }
 

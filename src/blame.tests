@@ -1,9 +1,9 @@
 // Checks blame by experiment: these tests resize a label or lift a maximum, and see what that does.
 // Unlike the model, they know nothing of the rules that choose among siblings.
-import ./design { Element, Flow, Pixels }
+import ./design { Element, Pixels }
 import ./layout { Viewport }
 import ./overflow
-import ./samples { label, path_to, phrase, plan_of, random_tree, size_of }
+import ./samples { column, label, path_to, phrase, plan_of, random_tree, row, size_of }
 import ./screen { Axis }
 
 // The padding of three random boxes, one inside another, always fits in this. In a root of this
@@ -19,8 +19,9 @@ fn no_room(axis: Axis) -> Viewport {
 }
 
 fn end_to_end(take children: List<Element>, axis: Axis) -> Element {
-  flow: Flow = if axis is :horizontal { :row } else { :column }
-  Element { id: "root", flow, gap: root_size, children: children + [Element { id: "last" }] }
+  boxes = children + [Element { id: "last" }]
+  root = if axis is :horizontal { row("root", boxes) } else { column("root", boxes) }
+  Element { ..root, gap: root_size }
 }
 
 // Rows or columns of random trees. There are several, since few of them are hard to blame.

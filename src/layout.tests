@@ -1,5 +1,5 @@
 import ./design { Align, Element, Padding }
-import ./samples { label, plan_of }
+import ./samples { column, label, plan_of, row, wrapping_row }
 
 fn drawn(plan: Plan, width: Pixels, height: Pixels? = none) -> List<Text> {
   plan.rectangles(Viewport { width, height })
@@ -8,10 +8,9 @@ fn drawn(plan: Plan, width: Pixels, height: Pixels? = none) -> List<Text> {
 
 test "a row's padding and gaps come out of what its children share" {
   bar = Element {
-    id: "bar",
+    ..row("bar", [label("title", 60, 20), Element { id: "space", grow: 1 }, label("menu", 30)]),
     padding: Padding { start: 8, end: 2, top: 4, bottom: 1 },
     gap: 5,
-    children: [label("title", 60, 20), Element { id: "space", grow: 1 }, label("menu", 30)],
   }
 
   expect drawn(plan_of(bar), 200)
@@ -20,7 +19,7 @@ test "a row's padding and gaps come out of what its children share" {
 
 test "a column's children grow only if the screen has height to spare" {
   body = Element { ..label("body", 50, 30), grow: 1 }
-  plan = plan_of(Element { id: "page", flow: :column, children: [body, label("foot", 50)] })
+  plan = plan_of(column("page", [body, label("foot", 50)]))
   expect drawn(plan, 80, 100) == ["page 0,0 80x100", "body 0,0 80x90", "foot 0,90 80x10"]
   expect drawn(plan, 80) == ["page 0,0 80x40", "body 0,0 80x30", "foot 0,30 80x10"]
 }
@@ -32,7 +31,7 @@ test "children are aligned across their parent" {
     (Align.center, "a 40,0 20x10"),
     (Align.end, "a 81,0 20x10"),
   )
-  page = Element { id: "page", flow: :column, align, children: [label("a", 20)] }
+  page = Element { ..column("page", [label("a", 20)]), align }
   expect drawn(plan_of(page), 101)[1] == expected
 }
 
@@ -42,13 +41,13 @@ test "stretching keeps to a stated size and to the limits" {
     Element { id: "capped", max_width: 40 },
     Element { id: "wide", min_width: 120 },
   ]
-  expect drawn(plan_of(Element { id: "page", flow: :column, children }), 100)[1..]
+  expect drawn(plan_of(column("page", children)), 100)[1..]
     == ["stated 0,0 30x0", "capped 0,0 40x0", "wide 0,0 120x0"]
 }
 
 test "an empty neighbor gives way before a label is squeezed" {
-  button = Element { id: "button", shrink: 9, min_width: 20, children: [label("text", 60)] }
-  bar = Element { id: "bar", children: [button, Element { id: "space", width: 100, shrink: 1 }] }
+  button = Element { ..row("button", [label("text", 60)]), shrink: 9, min_width: 20 }
+  bar = row("bar", [button, Element { id: "space", width: 100, shrink: 1 }])
   expect drawn(plan_of(bar), 70)[1..] == ["button 0,0 60x10", "text 0,0 60x10", "space 60,0 10x10"]
 }
 
@@ -59,11 +58,11 @@ test "the root keeps its minimum on a screen that's too small" {
 
 fn tags() -> Element {
   children = [label("a", 40), Element { ..label("b", 40, 20), grow: 1 }, label("c", 30)]
-  Element { id: "tags", flow: :wrap, gap: 5, children }
+  Element { ..wrapping_row("tags", children), gap: 5 }
 }
 
 test "a row wraps as soon as it's one pixel short, and pushes down what's below it" {
-  plan = plan_of(Element { id: "page", flow: :column, children: [tags(), label("foot", 9)] })
+  plan = plan_of(column("page", [tags(), label("foot", 9)]))
   expect drawn(plan, 120)[2..]
     == ["a 0,0 40x20", "b 45,0 40x20", "c 90,0 30x20", "foot 0,20 120x10"]
   expect drawn(plan, 119)[2..]
@@ -71,7 +70,7 @@ test "a row wraps as soon as it's one pixel short, and pushes down what's below 
 }
 
 test "a wrapping row can shrink to its widest child" {
-  bar = Element { id: "bar", children: [Element { ..tags(), shrink: 1 }] }
+  bar = row("bar", [Element { ..tags(), shrink: 1 }])
   expect drawn(plan_of(bar), 10)[1..]
     == ["tags 0,0 40x50", "a 0,0 40x10", "b 0,15 40x20", "c 0,40 30x10"]
 }
@@ -82,26 +81,24 @@ test "lines share their row's spare height" {
 
 test "right to left, even the padding and the odd pixel change sides" {
   children = [Element { id: "a", grow: 1 }, Element { id: "b", grow: 1 }]
-  bar = Element { id: "bar", padding: Padding { start: 10 }, children }
+  bar = Element { ..row("bar", children), padding: Padding { start: 10 } }
   expect drawn(plan_of(bar, :ltr), 111)[1..] == ["a 10,0 51x0", "b 61,0 50x0"]
   expect drawn(plan_of(bar, :rtl), 111)[1..] == ["a 50,0 51x0", "b 0,0 50x0"]
 }
 
 test "a marked box changes sides, but nothing in it does, even inside a second mark" {
   keys = Element {
-    id: "keys",
+    ..row("keys", [label("play", 10), label("next", 20)]),
     never_mirror: each(false, true),
-    children: [label("play", 10), label("next", 20)],
   }
 
   player = Element {
-    id: "player",
+    ..row("player", [label("back", 7), keys]),
     never_mirror: true,
     padding: Padding { start: 3 },
-    children: [label("back", 7), keys],
   }
 
-  bar = Element { id: "bar", children: [player, label("title", 25)] }
+  bar = row("bar", [player, label("title", 25)])
   expect drawn(plan_of(bar, :rtl), 100)[1..] == [
     "player 60,0 40x10",
     "back 63,0 7x10",
@@ -113,6 +110,5 @@ test "a marked box changes sides, but nothing in it does, even inside a second m
 }
 
 test "right to left, what doesn't fit runs off the left edge" {
-  expect drawn(plan_of(Element { id: "bar", children: [label("a", 50)] }, :rtl), 30)[1]
-    == "a -20,0 50x10"
+  expect drawn(plan_of(row("bar", [label("a", 50)]), :rtl), 30)[1] == "a -20,0 50x10"
 }

@@ -814,7 +814,7 @@ fn wordy_screen(seed: u64) -> protocol.Put {
   }
 
   filler = List.filled_by(60, i => Element { id: "f{i}", label: "filler" })
-  root = Element { id: "page", flow: :column, children: [tree] + filler }
+  root = samples.column("page", [tree] + filler)
   protocol.Put { screen: "home", root, editions }
 }
 

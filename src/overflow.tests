@@ -1,5 +1,5 @@
 import ./design { Element, Padding, Pixels }
-import ./samples { label, phrase, plan_of }
+import ./samples { column, label, phrase, plan_of, row, wrapping_row }
 
 fn reports(root: Element, width: Pixels, height: Pixels? = none) -> List<Text> {
   plan = plan_of(root)
@@ -7,12 +7,6 @@ fn reports(root: Element, width: Pixels, height: Pixels? = none) -> List<Text> {
     container = found.fault.container.map(at => plan.screen.nodes[at].id) else "the screen"
     "{plan.screen.nodes[found.fault.box].id} in {container}: {found.pixels} {found.fault.axis}"
   })
-}
-
-fn row(id: Str, take children: List<Element>) -> Element { Element { id, children } }
-
-fn column(id: Str, take children: List<Element>) -> Element {
-  Element { id, flow: :column, children }
 }
 
 test "an exact fit isn't an overflow, and one pixel less is" {
@@ -51,7 +45,7 @@ test "a column's widest row is followed, though another has a longer label" {
 }
 
 test "a squeezed column is held open by what can't wrap" {
-  words = Element { id: "words", flow: :wrap, children: [label("a", 50), label("b", 60)] }
+  words = wrapping_row("words", [label("a", 50), label("b", 60)])
   card = column("card", [words, label("heading", 80)])
   expect reports(row("page", [card]), 70) == ["b in page: 40 horizontal"]
   expect reports(row("page", [Element { ..card, shrink: 1 }]), 70)
@@ -67,7 +61,7 @@ test "a label that keeps its button from shrinking is blamed, though the button 
 }
 
 test "a squeezed column is held open by what can't wrap, even at its maximum" {
-  words = Element { id: "words", flow: :wrap, children: [label("a", 50), label("b", 60)] }
+  words = wrapping_row("words", [label("a", 50), label("b", 60)])
   card = Element { ..column("card", [words, label("heading", 100)]), max_width: 100, shrink: 1 }
   expect reports(row("page", [card]), 70) == ["heading in page: 30 horizontal"]
 }
@@ -86,7 +80,7 @@ test "a box that's too small for its own label is responsible" {
 }
 
 test "a row that wraps is responsible for the height that it adds" {
-  tags = Element { id: "tags", flow: :wrap, children: [label("a", 40), label("b", 40)] }
+  tags = wrapping_row("tags", [label("a", 40), label("b", 40)])
   page = column("page", [tags, label("foot", 10)])
   expect reports(page, 80, 25).is_empty()
   expect reports(page, 79).is_empty()
@@ -103,7 +97,7 @@ test "a root that's larger than the screen overflows it" {
 // The words are 60, 61, 62 and so on wide.
 fn paragraph(word_count: Size = 10) -> Element {
   words = List.filled_by(word_count, i => label("w{i}", 60 + i, 40))
-  Element { id: "para", flow: :wrap, gap: 4, max_width: 400, children: words }
+  Element { ..wrapping_row("para", words), gap: 4, max_width: 400 }
 }
 
 test "a paragraph that its maximum holds back is blamed, and not its longest word" {
@@ -139,7 +133,7 @@ test "a held box with a label in it is blamed ahead of a wider logo" {
 
 test "a held box of fixed icons is blamed only if there's no label" {
   icons = [Element { id: "play", width: 60 }, Element { id: "next", width: 60 }]
-  player = Element { id: "player", flow: :wrap, max_width: 100, children: icons }
+  player = Element { ..wrapping_row("player", icons), max_width: 100 }
   expect reports(row("bar", [player, label("title", 30)]), 90) == ["title in bar: 40 horizontal"]
   expect reports(row("bar", [player]), 90) == ["player in bar: 10 horizontal"]
 }
@@ -184,7 +178,7 @@ test "text that has broken is blamed ahead of a taller heading, through the boxe
 
 test "a row that has wrapped is blamed ahead of a taller heading" {
   children = List.filled_by(2, i => Element { id: "chip{i}", width: 200, height: 20 })
-  page = column("page", [heading(), Element { id: "chips", flow: :wrap, children }])
+  page = column("page", [heading(), wrapping_row("chips", children)])
   expect reports(page, 320, 80) == ["chips in page: 8 vertical"]
 }
 

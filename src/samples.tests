@@ -6,6 +6,16 @@ import ./design {
 import ./layout { Plan }
 import ./screen { Screen }
 
+pub fn row(id: Name, take children: List<Element>) -> Element { Element { id, children } }
+
+pub fn column(id: Name, take children: List<Element>) -> Element {
+  Element { id, flow: :column, children }
+}
+
+pub fn wrapping_row(id: Name, take children: List<Element>) -> Element {
+  Element { id, flow: :wrap, children }
+}
+
 // A box with a label of this size. The label's name is its size, as in "60x20".
 pub fn label(id: Name, width: Pixels, height: Pixels = 10) -> Element {
   Element { id, label: "{width}x{height}" }

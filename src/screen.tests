@@ -1,5 +1,6 @@
 import json
 import ./design { LabelSize }
+import ./samples { row }
 
 fn read_screen(root: Str, editions: Str = `{"en":{"direction":"ltr"}}`) -> Screen {
   Screen(json.decode_strict<Element>(root), json.decode_strict<Map<Text, Edition>>(editions))
@@ -43,7 +44,7 @@ test "a screen needs an edition that can be asked for" {
 
 test "a screen can have 10,000 boxes and no more" {
   editions = Map<Text, Edition>.of_pairs([("en", Edition { direction: :ltr })])
-  var root = Element { id: "root", children: List.filled_by(9999, i => Element { id: "{i}" }) }
+  var root = row("root", List.filled_by(9999, i => Element { id: "{i}" }))
   expect Screen(root, editions).nodes.size == 10_000
   root.children.push(Element { id: "extra" })
   expect Screen(root, editions) fails Refusal { code: :bad_screen, .. }
@@ -55,11 +56,7 @@ test "each edition can show 100,000 words, and a label that's measured whole is 
     Map<Text, LabelSize>.of_pairs([("long", long), ("whole", LabelSize { width: 1, height: 1 })])
   edition = Edition { direction: :ltr, labels }
   editions = Map<Text, Edition>.of_pairs([("en", edition), ("fr", edition)])
-  var root = Element {
-    id: "root",
-    children: List.filled_by(100, i => Element { id: "{i}", label: "long" }),
-  }
-
+  var root = row("root", List.filled_by(100, i => Element { id: "{i}", label: "long" }))
   expect Screen(root, editions).nodes.size == 101
   root.children.push(Element { id: "extra", label: "whole" })
   expect Screen(root, editions) fails Refusal { code: :bad_screen, .. }

@@ -1,5 +1,5 @@
 import ./design { Element }
-import ./samples { label, plan_of, random_tree }
+import ./samples { label, plan_of, random_tree, wrapping_row }
 
 fn all_spans(
   plan: Plan,
@@ -31,12 +31,7 @@ test "a span stops at the ends of the range, which are both tried" {
 test "a label that fits on a narrow screen can overflow on a wider one" {
   // Once the logo leaves the field any room at all, the field moves up beside it.
   field = Element { ..label("field", 30), width: 10, grow: 1 }
-  bar = Element {
-    id: "bar",
-    flow: :wrap,
-    children: [Element { id: "logo", width: 50, shrink: 1 }, field],
-  }
-
+  bar = wrapping_row("bar", [Element { id: "logo", width: 50, shrink: 1 }, field])
   expect described(bar, 20, 200) == ["field 20-29 by 10", "field 60-79 by 20"]
 }
 
