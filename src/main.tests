@@ -10,6 +10,8 @@ import ./overflow
 import ./protocol { Request }
 import ./samples { plan_of, random_tree }
 import ./screen { Screen }
+import ./sweep { Span }
+import ./wording
 
 with scenarios
 
@@ -174,18 +176,6 @@ fn in_arabic(request: Str) -> Text { request.replace(`"en"`, `"ar"`) }
 
 fn with_field(request: Str, field: Str) -> Text { request.replace("}", ",{field}}") }
 
-// An overflow or a span, in short.
-fn summary(found: json.Node) -> Text {
-  box = found.at("box").text()
-  container = found.at("container").text()
-  cut = found.get("cut").map(value => ", cut " + value.json()) else ""
-  "{box} in {container}: {found.at("pixels").int()} {found.at("axis").text()}{cut}"
-}
-
-fn span_summary(span: json.Node) -> Text {
-  "{span.at("from").int()} to {span.at("to").int()}, {summary(span)}"
-}
-
 // Sends a preview, and returns each box but the root, and then each overflow.
 fn shown(request: Str) -> List<Text> {
   reply = json.parse(send("a", [request])[0])
@@ -195,13 +185,13 @@ fn shown(request: Str) -> List<Text> {
     "{box.at("id").text()} at {box.at("x").int()}: {size}{lines}"
   })
 
-  boxes[1..] + reply.at("overflows").items().map(found => summary(found))
+  boxes[1..] + reply.at("overflows").items().map(found => wording.of_sent_overflow(found))
 }
 
 // Sends a sweep, and returns its spans.
 fn swept(request: Str) -> List<Text> {
   lines = send("a", [request])
-  spans = of_type(lines, "span").map(line => span_summary(json.parse(line).root()))
+  spans = of_type(lines, "span").map(line => wording.of_sent_span(json.parse(line).root()))
   expect number_in(of_type(lines, "done")[0], "spans") == spans.size
   spans
 }
@@ -320,10 +310,10 @@ test "cuts are reported if they're asked for, in either form" {
   with_server(() => {
     _ = send("a", [put_text(bar(`"shrink":1,"ellipsis":true`))])
     expect shown(with_cuts(in_arabic(preview_home(180))))
-      == ["icon at 140: 40x40", "t at 0: 140x40 [2,3]", "t in t: 10 horizontal, cut true"]
+      == ["icon at 140: 40x40", "t at 0: 140x40 [2,3]", "t in t: 10 horizontal, cut"]
     expect swept(with_cuts(in_arabic(sweep_home(40, 300))))
-      == ["40 to 49, icon in bar: 10 horizontal", "40 to 189, t in t: 140 horizontal, cut true"]
-    expect swept(with_cuts(sweep_home(50, 300))) == ["50 to 169, t in t: 120 horizontal, cut true"]
+      == ["40 to 49, icon in bar: 10 horizontal", "40 to 189, t in t: 140 horizontal, cut"]
+    expect swept(with_cuts(sweep_home(50, 300))) == ["50 to 169, t in t: 120 horizontal, cut"]
     expect swept(with_field(sweep_home(50, 300), `"cuts":false`)).is_empty()
   })
 }
@@ -333,7 +323,7 @@ test "an ellipsis doesn't excuse lines that are too tall" {
     _ = send("a", [put_text(page(text_box(`"max_lines":3,"max_height":40,"ellipsis":true`)))])
     expect swept(in_arabic(sweep_home(50, 300))) == ["50 to 139, t in t: 20 vertical"]
     expect swept(with_cuts(in_arabic(sweep_home(50, 300))))
-      == ["50 to 89, t in t: 40 horizontal, cut true", "50 to 139, t in t: 20 vertical"]
+      == ["50 to 89, t in t: 40 horizontal, cut", "50 to 139, t in t: 20 vertical"]
   })
 }
 
@@ -755,10 +745,10 @@ const cancel_first = `{"type":"cancel","sweep":1}`
 
 // Sweeps these children of a row or a column that also holds 400 empty boxes, and cancels the sweep
 // after a few batches. Returns what it sent, and the width of its last `progress`.
-fn canceled_partway(flow: Str, children: Str, sweep: Str) -> (List<Text>, Int) {
+fn canceled_partway(flow: Str, children: Str, asked: Str) -> (List<Text>, Int) {
   empty = List.filled_by(400, i => "\{\"id\":\"e{i}\"}").join(",")
   _ = send("a", [put_article(page("{children},{empty}").replace("column", flow))])
-  lines = send("a", [in_arabic(sweep)] + List.filled(6, list_screens) + [cancel_first])
+  lines = send("a", [in_arabic(asked)] + List.filled(6, list_screens) + [cancel_first])
   progress = of_type(lines, "progress").last() else panic("no progress was sent")
   (of_type(lines, "span") + of_type(lines, "canceled"), number_in(progress, "width"))
 }
@@ -818,7 +808,7 @@ fn wordy_screen(seed: u64) -> protocol.Put {
   protocol.Put { screen: "home", root, editions }
 }
 
-// The spans that previews show up to the width `to`, in the words of `span_summary`.
+// The spans that previews show up to the width `to`.
 fn previewed_spans(plan: Plan, to: Int, height: Pixels?, with_cuts: Bool) -> List<Text> {
   previews = List.filled_by(to + 1, width => {
     found = overflow.find(plan, Viewport { width, height }, with_cuts)
@@ -831,10 +821,8 @@ fn previewed_spans(plan: Plan, to: Int, height: Pixels?, with_cuts: Bool) -> Lis
       if from > 0 and previews[from - 1].has(fault) { continue }
       count = previews[from..].find_where(each => not each.has(fault)) else previews.size - from
       worst = previews[from..from + count].map(each => each[fault]).max() else panic("it's empty")
-      box = plan.screen.nodes[fault.box].id
-      container = plan.screen.nodes[fault.container else panic("the page fits its screen")].id
-      cut = if fault.is_cut { ", cut true" } else { "" }
-      spans.push("{from} to {from + count - 1}, {box} in {container}: {worst} {fault.axis}{cut}")
+      span = Span { fault, from, to: from + count - 1, pixels: worst }
+      spans.push(wording.of_span(span, plan))
     }
   }
 
@@ -852,13 +840,13 @@ test "a canceled sweep's spans, with its open ones, are those that previews show
   upload = wordy_screen(seed)
   plan = Plan(Frozen.of(Screen(upload.root, upload.editions)), "sample")
   screen_height = height.map(n => Pixels(n))
-  sweep = protocol.Sweep { screen: "home", edition: "sample", from: 0, to: 100_000 }
+  asked = protocol.Sweep { screen: "home", edition: "sample", from: 0, to: 100_000 }
 
   var requests: List<Request> = [
     :put(upload),
-    :sweep(protocol.Sweep { ..sweep, height: screen_height, cuts }),
+    :sweep(protocol.Sweep { ..asked, height: screen_height, cuts }),
   ]
-  if has_neighbor { requests.push(:sweep(protocol.Sweep { ..sweep, from: 5 })) }
+  if has_neighbor { requests.push(:sweep(protocol.Sweep { ..asked, from: 5 })) }
   requests.extend(List.filled(Int(delay) % 10, Request.list))
   for sweep_number in 1..=2 {
     requests.push(:cancel(protocol.SweepNumber { sweep: sweep_number }))
@@ -869,8 +857,8 @@ test "a canceled sweep's spans, with its open ones, are those that previews show
       .filter(line => line.contains(`"sweep":1`))
     reached = of_type(lines, "progress").last().map(line => number_in(line, "width")) else -1
     canceled = json.parse(of_type(lines, "canceled")[0])
-    told = of_type(lines, "span").map(line => span_summary(json.parse(line).root()))
-      + canceled.at("open").items().map(span => span_summary(span))
+    told = of_type(lines, "span").map(line => wording.of_sent_span(json.parse(line).root()))
+      + canceled.at("open").items().map(span => wording.of_sent_span(span))
     expect told.sorted() == previewed_spans(plan, reached, screen_height, cuts).sorted()
   })
 }
@@ -989,8 +977,8 @@ const card_replies: List<Text> = [
 test "a blank line before or after a sweep is skipped" {
   (before, after) = each(("", "\n"), ("\n\r\n", ""), ("", " "), ("\t\r \n", " \r\t\n\r"))
   with_server(() => {
-    sweep = in_arabic(sweep_home(320, 500))
-    expect pipe("{put_card()}\n{before}{sweep}\n{after}") == card_replies
+    asked = in_arabic(sweep_home(320, 500))
+    expect pipe("{put_card()}\n{before}{asked}\n{after}") == card_replies
   })
 }
 

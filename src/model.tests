@@ -4,6 +4,7 @@ import ./design { Direction, Element, Pixels }
 import ./layout { Rectangle, Viewport }
 import ./overflow
 import ./samples { path_to, plan_of, random_tree, size_of }
+import ./wording
 
 // One axis of a box, or the height of a line.
 data Want { least: Int, preferred: Int, most: Int, grow: Int, shrink: Int }
@@ -315,11 +316,20 @@ fn unless_padding(blamed: Str, container: Element, is_width: Bool, size: Int) ->
   blamed
 }
 
-data Drawing { boxes: List<Rectangle> = [], overflows: List<Text> = [], cuts: List<Text> = [] }
+data Drawing { boxes: List<Rectangle> = [], overflows: List<Text> = [] }
 
-fn Drawing.note(edit self, box: Str, container: Str, is_width: Bool, pixels: Int) {
+fn Drawing.note(
+  edit self,
+  box: Str,
+  container: Str?,
+  is_width: Bool,
+  pixels: Int,
+  is_cut: Bool = false,
+) {
   axis = if is_width { "horizontal" } else { "vertical" }
-  if pixels > 0 { @overflows.push("{box} in {container}: {pixels} {axis}") }
+  if pixels > 0 {
+    @overflows.push(wording.of_parts(box, container, pixels, axis, is_cut))
+  }
 }
 
 fn Drawing.draw(edit self, box: Element, at: Rectangle, is_parent_mirrored: Bool) {
@@ -332,11 +342,7 @@ fn Drawing.draw(edit self, box: Element, at: Rectangle, is_parent_mirrored: Bool
     if not text.is_whole { @boxes[@boxes.size - 1].lines = counts }
     @boxes[@boxes.size - 1].text = typeset(box, text, at, is_mirrored)
     missing = narrowest(text.words, text.space, box.max_lines) - inner_width
-    if not box.ellipsis { @note(box.id, box.id, true, missing) }
-    if box.ellipsis and missing > 0 {
-      @cuts.push("{box.id} in {box.id}: {missing} horizontal, cut")
-    }
-
+    @note(box.id, box.id, true, missing, is_cut: box.ellipsis)
     @note(box.id, box.id, false, counts.size * text.line_height - inner_height)
   }
 
@@ -398,8 +404,8 @@ fn drawing_of(root: Element, viewport: Viewport, is_mirrored: Bool) -> Drawing {
   width = limited(root, true, viewport.width)
   screen_height = viewport.height.map(n => Int(n)) else height_wanted(root, width).preferred
   height = limited(root, false, screen_height)
-  drawing.note(root.id, "screen", true, width - viewport.width)
-  drawing.note(root.id, "screen", false, height - screen_height)
+  drawing.note(root.id, none, true, width - viewport.width)
+  drawing.note(root.id, none, false, height - screen_height)
   x = if is_mirrored { viewport.width - width } else { 0 }
   drawing.draw(root, Rectangle { id: root.id, x, y: 0, width, height }, is_mirrored)
   drawing
@@ -413,14 +419,7 @@ fn compare_with_model(root: Element, direction: Direction, viewport: Viewport) {
 
   all = overflow.find(plan, viewport, with_cuts: true)
   expect overflow.find(plan, viewport) == all.filter(found => not found.fault.is_cut)
-
-  reported = all.map(found => {
-    container = found.fault.container.map(at => plan.screen.nodes[at].id) else "screen"
-    "{plan.screen.nodes[found.fault.box].id} in {container}: {found.pixels} {found.fault.axis}"
-      + if found.fault.is_cut { ", cut" } else { "" }
-  })
-
-  expect reported.sorted() == (expected.overflows + expected.cuts).sorted()
+  expect all.map(found => wording.of_overflow(found, plan)).sorted() == expected.overflows.sorted()
 }
 
 test "rectangles, overflows and blame agree with the model" (

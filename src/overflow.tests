@@ -1,12 +1,10 @@
 import ./design { Element, Padding, Pixels }
 import ./samples { column, label, phrase, plan_of, row, wrapping_row }
+import ./wording
 
 fn reports(root: Element, width: Pixels, height: Pixels? = none) -> List<Text> {
   plan = plan_of(root)
-  find(plan, Viewport { width, height }).map(found => {
-    container = found.fault.container.map(at => plan.screen.nodes[at].id) else "the screen"
-    "{plan.screen.nodes[found.fault.box].id} in {container}: {found.pixels} {found.fault.axis}"
-  })
+  find(plan, Viewport { width, height }).map(found => wording.of_overflow(found, plan))
 }
 
 test "an exact fit isn't an overflow, and one pixel less is" {

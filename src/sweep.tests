@@ -1,5 +1,6 @@
 import ./design { Element }
 import ./samples { label, plan_of, random_tree, wrapping_row }
+import ./wording
 
 fn all_spans(
   plan: Plan,
@@ -16,23 +17,23 @@ fn all_spans(
 
 fn described(root: Element, from: Pixels, to: Pixels) -> List<Text> {
   plan = plan_of(root)
-  all_spans(plan, from, to)
-    .map(span => "{plan.screen.nodes[span.fault.box].id} {span.from}-{span.to} by {span.pixels}")
+  all_spans(plan, from, to).map(span => wording.of_span(span, plan))
 }
 
 test "a span stops at the ends of the range, which are both tried" {
-  expect described(label("a", 50), 0, 99) == ["a 0-49 by 50"]
-  expect described(label("a", 50), 30, 40) == ["a 30-40 by 20"]
-  expect described(label("a", 50), 49, 49) == ["a 49-49 by 1"]
+  expect described(label("a", 50), 0, 99) == ["0 to 49, a in a: 50 horizontal"]
+  expect described(label("a", 50), 30, 40) == ["30 to 40, a in a: 20 horizontal"]
+  expect described(label("a", 50), 49, 49) == ["49 to 49, a in a: 1 horizontal"]
   expect described(label("a", 50), 50, 99).is_empty()
-  expect described(label("a", 100_000), 99_998, 100_000) == ["a 99998-99999 by 2"]
+  expect described(label("a", 100_000), 99_998, 100_000) == ["99998 to 99999, a in a: 2 horizontal"]
 }
 
 test "a label that fits on a narrow screen can overflow on a wider one" {
   // Once the logo leaves the field any room at all, the field moves up beside it.
   field = Element { ..label("field", 30), width: 10, grow: 1 }
   bar = wrapping_row("bar", [Element { id: "logo", width: 50, shrink: 1 }, field])
-  expect described(bar, 20, 200) == ["field 20-29 by 10", "field 60-79 by 20"]
+  expect described(bar, 20, 200)
+    == ["20 to 29, field in field: 10 horizontal", "60 to 79, field in field: 20 horizontal"]
 }
 
 test "a span is given out as soon as it ends" {
