@@ -1,7 +1,6 @@
 // These tests run the real main on a simulated network and clock.
 import json
 import net
-import runtime
 import tasks
 import server/scenarios { checkpoint, kill, send_sigterm, start, wait, write_bytes }
 import ./design { Element, LabelSize, Pixels }
@@ -9,23 +8,16 @@ import ./layout { Plan, Viewport }
 import ./overflow
 import ./protocol { Request }
 import ./samples { plan_of, random_tree }
+import ./scenes/client { lines_of, number_in, of_type, send, without_progress }
 import ./screen { Screen }
 import ./sweep { Span }
 import ./wording
 
 with scenarios
 
-fn with_server(scenario: fn()) {
+pub fn with_server(scenario: fn()) {
   scenarios.run(main, settings: ["--listen", "127.0.0.1:8090"], scenario)
 }
-
-// Sends requests together on the named connection, and returns the lines that then arrive.
-fn send(connection: Str, requests: [Text]) -> List<Text> {
-  text = requests.map(request => request + "\n").join("")
-  lines_of(write_bytes(connection, text, 1s).bytes().utf8_lossy())
-}
-
-fn lines_of(text: Str) -> List<Text> { text.lines().map(line => copy line) }
 
 // A request to store the screen "home": a bar with a logo of 40 pixels, and a title.
 fn put_home(title_width: Int) -> Text {
@@ -41,74 +33,6 @@ fn preview_home(width: Int) -> Text {
 
 fn sweep_home(from: Int, to: Int) -> Text {
   `{"type":"sweep","screen":"home","edition":"en",` + "\"from\":{from},\"to\":{to}}"
-}
-
-fn of_type(lines: [Text], name: Str) -> List<Text> {
-  lines.filter(line => line.starts_with("\{\"type\":\"{name}\""))
-}
-
-fn without_progress(lines: [Text]) -> List<Text> {
-  lines.filter(line => not line.starts_with(`{"type":"progress"`))
-}
-
-fn number_in(line: Str, field: Str) -> Int {
-  json.parse(line).at(field).int() catch _ { panic("the field is missing") }
-}
-
-test "each upload makes a new version" {
-  with_server(() => {
-    expect send("a", [put_home(60)]) == [`{"type":"stored","screen":"home","version":1}`]
-    expect send("b", [put_home(70)]) == [`{"type":"stored","screen":"home","version":2}`]
-  })
-}
-
-test "clients that upload at once each get a different version" {
-  with_server(() => {
-    replies = simulate(only: [], () => tasks.map_index(3, i => send("client-{i}", [put_home(i)])))
-    expect replies.map(lines => number_in(lines[0], "version")).sorted() == [1, 2, 3]
-  })
-}
-
-test "any client can preview the latest version" {
-  with_server(() => {
-    _ = send("a", [put_home(50), put_home(60)])
-    expect send("b", [preview_home(320)]) == [
-      `{"type":"layout","version":2,"boxes":[{"id":"bar","x":0,"y":0,"width":320,"height":20},`
-        + `{"id":"logo","x":0,"y":0,"width":40,"height":20},`
-        + `{"id":"title","x":40,"y":0,"width":60,"height":20}],"overflows":[]}`,
-    ]
-  })
-}
-
-test "an edition is previewed in its own direction" {
-  with_server(() => {
-    replies = send("a", [put_home(60).replace("ltr", "rtl"), preview_home(320)])
-    expect replies[1].contains(`{"id":"logo","x":280,`)
-    expect replies[1].contains(`{"id":"title","x":220,`)
-  })
-}
-
-test "a preview names what doesn't fit" {
-  with_server(() => {
-    expect send("a", [put_home(60), preview_home(97)])[1]
-      .ends_with(`"overflows":[{"box":"title","container":"bar","axis":"horizontal","pixels":3}]}`)
-  })
-}
-
-test "an unknown screen or edition is refused" {
-  with_server(() => {
-    replies = send("a", [preview_home(9), put_home(60), preview_home(9).replace(`"en"`, `"fr"`)])
-    expect replies[0].contains(`"code":"no_such_screen"`)
-    expect replies[2].contains(`"code":"no_such_edition"`)
-  })
-}
-
-test "a refused upload leaves the last version in place" {
-  with_server(() => {
-    replies = send("a", [put_home(60), put_home(70).replace("logo", "bar"), preview_home(320)])
-    expect replies[1].contains(`"code":"bad_screen"`)
-    expect number_in(replies[2], "version") == 1
-  })
 }
 
 test "a sweep streams its spans, and says when it's done" {
@@ -526,27 +450,6 @@ test "a sweep can be given the screen's height" {
   })
 }
 
-test "previews and sweeps use the edition and the height that were asked for" {
-  with_server(() => {
-    arabic = `"ar":{"direction":"rtl","labels":{"hello":{"width":90,"height":30}}},`
-    _ = send("a", [put_home(60).replace(`"editions":{`, `"editions":{` + arabic)])
-
-    (edition, too_wide, too_tall) = each(("en", 1, 5), ("ar", 31, 15))
-    requests = [preview_home(99), sweep_home(99, 99)].map(
-      request => request.replace(`"en"`, "\"{edition}\",\"height\":15")
-    )
-    lines = send("a", requests)
-    overflows = [
-      `"box":"title","container":"bar","axis":"horizontal","pixels":` + "{too_wide}}",
-      `"box":"title","container":"title","axis":"vertical","pixels":` + "{too_tall}}",
-    ]
-
-    expect lines[0].ends_with(`"overflows":[{` + overflows.join(`,{`) + "]}")
-    expect of_type(lines, "span")
-      == overflows.map(overflow => `{"type":"span","sweep":1,"from":99,"to":99,` + overflow)
-  })
-}
-
 test "a sweep keeps its version, while later requests are answered from the new one" {
   with_server(() => {
     lines = send("a", [
@@ -872,44 +775,6 @@ test "another client can't stop a sweep, even by deleting its screen" {
     expect replies[0].contains(`"code":"no_such_sweep"`)
     expect replies[1] == `{"type":"deleted","screen":"home"}`
     expect send("a", []).last() == `{"type":"done","sweep":1,"version":1,"spans":400}`
-  })
-}
-
-test "a deleted screen is gone, and its version's number isn't used again" {
-  with_server(() => {
-    put_about = put_home(60).replace("home", "about")
-    lines = send("a", [put_home(60), delete_home, delete_home, preview_home(9)])
-    expect lines[2..].all(line => line.contains(`"code":"no_such_screen"`))
-    expect send("a", [put_home(60), put_about, `{"type":"list"}`])[2]
-      == `{"type":"screens","screens":[{"screen":"about","version":3},{"screen":"home","version":2}]}`
-  })
-}
-
-// test/run.stet does this with real memory, and the largest screens.
-test "when memory is short, uploads and sweeps are refused, but previews and deletions work" {
-  with_server(() => {
-    _ = send("a", [put_home(60)])
-    runtime.simulate_memory_shortage(true)
-    replies = send("a", [put_home(70), sweep_home(0, 9), preview_home(9), delete_home])
-    expect replies[..2].all(line => line.starts_with(`{"type":"error","code":"full",`))
-    expect replies[2].starts_with(`{"type":"layout","version":1,`)
-    expect replies[3..] == [`{"type":"deleted","screen":"home"}`]
-
-    // The refused requests used up no numbers.
-    runtime.simulate_memory_shortage(false)
-    expect send("a", [put_home(60), sweep_home(0, 9)])[1]
-      == `{"type":"started","sweep":1,"version":2}`
-  })
-}
-
-test "a bad request says what's wrong, and the connection carries on" {
-  with_server(() => {
-    misspelled = put_home(60).replace(`"width":40`, `"widht":40`)
-    replies = send("a", [put_home(-1), misspelled, put_home(60)])
-    expect replies[0].starts_with(`{"type":"error","code":"bad_request",`)
-    expect replies[0].contains(`editions.en.labels.hello.width\": must be 0 to 100000`)
-    expect replies[1].contains("root.children[0].widht")
-    expect number_in(replies[2], "version") == 1
   })
 }
 
