@@ -8,7 +8,7 @@ import ./layout { Plan, Viewport }
 import ./overflow
 import ./protocol { Request }
 import ./samples { plan_of, random_tree }
-import ./scenes/client { lines_of, number_in, of_type, send, without_progress }
+import ./scenes/client { lines_of, number_in, of_type, send, shown, swept, without_progress }
 import ./screen { Screen }
 import ./sweep { Span }
 import ./wording
@@ -90,76 +90,9 @@ fn text_box(fields: Str) -> Text { `{"id":"t","label":"t",` + "{fields}}" }
 
 fn page(children: Str) -> Text { `{"id":"page","flow":"column","children":[` + "{children}]}" }
 
-// A row with an icon of 40 pixels, and padded text that may take two lines.
-fn bar(text_fields: Str) -> Text {
-  text = text_box(`"max_lines":2,"padding":{"start":5,"end":5},` + text_fields)
-  `{"id":"bar","children":[{"id":"icon","width":40},` + "{text}]}"
-}
-
 fn in_arabic(request: Str) -> Text { request.replace(`"en"`, `"ar"`) }
 
 fn with_field(request: Str, field: Str) -> Text { request.replace("}", ",{field}}") }
-
-// Sends a preview, and returns each box but the root, and then each overflow.
-fn shown(request: Str) -> List<Text> {
-  reply = json.parse(send("a", [request])[0])
-  boxes = reply.at("boxes").items().map(box => {
-    size = "{box.at("width").int()}x{box.at("height").int()}"
-    lines = box.get("lines").map(counts => " " + counts.json()) else ""
-    "{box.at("id").text()} at {box.at("x").int()}: {size}{lines}"
-  })
-
-  boxes[1..] + reply.at("overflows").items().map(found => wording.of_sent_overflow(found))
-}
-
-// Sends a sweep, and returns its spans.
-fn swept(request: Str) -> List<Text> {
-  lines = send("a", [request])
-  spans = of_type(lines, "span").map(line => wording.of_sent_span(json.parse(line).root()))
-  expect number_in(of_type(lines, "done")[0], "spans") == spans.size
-  spans
-}
-
-test "text in a column breaks to fit, as far as its lines allow" {
-  with_server(() => {
-    _ = send("a", [put_text(page(text_box(`"max_lines":3`)))])
-    expect shown(in_arabic(preview_home(240))) == ["t at 0: 240x20 [5]"]
-    expect shown(in_arabic(preview_home(239))) == ["t at 0: 239x40 [4,1]"]
-    expect shown(in_arabic(preview_home(139))) == ["t at 0: 139x60 [2,2,1]"]
-    expect shown(in_arabic(preview_home(90))) == ["t at 0: 90x60 [2,1,2]"]
-    expect send("a", [in_arabic(preview_home(89))]) == [
-      `{"type":"layout","version":1,"boxes":[{"id":"page","x":0,"y":0,"width":89,"height":60},`
-        + `{"id":"t","x":0,"y":0,"width":89,"height":60,"lines":[1,2,2]}],`
-        + `"overflows":[{"box":"t","container":"t","axis":"horizontal","pixels":1}]}`,
-    ]
-
-    expect swept(in_arabic(sweep_home(50, 300))) == ["50 to 89, t in t: 40 horizontal"]
-  })
-}
-
-test "text overflows by how much wider its box would have to be, in either form" {
-  with_server(() => {
-    _ = send("a", [put_text(page(text_box(`"max_lines":2`)))])
-    expect shown(in_arabic(preview_home(80))) == ["t at 0: 80x40 [1,4]", "t in t: 60 horizontal"]
-    expect shown(preview_home(80)) == ["t at 0: 80x20", "t in t: 40 horizontal"]
-
-    _ = send("a", [put_text(page(`{"id":"t","label":"t"}`))])
-    expect shown(in_arabic(preview_home(80))) == ["t at 0: 80x20 [5]", "t in t: 160 horizontal"]
-  })
-}
-
-test "text in a row breaks only if its box may shrink" {
-  with_server(() => {
-    _ = send("a", [put_text(bar(`"shrink":1`))])
-    expect shown(in_arabic(preview_home(200))) == ["icon at 160: 40x40", "t at 0: 160x40 [3,2]"]
-    expect shown(in_arabic(preview_home(180)))
-      == ["icon at 140: 40x40", "t at -10: 150x40 [3,2]", "t in bar: 10 horizontal"]
-
-    _ = send("a", [put_text(bar(`"shrink":0`))])
-    expect shown(in_arabic(preview_home(200)))
-      == ["icon at 160: 40x20", "t at -90: 250x20 [5]", "t in bar: 90 horizontal"]
-  })
-}
 
 test "text is responsible for the height that its lines add" {
   with_server(() => {
@@ -220,226 +153,7 @@ test "a squeezed box is held only if its text can't break to fit its maximum" {
   })
 }
 
-test "text with an ellipsis gives way, and doesn't overflow in width" {
-  with_server(() => {
-    _ = send("a", [put_text(bar(`"shrink":1,"ellipsis":true`))])
-    expect shown(in_arabic(preview_home(180))) == ["icon at 140: 40x40", "t at 0: 140x40 [2,3]"]
-    expect swept(in_arabic(sweep_home(40, 300))) == ["40 to 49, icon in bar: 10 horizontal"]
-  })
-}
-
 fn with_cuts(request: Str) -> Text { with_field(request, `"cuts":true`) }
-
-test "cuts are reported if they're asked for, in either form" {
-  with_server(() => {
-    _ = send("a", [put_text(bar(`"shrink":1,"ellipsis":true`))])
-    expect shown(with_cuts(in_arabic(preview_home(180))))
-      == ["icon at 140: 40x40", "t at 0: 140x40 [2,3]", "t in t: 10 horizontal, cut"]
-    expect swept(with_cuts(in_arabic(sweep_home(40, 300))))
-      == ["40 to 49, icon in bar: 10 horizontal", "40 to 189, t in t: 140 horizontal, cut"]
-    expect swept(with_cuts(sweep_home(50, 300))) == ["50 to 169, t in t: 120 horizontal, cut"]
-    expect swept(with_field(sweep_home(50, 300), `"cuts":false`)).is_empty()
-  })
-}
-
-test "an ellipsis doesn't excuse lines that are too tall" {
-  with_server(() => {
-    _ = send("a", [put_text(page(text_box(`"max_lines":3,"max_height":40,"ellipsis":true`)))])
-    expect swept(in_arabic(sweep_home(50, 300))) == ["50 to 139, t in t: 20 vertical"]
-    expect swept(with_cuts(in_arabic(sweep_home(50, 300))))
-      == ["50 to 89, t in t: 40 horizontal, cut", "50 to 139, t in t: 20 vertical"]
-  })
-}
-
-fn expect_refusal(request: Str, code: Str) {
-  with_server(() => {
-    preview = in_arabic(preview_home(100))
-    replies = send("a", [put_text(page(text_box(`"max_lines":3`))), preview, request, preview])
-    expect json.parse(replies[2]).at("code").text() == code
-    expect replies[1].starts_with(`{"type":"layout"`) and replies[3] == replies[1]
-  })
-}
-
-fn measured_in_words(count: Size) -> Text {
-  `{"space":10,"height":20,"words":[` + List.filled(count, "50").join(",") + "]}"
-}
-
-test "a measurement has to be all of one form, and in range" {
-  measurement: Text = each(
-    `{"width":9,"words":[9],"space":1,"height":20}`,
-    `{"width":9,"words":[9],"height":20}`,
-    `{"width":9,"space":1,"height":20}`,
-    `{"words":[9],"height":20}`,
-    `{"words":[9],"space":null,"height":20}`,
-    `{"words":[9],"space":1}`,
-    `{"space":1,"height":20}`,
-    `{"height":20}`,
-    `{"words":[-1],"space":1,"height":20}`,
-    `{"words":[100001],"space":1,"height":20}`,
-    `{"words":[9],"space":100001,"height":20}`,
-    measured_in_words(0),
-    measured_in_words(1001),
-  )
-  expect_refusal(put_text(page(text_box(`"max_lines":3`)), measurement), "bad_request")
-}
-
-// Boxes that all show the label "t", on as many lines as it takes.
-fn paragraphs(count: Size) -> Text {
-  List.filled_by(count, i => `{"label":"t","max_lines":1000,"id":` + "\"p{i}\"}").join(",")
-}
-
-test "the boxes can show 100,000 words" {
-  set_time_limit(120s)
-  with_server(() => {
-    replies = send("a", [
-      put_text(page(paragraphs(100)), measured_in_words(1000)),
-      in_arabic(preview_home(590)),
-    ])
-    expect replies[1].contains(`{"id":"page","x":0,"y":0,"width":590,"height":200000}`)
-    expect replies[1].count(`"lines":[` + List.filled(100, "10").join(",") + "]") == 100
-    expect swept(in_arabic(sweep_home(320, 1920))).is_empty()
-  })
-}
-
-test "a label's words count once for each box that shows it" {
-  expect_refusal(put_text(page(paragraphs(101)), measured_in_words(1000)), "bad_screen")
-}
-
-test "max_lines has to be in range" {
-  expect_refusal(put_text(text_box(each(`"max_lines":0`, `"max_lines":1001`))), "bad_request")
-}
-
-test "only a box with a label can break or be cut short" {
-  root: Text = each(`{"id":"page","max_lines":2}`, `{"id":"page","ellipsis":true}`)
-  expect_refusal(put_text(root), "bad_screen")
-}
-
-test "a box with no label may spell out the defaults" {
-  with_server(() => {
-    put = put_text(`{"id":"page","max_lines":1,"ellipsis":false,"text_align":"start"}`)
-    expect of_type(send("a", [put]), "stored").size == 1
-  })
-}
-
-fn with_text(request: Str) -> Text { with_field(request, `"text":true`) }
-
-test "a preview says where each line goes, if it's asked to" {
-  with_server(() => {
-    _ = send("a", [put_text(page(text_box(`"max_lines":3`)))])
-    expect send("a", [with_text(in_arabic(preview_home(160))), with_text(preview_home(160))]) == [
-      `{"type":"layout","version":1,"boxes":[{"id":"page","x":0,"y":0,"width":160,"height":40},`
-        + `{"id":"t","x":0,"y":0,"width":160,"height":40,"lines":[3,2],"text":[`
-        + `{"x":20,"y":0,"width":140,"height":20},{"x":70,"y":20,"width":90,"height":20}]}],`
-        + `"overflows":[]}`,
-      `{"type":"layout","version":1,"boxes":[{"id":"page","x":0,"y":0,"width":160,"height":20},`
-        + `{"id":"t","x":0,"y":0,"width":160,"height":20,"text":[`
-        + `{"x":0,"y":0,"width":120,"height":20}]}],"overflows":[]}`,
-    ]
-  })
-}
-
-fn aligned_box(text_align: Str, fields: Str) -> Text {
-  text_box("\"text_align\":\"{text_align}\",{fields}")
-}
-
-// Sends a preview that asks for text, and returns the lines of every box.
-fn typeset(request: Str) -> List<Text> {
-  reply = json.parse(send("a", [with_text(request)])[0])
-  var lines = List<Text>()
-  for box in reply.at("boxes").items() {
-    text = box.get("text") else continue
-    expect box.at("id").text() == "t"
-    for line in text.items() {
-      expect line.at("height").int() == 20
-      lines.push("{line.at("width").int()} at {line.at("x").int()},{line.at("y").int()}")
-    }
-  }
-
-  lines
-}
-
-test "each line is aligned by itself, from the side where reading begins" {
-  with_server(() => {
-    (align, first, second, english) =
-      each(("start", 20, 70, 0), ("center", 10, 35, 20), ("end", 0, 0, 40))
-    _ = send("a", [put_text(page(aligned_box(align, `"max_lines":3`)))])
-    expect typeset(in_arabic(preview_home(160))) == ["140 at {first},0", "90 at {second},20"]
-    expect typeset(preview_home(160)) == ["120 at {english},0"]
-  })
-}
-
-test "lines are aligned inside the padding, and begin at the top of a tall box" {
-  with_server(() => {
-    (align, first, second, english) =
-      each(("start", 50, 100, 10), ("center", 40, 65, 30), ("end", 30, 30, 50))
-    text = aligned_box(align, `"max_lines":3,"height":100,"padding":{"start":10,"end":30,"top":4}`)
-    _ = send("a", [put_text(page(`{"id":"header","height":30},` + text))])
-    expect typeset(in_arabic(preview_home(200))) == ["140 at {first},34", "90 at {second},54"]
-    expect typeset(preview_home(200)) == ["120 at {english},34"]
-  })
-}
-
-test "text is centered in the room that its box has grown to" {
-  with_server(() => {
-    text = aligned_box("center", `"grow":1`)
-    _ = send("a", [put_text(`{"id":"bar","children":[{"id":"icon","width":40},` + "{text}]}")])
-    expect typeset(in_arabic(preview_home(400))) == ["240 at 60,0"]
-    expect typeset(preview_home(400)) == ["120 at 160,0"]
-  })
-}
-
-test "a line that's too wide runs past the end, unless an ellipsis cuts it" {
-  with_server(() => {
-    _ = send("a", [put_text(page(aligned_box("center", `"max_lines":2`)))])
-    expect typeset(in_arabic(preview_home(80))) == ["50 at 15,0", "180 at -100,20"]
-    expect shown(with_text(in_arabic(preview_home(80))))
-      == ["t at 0: 80x40 [1,4]", "t in t: 60 horizontal"]
-    expect typeset(preview_home(80)) == ["120 at 0,0"]
-
-    _ = send("a", [put_text(page(aligned_box("center", `"max_lines":2,"ellipsis":true`)))])
-    expect typeset(in_arabic(preview_home(80))) == ["50 at 15,0", "80 at 0,20"]
-    expect typeset(preview_home(80)) == ["80 at 0,0"]
-  })
-}
-
-test "text_align makes no difference to a sweep, or to a preview without text" {
-  with_server(() => {
-    _ = send("a", [put_text(page(aligned_box(each("start", "center", "end"), `"max_lines":3`)))])
-    preview = in_arabic(preview_home(160))
-    reply =
-      `{"type":"layout","version":1,"boxes":[{"id":"page","x":0,"y":0,"width":160,"height":40},`
-        + `{"id":"t","x":0,"y":0,"width":160,"height":40,"lines":[3,2]}],"overflows":[]}`
-    expect send("a", [preview, with_field(preview, `"text":false`)]) == [reply, reply]
-    expect swept(in_arabic(sweep_home(50, 300))) == ["50 to 89, t in t: 40 horizontal"]
-  })
-}
-
-test "text_align has to be start, center or end" {
-  value = each(
-    `"left"`,
-    `"stretch"`,
-    `"Center"`,
-    `""`,
-    `1`,
-    `null`,
-    `{"center":null}`,
-    `{"center":{}}`,
-    `["center"]`,
-  )
-  expect_refusal(put_text(page(text_box(`"text_align":` + value))), "bad_request")
-}
-
-test "only a box with a label can align its text" {
-  root: Text = each(`{"id":"page","text_align":"center"}`, `{"id":"page","text_align":"end"}`)
-  expect_refusal(put_text(root), "bad_screen")
-}
-
-test "a sweep can't have the field text" {
-  expect_refusal(
-    with_field(sweep_home(50, 300), each(`"text":true`, `"text":false`)),
-    "bad_request",
-  )
-}
 
 test "a sweep can be given the screen's height" {
   with_server(() => {

@@ -1,6 +1,9 @@
 // What a client does in a scene, and how it reads the replies.
 import json
 import server/scenarios { write_bytes }
+import /src/wording
+import /test/requests { SentBox, column, preview, put }
+import ./screens { bilingual, text_box }
 
 // Sends requests together on the named connection, and returns the lines that then arrive.
 pub fn send(connection: Str, requests: [Text]) -> List<Text> {
@@ -20,4 +23,32 @@ pub fn without_progress(lines: [Text]) -> List<Text> {
 
 pub fn number_in(line: Str, field: Str) -> Int {
   json.parse(line).at(field).int() catch _ { panic("the field is missing") }
+}
+
+// Sends a preview, and returns each box but the root, and then each overflow.
+pub fn shown(request: Str) -> List<Text> {
+  reply = json.parse(send("a", [request])[0])
+  boxes = reply.at("boxes").items().map(box => {
+    size = "{box.at("width").int()}x{box.at("height").int()}"
+    lines = box.get("lines").map(counts => " " + counts.json()) else ""
+    "{box.at("id").text()} at {box.at("x").int()}: {size}{lines}"
+  })
+
+  boxes[1..] + reply.at("overflows").items().map(found => wording.of_sent_overflow(found))
+}
+
+// Sends a sweep, and returns its spans.
+pub fn swept(request: Str) -> List<Text> {
+  lines = send("a", [request])
+  spans = of_type(lines, "span").map(line => wording.of_sent_span(json.parse(line).root()))
+  expect number_in(of_type(lines, "done")[0], "spans") == spans.size
+  spans
+}
+
+// Checks that a request is refused, and changes nothing about a screen that was stored before it.
+pub fn expect_refusal(request: Str, code: Str) {
+  stored = put(column("page", [SentBox { ..text_box(), max_lines: 3 }]), bilingual())
+  replies = send("a", [stored, preview("ar", 100), request, preview("ar", 100)])
+  expect json.parse(replies[2]).at("code").text() == code
+  expect replies[1].starts_with(`{"type":"layout"`) and replies[3] == replies[1]
 }

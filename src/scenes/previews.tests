@@ -1,7 +1,7 @@
 // Which screen a preview shows, and what its reply has.
 import server/scenarios
-import /test/requests { SentEdition, arabic, english, preview, put, sweep, whole }
 import /src/main { with_server }
+import /test/requests { SentEdition, arabic, english, preview, put, sweep, whole }
 import ./client { of_type, send }
 import ./screens { put_toolbar, toolbar }
 

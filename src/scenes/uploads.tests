@@ -2,10 +2,8 @@
 import runtime
 import tasks
 import server/scenarios
-import /test/requests {
-  SentBox, delete, english, list_screens, preview, put, put_json, row, sweep, whole,
-}
 import /src/main { with_server }
+import /test/requests { SentBox, delete, english, list_screens, preview, put, put_json, row, sweep }
 import ./client { number_in, send }
 import ./screens { put_toolbar }
 
