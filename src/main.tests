@@ -8,7 +8,10 @@ import ./layout { Plan, Viewport }
 import ./overflow
 import ./protocol { Request }
 import ./samples { plan_of, random_tree }
-import ./scenes/client { lines_of, number_in, of_type, send, shown, swept, without_progress }
+import ./scenes/client {
+  Errand, lines_of, number_in, of_type, request_for, send, start_paused_sweep, without_progress,
+}
+import ./scenes/screens { paragraph_replies, put_card, put_paragraph }
 import ./screen { Screen }
 import ./sweep { Span }
 import ./wording
@@ -35,72 +38,11 @@ fn sweep_home(from: Int, to: Int) -> Text {
   `{"type":"sweep","screen":"home","edition":"en",` + "\"from\":{from},\"to\":{to}}"
 }
 
-test "a sweep streams its spans, and says when it's done" {
-  with_server(() => {
-    expect send("a", [put_home(60), sweep_home(90, 20_000)])[1..] == [
-      `{"type":"started","sweep":1,"version":1}`,
-      `{"type":"span","sweep":1,"from":90,"to":99,"box":"title","container":"bar",`
-        + `"axis":"horizontal","pixels":10}`,
-      `{"type":"progress","sweep":1,"width":13423}`,
-      `{"type":"done","sweep":1,"version":1,"spans":1}`,
-    ]
-  })
-}
-
-// A request to store "home" as a row with a paragraph of ten words, which is capped at 400 pixels.
-fn put_paragraph() -> Text {
-  words = List.filled_by(10, i => "\{\"id\":\"w{i}\",\"label\":\"w{i}\"}").join(",")
-  labels = List.filled_by(10, i => "\"w{i}\":\{\"width\":{60 + i},\"height\":40}").join(",")
-  `{"type":"put","screen":"home","root":{"id":"row","children":[`
-    + `{"id":"para","flow":"wrap","gap":4,"max_width":400,"children":[`
-    + words
-    + `]}]},"editions":{"en":{"direction":"ltr","labels":{`
-    + labels
-    + "}}}}"
-}
-
-// The replies to that request, and to a sweep from 320 to 500.
-const paragraph_replies: List<Text> = [
-  `{"type":"stored","screen":"home","version":1}`,
-  `{"type":"started","sweep":1,"version":1}`,
-  `{"type":"span","sweep":1,"from":320,"to":399,"box":"para","container":"row",`
-    + `"axis":"horizontal","pixels":80}`,
-  `{"type":"done","sweep":1,"version":1,"spans":1}`,
-]
-
-test "a sweep names a paragraph that its maximum holds back" {
-  with_server(() => {
-    expect send("a", [put_paragraph(), sweep_home(320, 500)]) == paragraph_replies
-  })
-}
-
-// This is 240 wide on one line, and needs 140 on two lines and 90 on three.
-const five_words = `{"words":[50,30,40,60,20],"space":10,"height":20}`
-
-// A request to store "home", whose label "t" is measured whole in English.
-fn put_text(root: Str, arabic: Str = five_words) -> Text {
-  `{"type":"put","screen":"home","root":`
-    + root
-    + `,"editions":{"en":{"direction":"ltr","labels":{"t":{"width":120,"height":20}}},`
-    + `"ar":{"direction":"rtl","labels":{"t":`
-    + "{arabic}}}}}"
-}
-
-fn text_box(fields: Str) -> Text { `{"id":"t","label":"t",` + "{fields}}" }
-
 fn page(children: Str) -> Text { `{"id":"page","flow":"column","children":[` + "{children}]}" }
 
 fn in_arabic(request: Str) -> Text { request.replace(`"en"`, `"ar"`) }
 
 fn with_field(request: Str, field: Str) -> Text { request.replace("}", ",{field}}") }
-
-test "text is responsible for the height that its lines add" {
-  with_server(() => {
-    _ = send("a", [put_text(page(text_box(`"max_lines":3`) + `,{"id":"footer","height":30}`))])
-    expect swept(with_field(in_arabic(sweep_home(90, 300)), `"height":80`))
-      == ["90 to 139, t in page: 10 vertical"]
-  })
-}
 
 // A request to store "home" in Arabic, with the labels "title", "body", "t" and "long".
 fn put_article(root: Str) -> Text {
@@ -111,138 +53,11 @@ fn put_article(root: Str) -> Text {
     + `"t":{"width":50,"height":20},"long":{"width":90000,"height":20}}}}}`
 }
 
-test "a heading is blamed for height only at the widths where the paragraph is on one line" {
-  with_server(() => {
-    children = `{"id":"title","label":"title"},{"id":"body","label":"body","max_lines":2}`
-    _ = send("a", [put_article(page(children))])
-    expect shown(with_field(in_arabic(preview_home(320)), `"height":80`))[2..]
-      == ["body in page: 8 vertical"]
-    expect swept(with_field(in_arabic(sweep_home(320, 500)), `"height":60`))
-      == ["320 to 409, body in page: 28 vertical", "410 to 500, title in page: 8 vertical"]
-  })
-}
-
-// A request to store a row with a card, which has 400 pixels of padding around a dot of 4.
-fn put_card() -> Text {
-  put_article(
-    `{"id":"bar","children":[{"id":"card","padding":{"start":200,"end":200},`
-      + `"children":[{"id":"dot","width":4}]}]}`
-  )
-}
-
-test "a card is blamed at the widths where its padding doesn't fit" {
-  with_server(() => {
-    _ = send("a", [put_card()])
-    expect shown(in_arabic(preview_home(320)))[2..] == ["card in bar: 84 horizontal"]
-    expect swept(in_arabic(sweep_home(320, 500)))
-      == ["320 to 399, card in bar: 84 horizontal", "400 to 403, dot in bar: 4 horizontal"]
-  })
-}
-
-test "a squeezed box is held only if its text can't break to fit its maximum" {
-  with_server(() => {
-    root = `{"id":"bar","children":[{"id":"card","flow":"column","shrink":1,"max_width":100,`
-      + `"children":[{"id":"t","label":"t","max_lines":2}]}]}`
-    _ = send("a", [put_text(root)])
-    expect shown(in_arabic(preview_home(80)))[2..]
-      == ["card in bar: 20 horizontal", "t in t: 40 horizontal"]
-
-    _ = send("a", [put_text(root.replace(`"max_lines":2`, `"max_lines":3`))])
-    expect shown(in_arabic(preview_home(80)))
-      == ["card at -10: 90x60", "t at -10: 90x60 [2,1,2]", "t in bar: 10 horizontal"]
-  })
-}
-
 fn with_cuts(request: Str) -> Text { with_field(request, `"cuts":true`) }
-
-test "a sweep can be given the screen's height" {
-  with_server(() => {
-    lines = send("a", [put_home(60), sweep_home(200, 300).replace("}", `,"height":15}`)])
-    expect lines[2].ends_with(
-      `"from":200,"to":300,"box":"title","container":"title","axis":"vertical","pixels":5}`
-    )
-  })
-}
-
-test "a sweep keeps its version, while later requests are answered from the new one" {
-  with_server(() => {
-    lines = send("a", [
-      put_home(30_000),
-      sweep_home(0, 40_000),
-      put_home(70),
-      preview_home(9),
-      sweep_home(0, 500),
-    ])
-    expect without_progress(lines)[3].starts_with(`{"type":"layout","version":2,`)
-    expect of_type(lines, "span").map(line => number_in(line, "to")) == [30_039, 109]
-    expect of_type(lines, "done").map(line => number_in(line, "version")) == [1, 2]
-  })
-}
-
-test "sweeps that race with uploads each report on one version" {
-  with_server(() => {
-    // Each title stops overflowing in its sweep's second batch.
-    replies = simulate(only: [], () => tasks.map_index(2, i => {
-      send("client-{i}", [put_home(13_400 + i), sweep_home(0, 13_500)])
-    }))
-
-    for lines in replies {
-      version = number_in(of_type(lines, "started")[0], "version")
-      author = replies.find_where(other => number_in(other[0], "version") == version)
-        else panic("nobody uploaded that version")
-      expect of_type(lines, "span")
-          .map(line => (number_in(line, "from"), number_in(line, "to"), number_in(line, "pixels")))
-        == [(0, 13_439 + author, 13_440 + author)]
-      expect number_in(of_type(lines, "done")[0], "version") == version
-    }
-  })
-}
-
-// This one is cheap, so that the simulation can try many more orders.
-test "short sweeps that race with uploads each report on the version that they name" {
-  with_server(() => {
-    replies = simulate(only: [], () => tasks.map_index(3, i => send("client-{i}", [
-      put_home(i),
-      sweep_home(0, 0),
-    ])))
-    for lines in replies {
-      author = number_in(lines[2], "pixels") - 40
-      expect number_in(lines[1], "version") == number_in(replies[author][0], "version")
-      expect number_in(lines[3], "version") == number_in(lines[1], "version")
-    }
-  })
-}
-
-// Starts a sweep of 400 labels, 1 to 400 pixels wide, and doesn't read its output. Their ids are so
-// long that the connection fills up, which holds the sweep partway through.
-fn start_held_sweep(connection: Str) {
-  widths = List.filled_by(400, i => i + 1)
-  boxes = widths.map(n => "\{\"id\":\"{n.zero_pad(200)}\",\"label\":\"{n}\"}").join(",")
-  labels = widths.map(n => "\"{n}\":\{\"width\":{n},\"height\":1}").join(",")
-  put = `{"type":"put","screen":"home","root":{"id":"page","flow":"column","children":[`
-    + boxes
-    + `]},"editions":{"en":{"direction":"ltr","labels":{`
-    + labels
-    + "}}}}"
-  _ = send(connection, [put])
-  expect write_bytes(connection, "{sweep_home(0, 500)}\n", 0ms).bytes().is_empty()
-  wait(1s)
-}
-
-test "an upload in the middle of a sweep doesn't reach it, and previews don't wait for it" {
-  with_server(() => {
-    start_held_sweep("a")
-    expect send("b", [put_home(60), preview_home(9)])[1].starts_with(`{"type":"layout","version":2`)
-
-    lines = send("a", [])
-    expect of_type(lines, "span").map(line => number_in(line, "to")) == List.filled_by(400, i => i)
-    expect lines.last() == `{"type":"done","sweep":1,"version":1,"spans":400}`
-  })
-}
 
 test "a client isn't idle until its sweeps are done" {
   with_server(() => {
-    start_held_sweep("a")
+    start_paused_sweep("a")
     wait(45s)
     expect of_type(send("a", []), "done").size == 1
     wait(45s)
@@ -254,7 +69,7 @@ test "a client isn't idle until its sweeps are done" {
 
 test "a client that stops reading pauses its own sweeps, and loses nothing if it comes back" {
   with_server(() => {
-    start_held_sweep("a")
+    start_paused_sweep("a")
     expect of_type(send("b", [sweep_home(400, 500)]), "done").size == 1
     wait(55s)
 
@@ -273,73 +88,11 @@ test "a client that stops reading pauses its own sweeps, and loses nothing if it
 
 test "a client that stops reading is disconnected after a minute, and isn't told that it's done" {
   with_server(() => {
-    start_held_sweep("a")
+    start_paused_sweep("a")
     wait(61s)
     reply = write_bytes("a", "", 1s)
     expect reply.is_closed() and not reply.bytes().contains(`"done"`)
     expect send("b", [preview_home(9)])[0].starts_with(`{"type":"layout","version":1,`)
-  })
-}
-
-test "a short sweep doesn't wait for a long one" {
-  with_server(() => {
-    lines = send("a", [put_home(60), sweep_home(0, 30_000), sweep_home(0, 10)])
-    expect of_type(lines, "done").map(line => number_in(line, "sweep")) == [2, 1]
-  })
-}
-
-test "a sweep doesn't wait for the previews behind it" {
-  with_server(() => {
-    lines = send("a", [put_home(60), sweep_home(0, 500)] + List.filled(200, preview_home(320)))
-    expect of_type(lines, "layout").size == 200
-    expect of_type(lines[..100], "done").size == 1
-  })
-}
-
-type Errand = upload | preview | list | start_sweep | cancel_unknown | misspelled
-
-table request_for(errand: Errand) -> Text {
-  :upload         => put_home(70)
-  :preview        => preview_home(320)
-  :list           => `{"type":"list"}`
-  :start_sweep    => sweep_home(0, 0)
-  :cancel_unknown => `{"type":"cancel","sweep":0}`
-  :misspelled     => `{"type":"lsit"}`
-}
-
-// A sweep ends each of its turns with one of these.
-fn is_status(line: Str) -> Bool {
-  line.starts_with(`{"type":"progress"`) or line.starts_with(`{"type":"done"`)
-}
-
-test "requests and sweeps take turns, whatever the requests are" (pattern: [Errand; 3]) {
-  set_time_limit(120s)
-  with_server(() => {
-    backlog = List.filled_by(30, i => request_for(pattern[i % 3]))
-    lines = send("a", [put_home(60), sweep_home(100, 14_000)] + backlog)
-    turns = lines[2..].filter(line => not line.starts_with(`{"type":"span"`))
-    expect turns.count(line => not is_status(line)) == backlog.size
-
-    // Until one of the two runs out of work, neither goes on for long without the other.
-    last_reply = turns.find_last_where(line => not is_status(line)) else panic("no replies")
-    first_done = turns.find_where(line => line.starts_with(`{"type":"done","sweep":1,`))
-      else panic("the sweep didn't finish")
-    runs = turns[..=min(last_reply, first_done)].chunks_by(is_status)
-    expect runs.all(run => run.size <= if is_status(run[0]) { 1 } else { 5 })
-  })
-}
-
-test "a backward range is refused, and so is a 65th sweep" {
-  set_time_limit(120s)
-  with_server(() => {
-    expect send("a", [put_home(60), sweep_home(2, 1)])[1].contains(`"code":"bad_request"`)
-
-    // These are long enough that the first is still running when the last is read.
-    sweeps = List.filled(65, sweep_home(100, 100_000))
-    cancels = List.filled_by(64, i => `{"type":"cancel","sweep":` + "{i + 1}}")
-    lines = without_progress(send("a", sweeps + cancels))
-    expect lines[64].contains(`"code":"too_many_sweeps"`)
-    expect of_type(lines, "canceled").size == 64
   })
 }
 
@@ -484,7 +237,7 @@ const delete_home = `{"type":"delete","screen":"home"}`
 
 test "another client can't stop a sweep, even by deleting its screen" {
   with_server(() => {
-    start_held_sweep("a")
+    start_paused_sweep("a")
     replies = send("b", [`{"type":"cancel","sweep":1}`, delete_home])
     expect replies[0].contains(`"code":"no_such_sweep"`)
     expect replies[1] == `{"type":"deleted","screen":"home"}`

@@ -1,9 +1,9 @@
 // What a client does in a scene, and how it reads the replies.
 import json
-import server/scenarios { write_bytes }
+import server/scenarios { wait, write_bytes }
 import /src/wording
-import /test/requests { SentBox, column, preview, put }
-import ./screens { bilingual, text_box }
+import /test/requests { SentBox, cancel, column, english, list_screens, preview, put, sweep, whole }
+import ./screens { bilingual, put_toolbar, text_box }
 
 // Sends requests together on the named connection, and returns the lines that then arrive.
 pub fn send(connection: Str, requests: [Text]) -> List<Text> {
@@ -51,4 +51,26 @@ pub fn expect_refusal(request: Str, code: Str) {
   replies = send("a", [stored, preview("ar", 100), request, preview("ar", 100)])
   expect json.parse(replies[2]).at("code").text() == code
   expect replies[1].starts_with(`{"type":"layout"`) and replies[3] == replies[1]
+}
+
+// Starts a sweep of 400 labels, 1 to 400 pixels wide, and doesn't read its output. Their ids are so
+// long that the connection fills up, which pauses the sweep partway through.
+pub fn start_paused_sweep(connection: Str) {
+  widths = List.filled_by(400, i => i + 1)
+  page = column("page", widths.map(n => SentBox { id: n.zero_pad(200), label: "{n}" }))
+  _ = send(connection, [put(page, [english(widths.map(n => ("{n}", whole(n, 1))))])])
+  expect write_bytes(connection, sweep("en", 0, 500) + "\n", 0ms).bytes().is_empty()
+  wait(1s)
+}
+
+// The kinds of request that generated tests mix. They need the toolbar to have been stored.
+pub type Errand = upload | preview | list | start_sweep | cancel_unknown | misspelled
+
+pub table request_for(errand: Errand) -> Text {
+  :upload         => put_toolbar(70)
+  :preview        => preview("en", 320)
+  :list           => list_screens
+  :start_sweep    => sweep("en", 0, 0)
+  :cancel_unknown => cancel(0)
+  :misspelled     => `{"type":"lsit"}`
 }
