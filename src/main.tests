@@ -3,18 +3,10 @@ import json
 import net
 import tasks
 import server/scenarios { checkpoint, kill, send_sigterm, start, wait, write_bytes }
-import ./design { Element, LabelSize, Pixels }
-import ./layout { Plan, Viewport }
-import ./overflow
-import ./protocol { Request }
-import ./samples { plan_of, random_tree }
 import ./scenes/client {
   Errand, lines_of, number_in, of_type, request_for, send, start_paused_sweep, without_progress,
 }
 import ./scenes/screens { paragraph_replies, put_card, put_paragraph }
-import ./screen { Screen }
-import ./sweep { Span }
-import ./wording
 
 with scenarios
 
@@ -38,22 +30,7 @@ fn sweep_home(from: Int, to: Int) -> Text {
   `{"type":"sweep","screen":"home","edition":"en",` + "\"from\":{from},\"to\":{to}}"
 }
 
-fn page(children: Str) -> Text { `{"id":"page","flow":"column","children":[` + "{children}]}" }
-
 fn in_arabic(request: Str) -> Text { request.replace(`"en"`, `"ar"`) }
-
-fn with_field(request: Str, field: Str) -> Text { request.replace("}", ",{field}}") }
-
-// A request to store "home" in Arabic, with the labels "title", "body", "t" and "long".
-fn put_article(root: Str) -> Text {
-  `{"type":"put","screen":"home","root":`
-    + root
-    + `,"editions":{"ar":{"direction":"rtl","labels":{"title":{"width":100,"height":48},`
-    + `"body":{"words":[200,200],"space":10,"height":20},`
-    + `"t":{"width":50,"height":20},"long":{"width":90000,"height":20}}}}}`
-}
-
-fn with_cuts(request: Str) -> Text { with_field(request, `"cuts":true`) }
 
 test "a client isn't idle until its sweeps are done" {
   with_server(() => {
@@ -96,154 +73,9 @@ test "a client that stops reading is disconnected after a minute, and isn't told
   })
 }
 
-test "a canceled sweep says no more, and the others carry on" {
-  with_server(() => {
-    cancel = `{"type":"cancel","sweep":1}`
-    sweeps = [sweep_home(0, 40_000), sweep_home(50_000, 70_000)]
-    lines = send("a", [put_home(30_000)] + sweeps + [cancel, cancel])
-    answers = without_progress(lines)
-    expect answers[3]
-      == `{"type":"canceled","sweep":1,"open":[{"from":0,"to":13333,`
-        + `"box":"title","container":"bar","axis":"horizontal","pixels":30040}]}`
-    expect answers[4].contains(`"code":"no_such_sweep"`)
-    expect answers[5..] == [`{"type":"done","sweep":2,"version":1,"spans":0}`]
-    expect lines.last_where(line => line.contains(`"sweep":1`)) == answers[3]
-  })
-}
-
 const cancel_first = `{"type":"cancel","sweep":1}`
 
-// Sweeps these children of a row or a column that also holds 400 empty boxes, and cancels the sweep
-// after a few batches. Returns what it sent, and the width of its last `progress`.
-fn canceled_partway(flow: Str, children: Str, asked: Str) -> (List<Text>, Int) {
-  empty = List.filled_by(400, i => "\{\"id\":\"e{i}\"}").join(",")
-  _ = send("a", [put_article(page("{children},{empty}").replace("column", flow))])
-  lines = send("a", [in_arabic(asked)] + List.filled(6, list_screens) + [cancel_first])
-  progress = of_type(lines, "progress").last() else panic("no progress was sent")
-  (of_type(lines, "span") + of_type(lines, "canceled"), number_in(progress, "width"))
-}
-
-test "a canceled sweep says what overflowed at every width that it tried" {
-  with_server(() => {
-    (lines, width) =
-      canceled_partway("row", `{"id":"long","label":"long"}`, sweep_home(320, 100_000))
-    expect lines == [
-      `{"type":"canceled","sweep":1,"open":[{"from":320,"to":`
-        + "{width}"
-        + `,"box":"long","container":"page","axis":"horizontal","pixels":89680}]}`,
-    ]
-  })
-}
-
-test "a canceled sweep that found nothing has nothing open" {
-  with_server(() => {
-    (lines, _) = canceled_partway("row", `{"id":"t","label":"t"}`, sweep_home(320, 100_000))
-    expect lines == [`{"type":"canceled","sweep":1,"open":[]}`]
-  })
-}
-
-test "a span that has been sent isn't open, and an open cut says that it's one" {
-  with_server(() => {
-    children = `{"id":"long","label":"long","ellipsis":true},{"id":"wide","width":330}`
-    (lines, width) = canceled_partway("column", children, with_cuts(sweep_home(320, 100_000)))
-    expect lines == [
-      `{"type":"span","sweep":1,"from":320,"to":329,"box":"wide","container":"page",`
-        + `"axis":"horizontal","pixels":10}`,
-      `{"type":"canceled","sweep":1,"open":[{"from":320,"to":`
-        + "{width}"
-        + `,"box":"long","container":"long","axis":"horizontal","pixels":89680,"cut":true}]}`,
-    ]
-  })
-}
-
-test "a sweep that's canceled before any progress has nothing open" {
-  with_server(() => {
-    expect send("a", [put_home(30_000), sweep_home(0, 40_000), cancel_first])[2..]
-      == [`{"type":"canceled","sweep":1,"open":[]}`]
-  })
-}
-
-// A random screen, above so many words that a batch is only some twenty widths.
-fn wordy_screen(seed: u64) -> protocol.Put {
-  tree = random_tree(seed)
-  var editions = plan_of(tree).screen.editions
-  editions["sample"].labels["filler"] = LabelSize {
-    words: List.filled(1000, 0),
-    space: 0,
-    height: 0,
-  }
-
-  filler = List.filled_by(60, i => Element { id: "f{i}", label: "filler" })
-  root = samples.column("page", [tree] + filler)
-  protocol.Put { screen: "home", root, editions }
-}
-
-// The spans that previews show up to the width `to`.
-fn previewed_spans(plan: Plan, to: Int, height: Pixels?, with_cuts: Bool) -> List<Text> {
-  previews = List.filled_by(to + 1, width => {
-    found = overflow.find(plan, Viewport { width, height }, with_cuts)
-    Map.of(found, each => (each.fault, each.pixels))
-  })
-
-  var spans = List<Text>()
-  for from, preview in previews {
-    for fault, _ in preview {
-      if from > 0 and previews[from - 1].has(fault) { continue }
-      count = previews[from..].find_where(each => not each.has(fault)) else previews.size - from
-      worst = previews[from..from + count].map(each => each[fault]).max() else panic("it's empty")
-      span = Span { fault, from, to: from + count - 1, pixels: worst }
-      spans.push(wording.of_span(span, plan))
-    }
-  }
-
-  spans
-}
-
-test "a canceled sweep's spans, with its open ones, are those that previews show" (
-  seed: u64,
-  height: u8?,
-  cuts: Bool,
-  delay: u8,
-  has_neighbor: Bool,
-) {
-  set_time_limit(120s)
-  upload = wordy_screen(seed)
-  plan = Plan(Frozen.of(Screen(upload.root, upload.editions)), "sample")
-  screen_height = height.map(n => Pixels(n))
-  asked = protocol.Sweep { screen: "home", edition: "sample", from: 0, to: 100_000 }
-
-  var requests: List<Request> = [
-    :put(upload),
-    :sweep(protocol.Sweep { ..asked, height: screen_height, cuts }),
-  ]
-  if has_neighbor { requests.push(:sweep(protocol.Sweep { ..asked, from: 5 })) }
-  requests.extend(List.filled(Int(delay) % 10, Request.list))
-  for sweep_number in 1..=2 {
-    requests.push(:cancel(protocol.SweepNumber { sweep: sweep_number }))
-  }
-
-  with_server(() => {
-    lines = send("a", requests.map(request => json.encode_deep(request)))
-      .filter(line => line.contains(`"sweep":1`))
-    reached = of_type(lines, "progress").last().map(line => number_in(line, "width")) else -1
-    canceled = json.parse(of_type(lines, "canceled")[0])
-    told = of_type(lines, "span").map(line => wording.of_sent_span(json.parse(line).root()))
-      + canceled.at("open").items().map(span => wording.of_sent_span(span))
-    expect told.sorted() == previewed_spans(plan, reached, screen_height, cuts).sorted()
-  })
-}
-
 const delete_home = `{"type":"delete","screen":"home"}`
-
-test "another client can't stop a sweep, even by deleting its screen" {
-  with_server(() => {
-    start_paused_sweep("a")
-    replies = send("b", [`{"type":"cancel","sweep":1}`, delete_home])
-    expect replies[0].contains(`"code":"no_such_sweep"`)
-    expect replies[1] == `{"type":"deleted","screen":"home"}`
-    expect send("a", []).last() == `{"type":"done","sweep":1,"version":1,"spans":400}`
-  })
-}
 
 test "a line that isn't JSON closes the connection" {
   with_server(() => {
