@@ -1,5 +1,6 @@
 // What a client does in a scene, and how it reads the replies.
 import json
+import net
 import server/scenarios { wait, write_bytes }
 import /src/wording
 import /test/requests { SentBox, cancel, column, english, list_screens, preview, put, sweep, whole }
@@ -11,7 +12,17 @@ pub fn send(connection: Str, requests: [Text]) -> List<Text> {
   lines_of(write_bytes(connection, text, 1s).bytes().utf8_lossy())
 }
 
-pub fn lines_of(text: Str) -> List<Text> { text.lines().map(line => copy line) }
+// Sends this text on a new connection, closes its sending side, and returns all that comes back.
+pub fn pipe(text: Str) -> List<Text> {
+  socket = net.connect("127.0.0.1", scenarios.port)
+  socket.add(text.bytes)
+  _ = Net.shutdown(socket)
+  var received = List<u8>()
+  while socket.next() is some(bytes) { received.extend(bytes) }
+  lines_of(received.utf8_lossy())
+}
+
+fn lines_of(text: Str) -> List<Text> { text.lines().map(line => copy line) }
 
 pub fn of_type(lines: [Text], name: Str) -> List<Text> {
   lines.filter(line => line.starts_with("\{\"type\":\"{name}\""))
