@@ -56,7 +56,8 @@ pub fn arabic(take labels: List<(Text, Text)>) -> SentEdition {
 }
 
 pub fn put(root: SentBox, editions: [SentEdition], screen: Str = "home") -> Text {
-  put_json(json.encode_deep(root), editions, screen)
+  encoded = json.encode_deep(root) catch _ { panic("a root this deep needs put_json") }
+  put_json(encoded, editions, screen)
 }
 
 // This is for a root that a SentBox can't express, such as one with a misspelled field.
