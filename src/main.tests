@@ -3,7 +3,7 @@
 import json
 import server/scenarios { checkpoint, send_sigterm, wait, write_bytes }
 import /test/requests { cancel, preview, sweep }
-import ./scenes/client { number_in, of_type, send, start_paused_sweep }
+import ./scenes/client { number_in, of_type, pipe, send, start_paused_sweep }
 import ./scenes/screens { put_toolbar }
 
 with scenarios
@@ -68,5 +68,20 @@ test "a shutdown doesn't wait for an idle client" {
     send_sigterm()
     expect since.exit_codes() == [0]
     expect checkpoint().at - since.at < 1000
+  })
+}
+
+test "an HTTP request line with no ending is just a line that isn't JSON" {
+  with_server(() => {
+    expect pipe("GET / HTTP/1.1").map(line => json.parse(line).at("code").text()) == ["not_json"]
+  })
+}
+
+test "a connection that begins as HTTP or TLS gets no reply" {
+  with_server(() => {
+    expect pipe("GET / HTTP/1.1\r\n\r\n").is_empty()
+
+    handshake: List<u8> = [0x16, 0x03, 0x01, 0x02, 0x00, 0x01, 0x00, 0x01, 0xfc, 0x03, 0x03]
+    expect pipe(handshake + List.filled(506, u8(0))).is_empty()
   })
 }

@@ -1,8 +1,10 @@
 // Which box a preview or a span names. src/blame.tests has many more cases, without the server.
 import server/scenarios
 import /src/main { with_server }
-import /test/requests { SentBox, arabic, column, in_words, preview, put, row, sweep, whole }
-import ./client { send, shown, swept }
+import /test/requests {
+  SentBox, SentPadding, arabic, cancel, column, in_words, preview, put, row, sweep, whole,
+}
+import ./client { outcome, send, shown, swept }
 import ./screens { bilingual, paragraph_replies, put_card, put_paragraph, text_box }
 
 with scenarios
@@ -55,5 +57,32 @@ test "a squeezed box is held only if its text can't break to fit its maximum" {
     _ = send("a", [put(squeezed_card(max_lines: 3), bilingual())])
     expect shown(preview("ar", 80))
       == ["card at -10: 90x60", "t at -10: 90x60 [2,1,2]", "t in bar: 10 horizontal"]
+  })
+}
+
+test "a root that's larger than the screen has no container" {
+  with_server(() => {
+    _ = send("a", [put(SentBox { id: "page", min_width: 320 }, [arabic([])])])
+    expect send("a", [preview("ar", 300), sweep("ar", 300, 400)]) == [
+      `{"type":"layout","version":1,"boxes":[{"id":"page","x":-20,"y":0,"width":320,"height":0}],`
+        + `"overflows":[{"box":"page","axis":"horizontal","pixels":20}]}`,
+      `{"type":"started","sweep":1,"version":1}`,
+      `{"type":"span","sweep":1,"from":300,"to":319,"box":"page","axis":"horizontal","pixels":20}`,
+      `{"type":"done","sweep":1,"version":1,"spans":1}`,
+    ]
+
+    expect outcome(cancel(1)) == "no_such_sweep"
+  })
+}
+
+test "a box that's smaller than its padding overflows only if it holds something" {
+  with_server(() => {
+    gap = SentBox { id: "gap", width: 10, padding: SentPadding { start: 30, end: 30 } }
+    _ = send("a", [put(row("bar", [gap]), [arabic([])])])
+    expect shown(preview("ar", 100)) == ["gap at 90: 10x0"]
+
+    filled = SentBox { ..gap, children: [SentBox { id: "empty" }] }
+    _ = send("a", [put(row("bar", [filled]), [arabic([])])])
+    expect shown(preview("ar", 100))[2..] == ["gap in gap: 50 horizontal"]
   })
 }

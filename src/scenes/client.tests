@@ -12,10 +12,10 @@ pub fn send(connection: Str, requests: [Text]) -> List<Text> {
   lines_of(write_bytes(connection, text, 1s).bytes().utf8_lossy())
 }
 
-// Sends this text on a new connection, closes its sending side, and returns all that comes back.
-pub fn pipe(text: Str) -> List<Text> {
+// Sends these bytes on a new connection, closes its sending side, and returns all that comes back.
+pub fn pipe(sent: [u8]) -> List<Text> {
   socket = net.connect("127.0.0.1", scenarios.port)
-  socket.add(text.bytes)
+  socket.add(sent)
   _ = Net.shutdown(socket)
   var received = List<u8>()
   while socket.next() is some(bytes) { received.extend(bytes) }
@@ -34,6 +34,12 @@ pub fn without_progress(lines: [Text]) -> List<Text> {
 
 pub fn number_in(line: Str, field: Str) -> Int {
   json.parse(line).at(field).int() catch _ { panic("the field is missing") }
+}
+
+// Sends a request, and returns its reply's type, or its code if it's refused.
+pub fn outcome(request: Str) -> Text {
+  reply = json.parse(send("a", [request])[0])
+  reply.at("code").opt_text() else reply.at("type").text()
 }
 
 // Sends a preview, and returns each box but the root, and then each overflow.

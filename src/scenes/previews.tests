@@ -1,7 +1,10 @@
 // Which screen a preview shows, and what its reply has.
+import json
 import server/scenarios
 import /src/main { with_server }
-import /test/requests { SentEdition, arabic, english, preview, put, sweep, whole }
+import /test/requests {
+  SentBox, SentEdition, arabic, copies, english, preview, put, row, sweep, whole,
+}
 import ./client { of_type, send }
 import ./screens { put_toolbar, toolbar }
 
@@ -57,5 +60,15 @@ test "previews and sweeps use the edition and the height that were asked for" {
     expect lines[0].ends_with(`"overflows":[{` + overflows.join(`,{`) + "]}")
     expect of_type(lines, "span")
       == overflows.map(overflow => `{"type":"span","sweep":1,"from":99,"to":99,` + overflow)
+  })
+}
+
+test "a heavy box among many light ones can get less than its exact share" {
+  (width, heavy, light) = each((300, 100, 10), (325, 105, 11))
+  with_server(() => {
+    children = [SentBox { id: "heavy", grow: 10 }] + copies(20, SentBox { id: "light", grow: 1 })
+    replies = send("a", [put(row("bar", children), [arabic([])]), preview("ar", width)])
+    widths = json.parse(replies[1]).at("boxes").items().map(box => box.at("width").int())
+    expect widths[1..] == [heavy] + List.filled(20, light)
   })
 }

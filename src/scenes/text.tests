@@ -1,8 +1,10 @@
 // How text breaks into lines, overflows and is cut short, and how it may be measured.
 import server/scenarios
 import /src/main { with_server }
-import /test/requests { SentBox, SentPadding, column, copies, in_words, preview, put, row, sweep }
-import ./client { expect_refusal, of_type, send, shown, swept }
+import /test/requests {
+  SentBox, SentPadding, arabic, column, copies, in_words, preview, put, row, sweep,
+}
+import ./client { expect_refusal, outcome, send, shown, swept }
 import ./screens { bilingual, text_box }
 
 with scenarios
@@ -107,6 +109,23 @@ test "a measurement has to be all of one form, and in range" {
   with_server(() => expect_refusal(put(page, bilingual(in_arabic: measurement)), "bad_request"))
 }
 
+test "a null in a measurement counts as left out" {
+  with_server(() => {
+    measured_whole = `{"width":50,"words":null,"space":null,"height":20}`
+    expect outcome(put(text_box(), [arabic([("t", measured_whole)])])) == "stored"
+    expect send("a", [preview("ar", 40, text: true)])[0].contains(
+      `"boxes":[{"id":"t","x":0,"y":0,"width":40,"height":20,`
+        + `"text":[{"x":-10,"y":0,"width":50,"height":20}]}]`
+    )
+
+    measured_in_words = `{"width":null,"words":[20,20],"space":10,"height":20}`
+    expect outcome(put(text_box(), [arabic([("t", measured_in_words)])])) == "stored"
+    expect send("a", [preview("ar", 40)])[0].ends_with(
+      `"lines":[2]}],"overflows":[{"box":"t","container":"t","axis":"horizontal","pixels":10}]}`
+    )
+  })
+}
+
 // A request to store this many boxes, which each show 1,000 words on as many lines as it takes.
 fn put_paragraphs(count: Size) -> Text {
   paragraphs = copies(count, SentBox { ..text_box(), max_lines: 1000 })
@@ -140,6 +159,6 @@ test "only a box with a label can break or be cut short" {
 test "a box with no label may spell out the defaults" {
   with_server(() => {
     root = SentBox { id: "page", max_lines: 1, ellipsis: false, text_align: "start" }
-    expect of_type(send("a", [put(root, bilingual())]), "stored").size == 1
+    expect outcome(put(root, bilingual())) == "stored"
   })
 }

@@ -1,11 +1,15 @@
 // Storing, listing and deleting screens.
+import json
 import runtime
 import tasks
 import server/scenarios
 import /src/main { with_server }
-import /test/requests { SentBox, delete, english, list_screens, preview, put, put_json, row, sweep }
-import ./client { number_in, send }
-import ./screens { put_toolbar }
+import /test/requests {
+  SentBox, SentEdition, arabic, delete, english, in_words, list_screens, preview, put, put_json,
+  row, sweep, whole,
+}
+import ./client { number_in, outcome, send }
+import ./screens { put_toolbar, text_box }
 
 with scenarios
 
@@ -67,5 +71,46 @@ test "when memory is short, uploads and sweeps are refused, but previews and del
     runtime.simulate_memory_shortage(false)
     expect send("a", [put_toolbar(60), sweep("en", 0, 9)])[1]
       == `{"type":"started","sweep":1,"version":2}`
+  })
+}
+
+test "a measurement that no box shows has to be valid, but its words don't count" {
+  set_time_limit(120s)
+  with_server(() => {
+    used: List<(Text, Text)> = [("t", whole(50, 20))]
+    unused = List.filled_by(101, i => ("u{i}", in_words(List.filled(1000, 1), 1, 20)))
+    expect outcome(put(text_box(), [arabic(used + unused)])) == "stored"
+    expect outcome(put(text_box(), [arabic(used + [("u", `{"height":20}`)])])) == "bad_request"
+  })
+}
+
+test "a name's length is counted in bytes" {
+  with_server(() => {
+    longest = "ع".repeat(100)
+    expect outcome(put(SentBox { id: longest }, [arabic([])])) == "stored"
+    expect outcome(put(SentBox { id: "{longest}a" }, [arabic([])])) == "bad_request"
+
+    root = SentBox { id: "a" }
+    expect outcome(put(root, [SentEdition { ..arabic([]), name: longest }])) == "stored"
+    expect outcome(put(root, [SentEdition { ..arabic([]), name: "{longest}a" }])) == "bad_screen"
+  })
+}
+
+fn refusal_message(root: SentBox) -> Text {
+  json.parse(send("a", [put(root, [arabic([])])])[0]).at("message").text()
+}
+
+test "a box with several faults is refused for the first of them" {
+  with_server(() => {
+    sizes = SentBox { id: "a", min_width: 5, width: 4, min_height: 5, height: 4 }
+    expect refusal_message(SentBox { ..sizes, ellipsis: true, text_align: "end" })
+      == "box a has max_lines or an ellipsis, but no label"
+    expect refusal_message(SentBox { ..sizes, text_align: "end" })
+      == "box a has a text_align, but no label"
+    expect refusal_message(sizes) == "box a needs min_width <= width <= max_width"
+    expect refusal_message(SentBox { ..sizes, min_width: none })
+      == "box a needs min_height <= height <= max_height"
+    expect outcome(put(SentBox { ..sizes, min_width: none, min_height: none }, [arabic([])]))
+      == "stored"
   })
 }
