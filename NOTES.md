@@ -40,7 +40,7 @@ None.
 - A row or column that doesn't fit end to end has one overflow. Across it, each child that sticks out has its own.
 - A box with no label or children never overflows, even if it's smaller than its padding.
 - Editions aren't compared, so the label that's blamed needn't be the one that grew most in translation.
-- Blame compares the least that each child needs if their parent is squeezed, and what each prefers if it isn't. A box that may shrink counts as squeezed even if its contents let it give nothing, and its stated size doesn't make it fixed. Where children are side by side, or each on its own line, the largest is blamed even if it's fixed.
+- Blame compares the least that each child needs if their parent is squeezed, and what each prefers if it isn't. A box that may shrink counts as squeezed even if its contents let it give nothing, and its stated size doesn't make it fixed. Where children are side by side, or each in its own band, the largest is blamed even if it's fixed.
 - A squeezed box with an ellipsis keeps its padding, and counts as a fixed box in the blame for width. One that isn't squeezed is blamed like any label.
 - A box with a stated size can be held if it's squeezed, though that size is below its maximum. Among its siblings, a held box, or one whose padding doesn't fit, ranks as the box that the blame would otherwise have reached inside it: broken text or a wrapped row, another label, or a fixed box.
 - Text that has broken counts as a fixed box if its box would be as tall without it. Breaking makes no difference to the blame for width.

@@ -69,12 +69,12 @@ Only `id` is required, and it has to be unique in its screen.
 | `max_lines` | How many lines its label may break into, from 1 (the default) to 1,000. |
 | `ellipsis` | If true, a label that's too wide is cut short, and doesn't overflow. |
 | `text_align` | Where each line of its label goes across the box: `start` (the default), which is the side where reading begins, `center` or `end`. |
-| `flow` | `row` (the default), `column`, or `wrap`, a row that starts a new line when the next child's preferred width doesn't fit. Its lines share spare height equally. |
+| `flow` | `row` (the default), `column`, or `wrap`, a row that starts a new *band* of children, below the last, when the next child's preferred width doesn't fit. Its bands share spare height equally. |
 | `width`, `height` | The preferred size, including padding. By default it's what the contents prefer. |
 | `min_width`, `max_width`, `min_height`, `max_height` | Limits that always hold. |
 | `grow`, `shrink` | Its weight in sharing the spare or missing pixels along its parent. Both default to 0. It stops shrinking at its minimum, or sooner if its contents need the room. |
 | `padding` | Any of `start`, `end`, `top` and `bottom`. `start` is the side where reading begins. |
-| `gap` | Pixels between children, and between lines. |
+| `gap` | Pixels between children, and between bands. |
 | `justify` | Where children go along the box: `start` (the default), `center`, `end` or `between`. |
 | `align` | Where they go across it: `stretch` (the default), `start`, `center` or `end`. Across its parent, a box keeps a stated size, and otherwise takes no more room than there is. |
 | `never_mirror` | In a right-to-left edition, this box moves to its mirrored place, but everything inside stays left to right, including its own text. |
@@ -95,7 +95,7 @@ It's a `bad_screen` if a box with no label has `max_lines` above 1, a true `elli
 ## Overflows
 An overflow is anything that reaches into or past its `container`'s padding, on either `axis`. There's no `container` if the root is larger than the screen. `box` is the one responsible:
 
-- A box that's too small for its own label, or its own wrapped lines, is responsible itself.
+- A box that's too small for its own label, or its own bands, is responsible itself.
 - So is a box that has children and is smaller than its own padding. On that axis it's the container of just one overflow, whose `pixels` is the furthest that any child reaches. Its children keep their own overflows.
 - Otherwise, a child whose stated size or minimum makes it stick out across its parent is responsible for that.
 - If children don't fit end to end, it's the largest one whose size comes from a label, however deep inside it, or the largest of all if there's none. That rule is followed down until it reaches a label, a box of fixed size or, for height, a row that has wrapped, which counts as a label.
@@ -106,7 +106,7 @@ An overflow is anything that reaches into or past its `container`'s padding, on 
 ## What's proved
 - **A screen that's accepted is the one that was sent:** the same boxes, with the same settings, in the same tree and order. It's filed under its name and its version's number, and storing or deleting it changes no other screen. That a valid screen is accepted is only tested.
 - **Every box keeps to the minimum and maximum that it was sent with,** on both axes and in both directions.
-- **No pixel is lost** along any row, any column, or any line of a wrapped row. Its children never overlap, and fill the room inside the padding exactly, with just the gaps between. They leave some empty only if each one that may grow is at its maximum, and run past the end only if each is as small as it may get. The rest of the layout is only tested: what a box prefers and needs, how the root fits the screen, `justify` and `align`, where a row breaks, and how its lines share its height.
+- **No pixel is lost** along any row, any column, or any band of a wrapped row. Its children never overlap, and fill the room inside the padding exactly, with just the gaps between. They leave some empty only if each one that may grow is at its maximum, and run past the end only if each is as small as it may get. The rest of the layout is only tested: what a box prefers and needs, how the root fits the screen, `justify` and `align`, where a row breaks, and how its bands share its height.
 - **Every word is on exactly one line,** in order, and there are never more lines than `max_lines`. A box's `lines` follow the rule for breaking, at the width that it has.
 - **A label that's measured in words is reported as too wide for its box, or as cut, only if no way of breaking it would fit.** If it isn't reported, every line fits, unless the box has an ellipsis and `cuts` weren't asked for. The report's `pixels`, whether it's marked as a cut, and the height that the box asks for are only tested.
 - **No box is blamed if the padding of the boxes around it, up to and including the container, is alone more than the container's size.** The box that's named is always the container or inside it. That the blame stops no sooner than it should is only tested.

@@ -10,7 +10,8 @@ pub type LineLimit = Int where 1 <= it <= 1000
 // The width of each word, in reading order.
 pub type Words = List<Pixels> where 1 <= it.size <= 1000
 
-// How a box arranges its children. `wrap` is a row that starts a new line when it runs out of room.
+// How a box arranges its children. `wrap` is a row that starts a new band of them, below, when it
+// runs out of room.
 pub type Flow = row | column | wrap
 
 // Where children go along a row or a column, if they leave some of it empty.

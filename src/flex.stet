@@ -20,7 +20,7 @@ pub data Demand {
   held: Held = :not_at_all,
 } where minimum <= preferred <= (maximum else preferred)
 
-// The least that a box will take in a line.
+// The least that a box will take along its parent.
 pub fn Demand.smallest(self) -> Size {
   if @shrink == 0 { @preferred } else { @minimum }
 }
@@ -48,25 +48,27 @@ pub spec fn can_fill(demands: [Demand], room: Int) -> Bool {
 }
 
 // The boxes begin at the room's first pixel, and have just the gaps between them.
-pub spec fn is_packed(line: [Extent], start: Int, gap: Pixels) -> Bool {
-  line.size > 0
-    and line[0].start == start
-    and every i in 1..line.size { line[i].start == line[i - 1].start + line[i - 1].size + gap }
+pub spec fn is_packed(boxes: [Extent], start: Int, gap: Pixels) -> Bool {
+  boxes.size > 0 and boxes[0].start == start and every i in 1..boxes.size {
+    boxes[i].start == boxes[i - 1].start + boxes[i - 1].size + gap
+  }
 }
 
 // No pixel is lost or invented. The boxes fill the room exactly, unless they all have grown as far
 // as they may and leave some of it empty, or all have shrunk as far as they may and run past its
 // end.
-pub spec fn fills(line: [Extent], demands: [Demand], start: Int, end: Int, gap: Pixels) -> Bool {
+pub spec fn fills(boxes: [Extent], demands: [Demand], start: Int, end: Int, gap: Pixels) -> Bool {
   opaque
-  if line.size != demands.size { return false }
-  last = line.last() else return true
+  if boxes.size != demands.size { return false }
+  last = boxes.last() else return true
   excess = last.start + last.size - end
-  is_in_order = line[0].start >= start
-    and every i in 1..line.size { line[i].start >= line[i - 1].start + line[i - 1].size + gap }
-  is_grown = every i, demand in demands { demand.is_full_grown(line[i].size) }
-  is_shrunk = every i, demand in demands { line[i].size == demand.smallest() }
-  (is_packed(line, start, gap) and (excess == 0 or (excess > 0 and is_shrunk)))
+  is_in_order = boxes[0].start >= start and every i in 1..boxes.size {
+    boxes[i].start >= boxes[i - 1].start + boxes[i - 1].size + gap
+  }
+
+  is_grown = every i, demand in demands { demand.is_full_grown(boxes[i].size) }
+  is_shrunk = every i, demand in demands { boxes[i].size == demand.smallest() }
+  (is_packed(boxes, start, gap) and (excess == 0 or (excess > 0 and is_shrunk)))
     or (is_in_order and excess <= 0 and is_grown)
 }
 
@@ -141,7 +143,7 @@ pub fn arrange(demands: [Demand], room: Extent, gap: Pixels, justify: Justify) -
   extents
 }
 
-// How many of a line's unused pixels come before the box at this position.
+// How many of the unused pixels come before the box at this position.
 fn unused_before(position: Size, count: Size, unused: Size, justify: Justify) -> Int {
   claim if position < count { 0 <= result <= unused }
 

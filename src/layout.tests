@@ -75,7 +75,7 @@ test "a wrapping row can shrink to its widest child" {
     == ["tags 0,0 40x50", "a 0,0 40x10", "b 0,15 40x20", "c 0,40 30x10"]
 }
 
-test "lines share their row's spare height" {
+test "bands share their row's spare height" {
   expect drawn(plan_of(tags()), 85, 46)[1..] == ["a 0,0 40x26", "b 45,0 40x26", "c 0,31 30x15"]
 }
 

@@ -38,8 +38,8 @@ pub fn demands(
       wrapping_row(node.children.map(child => measured[child]), node.gap)
     } else if node.runs_along(axis) {
       end_to_end(node.children.map(child => measured[child]), node.gap)
-    } else if node.flow is :wrap and wrapped.get(at) is some(lines) {
-      end_to_end(line_heights(lines, nodes, measured), node.gap)
+    } else if node.flow is :wrap and wrapped.get(at) is some(bands) {
+      end_to_end(band_heights(bands, nodes, measured), node.gap)
     } else {
       side_by_side(node.children, nodes, measured, axis)
     }
@@ -126,10 +126,10 @@ fn when_held(sizing: Sizing, contents: Contents) -> Held {
   if contents.preferred > room { :unless_squeezed } else { :not_at_all }
 }
 
-// The lines of a wrapped row share its height equally, as far as their boxes allow.
-pub fn line_heights(lines: [List<Size>], nodes: [Node], heights: [Demand]) -> List<Demand> {
-  lines.map(line => {
-    Contents { least, preferred } = side_by_side(line, nodes, heights, :vertical)
+// The bands of a wrapped row share its height equally, as far as their boxes allow.
+pub fn band_heights(bands: [List<Size>], nodes: [Node], heights: [Demand]) -> List<Demand> {
+  bands.map(band => {
+    Contents { least, preferred } = side_by_side(band, nodes, heights, :vertical)
     Demand { minimum: least, preferred, maximum: none, grow: 1, shrink: 1 }
   })
 }
@@ -142,7 +142,7 @@ fn end_to_end(parts: [Demand], gap: Pixels) -> Contents {
   }
 }
 
-// A wrapping row would like to be one line, but can put each box on a line of its own.
+// A wrapping row would like to be one band, but can put each box in a band of its own.
 fn wrapping_row(parts: [Demand], gap: Pixels) -> Contents {
   var least = 0
   for part in parts { least = max(least, part.smallest()) }

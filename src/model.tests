@@ -6,14 +6,14 @@ import ./overflow
 import ./samples { path_to, plan_of, random_tree, size_of }
 import ./wording
 
-// One axis of a box, or the height of a line.
+// One axis of a box, or the height of a band.
 data Want { least: Int, preferred: Int, most: Int, grow: Int, shrink: Int }
 
 const no_limit = 1 << 40
 
 fn largest(sizes: [Int]) -> Int { sizes.max() else 0 }
 
-fn in_a_line(sizes: [Int], gap: Int) -> Int { sizes.sum() + gap * max(sizes.size - 1, 0) }
+fn end_to_end(sizes: [Int], gap: Int) -> Int { sizes.sum() + gap * max(sizes.size - 1, 0) }
 
 fn Want.squeezed(self) -> Int {
   if @shrink > 0 { @least } else { @preferred }
@@ -34,11 +34,11 @@ fn wording_of(box: Element) -> Wording? {
 
 // Tries every way to break the words, and returns the best one's widest line.
 fn narrowest(words: [Int], space: Int, max_lines: Int) -> Int {
-  var best = in_a_line(words, space)
+  var best = end_to_end(words, space)
   if max_lines == 1 { return best }
   for count in 1..words.size {
     rest = narrowest(words[count..], space, max_lines - 1)
-    best = min(best, max(in_a_line(words[..count], space), rest))
+    best = min(best, max(end_to_end(words[..count], space), rest))
   }
 
   best
@@ -49,7 +49,8 @@ fn broken(box: Element, text: Wording, width: Int) -> List<Size> {
   room = width - box.padding.start - box.padding.end
   var lines: List<List<Int>> = [[text.words[0]]]
   for word in text.words[1..] {
-    if lines.size < box.max_lines and in_a_line(lines[lines.size - 1] + [word], text.space) > room {
+    if lines.size < box.max_lines
+        and end_to_end(lines[lines.size - 1] + [word], text.space) > room {
       lines.push([])
     }
 
@@ -65,7 +66,7 @@ fn typeset(box: Element, text: Wording, at: Rectangle, is_mirrored: Bool) -> Lis
   right = at.x + at.width - if is_mirrored { box.padding.start } else { box.padding.end }
   var lines = List<Line>(), rest = text.words[..], y = at.y + box.padding.top
   for count in broken(box, text, at.width) {
-    var width = in_a_line(rest[..count], text.space)
+    var width = end_to_end(rest[..count], text.space)
     is_too_wide = width > right - left
     if is_too_wide and box.ellipsis { width = max(right - left, 0) }
 
@@ -124,15 +125,15 @@ fn limited(box: Element, is_width: Bool, size: Int) -> Int {
 fn width_wanted(box: Element) -> Want {
   if wording_of(box) is some(text) {
     least = if box.ellipsis { 0 } else { narrowest(text.words, text.space, box.max_lines) }
-    return want(box, true, least, in_a_line(text.words, text.space))
+    return want(box, true, least, end_to_end(text.words, text.space))
   }
 
   wants = box.children.map(width_wanted)
   preferred = wants.map(each => each.preferred)
   squeezed = wants.map(each => each.squeezed())
   match box.flow {
-    :row => want(box, true, in_a_line(squeezed, box.gap), in_a_line(preferred, box.gap))
-    :wrap => want(box, true, largest(squeezed), in_a_line(preferred, box.gap))
+    :row => want(box, true, end_to_end(squeezed, box.gap), end_to_end(preferred, box.gap))
+    :wrap => want(box, true, largest(squeezed), end_to_end(preferred, box.gap))
     :column => {
       least = box.children.map(child => limited(child, true, width_wanted(child).least))
       want(box, true, largest(least), largest(preferred))
@@ -146,24 +147,24 @@ fn height_wanted(box: Element, width: Int) -> Want {
     return want(box, false, height, height)
   }
 
-  wants = lines_of(box, width).map(line => line_wanted(box, line))
-  least = in_a_line(wants.map(each => each.squeezed()), box.gap)
-  want(box, false, least, in_a_line(wants.map(each => each.preferred), box.gap))
+  wants = bands_of(box, width).map(band => band_wanted(box, band))
+  least = end_to_end(wants.map(each => each.squeezed()), box.gap)
+  want(box, false, least, end_to_end(wants.map(each => each.preferred), box.gap))
 }
 
 // A child, and where it is from side to side inside its parent's padding.
 data Slot { child: Element, x: Int, width: Int }
 
-// In a column, each child is a line.
-fn lines_of(box: Element, width: Int) -> List<List<Slot>> {
+// In a column, each child is a band.
+fn bands_of(box: Element, width: Int) -> List<List<Slot>> {
   room = width - box.padding.start - box.padding.end
-  var lines = List<List<Slot>>(), rest = box.children[..]
+  var bands = List<List<Slot>>(), rest = box.children[..]
   while not rest.is_empty() {
     wants = rest.map(width_wanted)
     var count = if box.flow is :column { 1 } else { rest.size }
     while box.flow is :wrap
         and count > 1
-        and in_a_line(wants[..count].map(each => each.preferred), box.gap) > room {
+        and end_to_end(wants[..count].map(each => each.preferred), box.gap) > room {
       count -= 1
     }
 
@@ -173,7 +174,7 @@ fn lines_of(box: Element, width: Int) -> List<List<Slot>> {
       flexed(wants[..count], room, box)
     }
 
-    lines.push(List.filled_by(count, i => Slot {
+    bands.push(List.filled_by(count, i => Slot {
       child: rest[i],
       x: places[i].0,
       width: places[i].1,
@@ -182,13 +183,13 @@ fn lines_of(box: Element, width: Int) -> List<List<Slot>> {
     rest = rest[count..]
   }
 
-  lines
+  bands
 }
 
-fn line_wanted(box: Element, line: [Slot]) -> Want {
-  wants = line.map(slot => height_wanted(slot.child, slot.width))
+fn band_wanted(box: Element, band: [Slot]) -> Want {
+  wants = band.map(slot => height_wanted(slot.child, slot.width))
   if box.flow is :column { return wants[0] }
-  least = largest(List.filled_by(line.size, i => limited(line[i].child, false, wants[i].least)))
+  least = largest(List.filled_by(band.size, i => limited(band[i].child, false, wants[i].least)))
   Want {
     least,
     preferred: largest(wants.map(each => each.preferred)),
@@ -214,7 +215,7 @@ fn aligned(
 
 // Moves one pixel at a time, and returns each box's offset and size.
 fn flexed(wants: [Want], room: Int, parent: Element) -> List<(Int, Int)> {
-  var sizes = wants.map(each => each.preferred), spare = room - in_a_line(sizes, parent.gap)
+  var sizes = wants.map(each => each.preferred), spare = room - end_to_end(sizes, parent.gap)
   step = spare.sign()
   weights = wants.map(each => if step > 0 { each.grow } else { each.shrink })
   stops = wants.map(each => if step > 0 { each.most } else { each.least })
@@ -286,20 +287,20 @@ fn culprit_inside(box: Element, is_width: Bool, width: Int, is_squeezed: Bool) -
     return Blamed { id: box.id, group: if has_broken and not is_width { 1 } else { 2 } }
   }
 
-  lines = lines_of(box, width)
-  if box.flow is :wrap and not is_width and lines.size > 1 {
+  bands = bands_of(box, width)
+  if box.flow is :wrap and not is_width and bands.size > 1 {
     return Blamed { id: box.id, group: 1 }
   }
 
   is_along = (box.flow is :column) != is_width
-  sized = lines.flat_map(line => line).map(slot => {
+  sized = bands.flat_map(band => band).map(slot => {
     stated = if is_width { slot.child.width } else { slot.child.height }
     yields = is_squeezed and if is_along { slot.child.shrink > 0 } else { stated is none }
     size = wanted(slot.child, is_width, slot.width).size(yields)
     (culprit(slot.child, is_width, slot.width, yields), size)
   })
 
-  // A wrapping row that's squeezed has each box on its own line.
+  // A wrapping row that's squeezed has each box in its own band.
   is_end_to_end = is_along and not (is_squeezed and box.flow is :wrap)
   suspects = sized.sorted_by(((_, size)) => -size).map(((blamed, _)) => blamed)
   if is_end_to_end { suspects.sorted_by(each => each.group)[0] } else { suspects[0] }
@@ -346,22 +347,22 @@ fn Drawing.draw(edit self, box: Element, at: Rectangle, is_parent_mirrored: Bool
     @note(box.id, box.id, false, counts.size * text.line_height - inner_height)
   }
 
-  lines = lines_of(box, at.width)
-  var bands = flexed(lines.map(line => line_wanted(box, line)), inner_height, box)
-  if box.flow is not :column and lines.size == 1 { bands = [(0, inner_height)] }
+  bands = bands_of(box, at.width)
+  var band_rooms = flexed(bands.map(band => band_wanted(box, band)), inner_height, box)
+  if box.flow is not :column and bands.size == 1 { band_rooms = [(0, inner_height)] }
 
   // Children that are end to end overflow together, and others each overflow by themselves.
   is_one_row = box.flow is :row
-  is_stack = box.flow is :column or lines.size > 1
+  is_stack = box.flow is :column or bands.size > 1
   var right = 0, bottom = 0
-  for number, line in lines {
-    (top, band) = bands[number]
-    for slot in line {
+  for number, band in bands {
+    (top, band_height) = band_rooms[number]
+    for slot in band {
       Slot { child, x: offset, width } = slot
       (drop, height) = if box.flow is :column {
-        (0, band)
+        (0, band_height)
       } else {
-        aligned(box, child, false, height_wanted(child, width).preferred, band)
+        aligned(box, child, false, height_wanted(child, width).preferred, band_height)
       }
 
       right = max(right, offset + width)
@@ -387,7 +388,7 @@ fn Drawing.draw(edit self, box: Element, at: Rectangle, is_parent_mirrored: Bool
     }
   }
 
-  if lines.is_empty() { return }
+  if bands.is_empty() { return }
   if is_one_row or inner_width < 0 {
     blamed = culprit_inside(box, true, at.width, is_squeezed: true).id
     @note(unless_padding(blamed, box, true, at.width), box.id, true, right - inner_width)

@@ -9,7 +9,7 @@ import ./flex { Demand, Extent }
 import ./wrapping { WrappedRows }
 
 // `box` is responsible for something not fitting in `container`, which is none for the screen
-// itself. They're the same if a box is too small for its own label, lines or padding. A cut
+// itself. They're the same if a box is too small for its own label, bands or padding. A cut
 // is the overflow that a box would have had without its ellipsis.
 pub data Fault { box: Size, container: Size?, axis: Axis, is_cut: Bool = false }
 
@@ -98,7 +98,7 @@ fn Side.overflows(self, screen_size: Int?, with_cuts: Bool) -> List<Overflow> {
       excess = label.least - room.size
       is_cut = node.cuts_short(@axis)
       if excess > 0 and (with_cuts or not is_cut) { found.push(@overflow(at, at, excess, is_cut)) }
-    } else if @has_lines(at) or @is_one_line(at) or room.size < 0 {
+    } else if @has_wrapped(at) or @is_end_to_end(at) or room.size < 0 {
       // The children overflow together, so there's one report for all of them.
       furthest = node.children.max_by(child => @extents[child].end()) else continue
       excess = @extents[furthest].end() - room.end()
@@ -131,13 +131,13 @@ fn Side.overflow(self, box: Size, container: Size?, pixels: Int, is_cut: Bool = 
   Overflow { fault: Fault { box, container, axis: @axis, is_cut }, pixels }
 }
 
-// Whether this is a row whose height is that of several lines.
-fn Side.has_lines(self, at: Size) -> Bool {
+// Whether this is a row whose height is that of several bands.
+fn Side.has_wrapped(self, at: Size) -> Bool {
   @axis is :vertical and @nodes[at].flow is :wrap and @wrapped.has(at)
 }
 
 // Whether all of a box's children have to fit end to end.
-fn Side.is_one_line(self, at: Size) -> Bool {
+fn Side.is_end_to_end(self, at: Size) -> Bool {
   @nodes[at].runs_along(@axis) and @nodes[at].flow is not :wrap
 }
 
@@ -181,11 +181,11 @@ fn Side.blame_inside(self, at: Size, room: Int, is_squeezed: Bool) -> Culprit {
   }
 
   parent = @nodes[at]
-  if parent.label is not none or @has_lines(at) {
+  if parent.label is not none or @has_wrapped(at) {
     return Culprit { box: at, cause: @highest_cause(at) }
   }
 
-  do_sizes_add = if is_squeezed { @is_one_line(at) } else { parent.runs_along(@axis) }
+  do_sizes_add = if is_squeezed { @is_end_to_end(at) } else { parent.runs_along(@axis) }
   var chosen = Culprit { box: at, cause: :fixed }, best_rank = (0, -1)
   for child in parent.children {
     is_child_squeezed = is_squeezed and @gives_way(parent, child)

@@ -10,7 +10,7 @@ pub spec fn keeps_limits(placed: [Extent], nodes: [Node], axis: Axis) -> Bool {
     and every i in 0..nodes.size { nodes[i].sizing(axis).allows(placed[i].size) }
 }
 
-// No pixel is lost in this box, if it's a row or a column that runs along this axis. Each line of a
+// No pixel is lost in this box, if it's a row or a column that runs along this axis. Each band of a
 // row that has wrapped counts by itself.
 pub spec fn is_filled(
   at: Size,
@@ -27,14 +27,14 @@ pub spec fn is_filled(
 
   start = extent.start + node.sizing(axis).padding_before
   end = extent.start + extent.size - node.sizing(axis).padding_after
-  if node.flow is :wrap and wrapped.get(at) is some(lines) {
-    every line in lines { is_line_filled(line, placed, demands, start, end, node.gap) }
+  if node.flow is :wrap and wrapped.get(at) is some(bands) {
+    every band in bands { fill_room(band, placed, demands, start, end, node.gap) }
   } else {
-    is_line_filled(node.children, placed, demands, start, end, node.gap)
+    fill_room(node.children, placed, demands, start, end, node.gap)
   }
 }
 
-pub spec fn is_line_filled(
+pub spec fn fill_room(
   boxes: [Size],
   placed: [Extent],
   demands: [Demand],
@@ -121,17 +121,17 @@ fn place_children(
   if node.children.is_empty() { return }
   room = room_inside(placed[at], node.sizing(axis))
   if node.flow is :wrap and axis is :horizontal {
-    lines = wrapping.lines(node.children, demands, room.size, node.gap)
-    along_lines(lines, room, node, demands, edit placed)
-    if lines.size > 1 { wrapped[at] = lines }
+    bands = wrapping.bands(node.children, demands, room.size, node.gap)
+    along_bands(bands, room, node, demands, edit placed)
+    if bands.size > 1 { wrapped[at] = bands }
   } else if node.runs_along(axis) {
     along(node.children, room, node, demands, edit placed)
-  } else if node.flow is :wrap and wrapped.get(at) is some(lines) {
-    bands = flex.arrange(measure.line_heights(lines, nodes, demands), room, node.gap, :start)
-    for number, line in lines {
+  } else if node.flow is :wrap and wrapped.get(at) is some(bands) {
+    band_rooms = flex.arrange(measure.band_heights(bands, nodes, demands), room, node.gap, :start)
+    for number, band in bands {
       invariant keeps_limits(placed, nodes, axis) and moves_only(node.children, old placed, placed)
 
-      across(line, bands[number], node.align, nodes, demands, axis, edit placed)
+      across(band, band_rooms[number], node.align, nodes, demands, axis, edit placed)
     }
   } else {
     across(node.children, room, node.align, nodes, demands, axis, edit placed)
@@ -142,27 +142,27 @@ pub fn room_inside(extent: Extent, sizing: Sizing) -> Extent {
   Extent { start: extent.start + sizing.padding_before, size: extent.size - sizing.padding() }
 }
 
-// Places lines that each have all of the room.
-fn along_lines(
-  lines: [List<Size>],
+// Places bands that each have all of the room.
+fn along_bands(
+  bands: [List<Size>],
   room: Extent,
   parent: Node,
   demands: [Demand],
   edit placed: [Extent],
 ) {
   proved require demands.size == placed.size
-  proved require lines.flat_map(line => line) == parent.children and is_ascending(parent.children)
+  proved require bands.flat_map(band => band) == parent.children and is_ascending(parent.children)
   claim moves_only(parent.children, old placed, placed)
   claim every i in 0..placed.size {
     placed[i] == (old placed)[i] or demands[i].allows(placed[i].size)
   }
 
-  claim every line in lines {
-    is_line_filled(line, placed, demands, room.start, room.start + room.size, parent.gap)
+  claim every band in bands {
+    fill_room(band, placed, demands, room.start, room.start + room.size, parent.gap)
   }
 
-  proof lines_are_apart(lines)
-  for line in lines { along(line, room, parent, demands, edit placed) }
+  proof bands_are_apart(bands)
+  for band in bands { along(band, room, parent, demands, edit placed) }
 }
 
 // Places boxes that share the room, end to end.
@@ -173,12 +173,12 @@ fn along(boxes: [Size], room: Extent, parent: Node, demands: [Demand], edit plac
     placed[i] == (old placed)[i] or demands[i].allows(placed[i].size)
   }
 
-  claim is_line_filled(boxes, placed, demands, room.start, room.start + room.size, parent.gap)
+  claim fill_room(boxes, placed, demands, room.start, room.start + room.size, parent.gap)
 
-  line = flex.arrange(boxes.map(at => demands[at]), room, parent.gap, parent.justify)
-  for position, at in boxes { placed[at] = line[position] }
+  arranged = flex.arrange(boxes.map(at => demands[at]), room, parent.gap, parent.justify)
+  for position, at in boxes { placed[at] = arranged[position] }
 
-  prove boxes.map(at => placed[at]) == line
+  prove boxes.map(at => placed[at]) == arranged
 }
 
 // Places boxes that each have all of the room.
@@ -216,12 +216,12 @@ spec fn moves_only(boxes: [Size], before: [Extent], after: [Extent]) -> Bool {
     and every at in 0..after.size { boxes.has(at) or after[at] == before[at] }
 }
 
-proof fn lines_are_apart(lines: [List<Size>]) {
-  require is_ascending(lines.flat_map(line => line))
-  claim every line in lines { is_ascending(line) }
-  claim every later in 0..lines.size {
+proof fn bands_are_apart(bands: [List<Size>]) {
+  require is_ascending(bands.flat_map(band => band))
+  claim every band in bands { is_ascending(band) }
+  claim every later in 0..bands.size {
     every earlier in 0..later {
-      every at in lines[earlier] { not lines[later].has(at) }
+      every at in bands[earlier] { not bands[later].has(at) }
     }
   }
 }
@@ -268,18 +268,18 @@ pub proof fn grower_takes_the_rest(
 
   start = placed[at].start + node.sizing(axis).padding_before
   end = placed[at].start + placed[at].size - node.sizing(axis).padding_after
-  line = node.children.map(child => placed[child])
+  boxes = node.children.map(child => placed[child])
 
   // The grower leaves nothing empty, so the children are packed and reach the end.
-  prove flex.is_packed(line, start, node.gap)
-    and line[line.size - 1].start + line[line.size - 1].size >= end
-  packed_line_adds_up(line, start, node.gap)
+  prove flex.is_packed(boxes, start, node.gap)
+    and boxes[boxes.size - 1].start + boxes[boxes.size - 1].size >= end
+  packed_boxes_add_up(boxes, start, node.gap)
 }
 
-proof fn packed_line_adds_up(line: [Extent], start: Int, gap: Pixels) {
-  require flex.is_packed(line, start, gap)
-  claim line[line.size - 1].start + line[line.size - 1].size
-    == start + line.sum(extent => extent.size) + (line.size - 1) * gap
+proof fn packed_boxes_add_up(boxes: [Extent], start: Int, gap: Pixels) {
+  require flex.is_packed(boxes, start, gap)
+  claim boxes[boxes.size - 1].start + boxes[boxes.size - 1].size
+    == start + boxes.sum(extent => extent.size) + (boxes.size - 1) * gap
 
-  if line.size > 1 { packed_line_adds_up(line[..line.size - 1], start, gap) }
+  if boxes.size > 1 { packed_boxes_add_up(boxes[..boxes.size - 1], start, gap) }
 }
