@@ -181,7 +181,8 @@ fn flatten(element: Element, parent: Size?, edit nodes: List<Node>) fails Refusa
     fail Refusal(:bad_screen, "a screen can have at most {max_boxes} boxes")
   }
 
-  nodes.push(childless_node(element, parent))
+  check_box(element)
+  nodes.push(Node(element, parent))
   for position, child in element.children {
     invariant nodes[index].parent == parent
       and nodes[index].sent == element
@@ -206,12 +207,9 @@ fn flatten(element: Element, parent: Size?, edit nodes: List<Node>) fails Refusa
   }
 }
 
-fn childless_node(element: Element, parent: Size?) -> Node {
-  claim if succeeds { result.sent == element and result.is_as_sent() }
-  claim if succeeds { result.parent == parent and result.children.is_empty() }
-
-  Element { id, label, flow, grow, shrink, padding, gap, justify, align, never_mirror, .. } =
-    element
+// Refuses a box whose own settings contradict each other, for the first of these reasons.
+fn check_box(element: Element) {
+  Element { id, label, .. } = element
   if label is not none and not element.children.is_empty() {
     fail Refusal(:bad_screen, "box {id} has both a label and children")
   }
@@ -231,7 +229,15 @@ fn childless_node(element: Element, parent: Size?) -> Node {
   if not are_in_order(element.min_height, element.height, element.max_height) {
     fail Refusal(:bad_screen, "box {id} needs min_height <= height <= max_height")
   }
+}
 
+// The box has to have passed `check_box`. Its children are added later.
+fn Node.new(element: Element, parent: Size?) -> Node {
+  claim result.sent == element and result.is_as_sent()
+  claim result.parent == parent and result.children.is_empty()
+
+  Element { id, label, flow, grow, shrink, padding, gap, justify, align, never_mirror, .. } =
+    element
   horizontal = Sizing {
     stated: element.width,
     minimum: element.min_width,

@@ -33,8 +33,8 @@ pub fn share(pixels: Size, takers: [Taker]) -> List<Int> {
   proof first_and_last_rounds(takers, pixels + 1, heaviest)
   while too_many - affordable > 1 {
     // The pixels run out somewhere between these two rounds.
-    invariant total_held(takers, affordable, heaviest) <= pixels
-    invariant total_held(takers, too_many, heaviest) > pixels
+    invariant exact_total_dealt(takers, affordable, heaviest) <= pixels
+    invariant exact_total_dealt(takers, too_many, heaviest) > pixels
 
     middle = (affordable + too_many) / 2
     if total_dealt(takers, middle, heaviest) <= pixels {
@@ -48,8 +48,9 @@ pub fn share(pixels: Size, takers: [Taker]) -> List<Int> {
   for at, taker in takers {
     invariant shares.size == at and left >= 0
     invariant every i in 0..at { 0 <= shares[i] <= takers[i].capacity() }
-    invariant shares.sum() + left + total_held(takers[at..], affordable, heaviest) == pixels
-    invariant left == 0 or shares.sum() + total_held(takers[at..], too_many, heaviest) > pixels
+    invariant shares.sum() + left + exact_total_dealt(takers[at..], affordable, heaviest) == pixels
+    invariant left == 0
+      or shares.sum() + exact_total_dealt(takers[at..], too_many, heaviest) > pixels
 
     proof rounds_only_add(taker, affordable, too_many, heaviest)
     before = taker.dealt(affordable, heaviest)
@@ -67,15 +68,15 @@ pub fn Taker.capacity(self) -> Int {
   if @weight == 0 { 0 } else { @limit }
 }
 
-// What this taker holds after that many whole rounds, to the nearest pixel.
+// What this taker has been dealt after that many whole rounds, to the nearest pixel.
 fn Taker.dealt(self, rounds: Size, heaviest: Heaviest) -> Int {
-  claim result == held(self, rounds, heaviest)
+  claim result == exact_dealt(self, rounds, heaviest)
 
   min(@limit, (rounds * @weight + heaviest / 2) / heaviest)
 }
 
 fn total_dealt(takers: [Taker], rounds: Size, heaviest: Heaviest) -> Int {
-  claim result == total_held(takers, rounds, heaviest)
+  claim result == exact_total_dealt(takers, rounds, heaviest)
 
   var total = 0
   for taker in takers { total += taker.dealt(rounds, heaviest) }
@@ -85,23 +86,26 @@ fn total_dealt(takers: [Taker], rounds: Size, heaviest: Heaviest) -> Int {
 // ## For the proof
 
 // These two are `dealt` and `total_dealt` in arithmetic that can't overflow.
-spec fn held(taker: Taker, rounds: Int, heaviest: Heaviest) -> Int {
+spec fn exact_dealt(taker: Taker, rounds: Int, heaviest: Heaviest) -> Int {
   min(taker.limit, (rounds * taker.weight + heaviest / 2) / heaviest)
 }
 
-spec fn total_held(takers: [Taker], rounds: Int, heaviest: Heaviest) -> Int {
-  takers.sum(taker => held(taker, rounds, heaviest))
+spec fn exact_total_dealt(takers: [Taker], rounds: Int, heaviest: Heaviest) -> Int {
+  takers.sum(taker => exact_dealt(taker, rounds, heaviest))
 }
 
 proof fn rounds_only_add(taker: Taker, fewer: Int, more: Int, heaviest: Heaviest) {
   require 0 <= fewer <= more
-  claim 0 <= held(taker, fewer, heaviest) <= held(taker, more, heaviest) <= taker.capacity()
+  claim 0
+    <= exact_dealt(taker, fewer, heaviest)
+    <= exact_dealt(taker, more, heaviest)
+    <= taker.capacity()
 }
 
 proof fn first_and_last_rounds(takers: [Taker], pixels: Int, heaviest: Heaviest) {
   require pixels >= 0
-  claim total_held(takers, 0, heaviest) == 0
-  claim total_held(takers, pixels * heaviest, heaviest)
+  claim exact_total_dealt(takers, 0, heaviest) == 0
+  claim exact_total_dealt(takers, pixels * heaviest, heaviest)
     >= min(pixels, takers.sum(taker => taker.capacity()))
 
   if takers.last() is some(taker) {

@@ -8,7 +8,7 @@ expect share(7, unlimited([0, 5, 0])) == [0, 7, 0]
 expect share(7, unlimited([0, 0])) == [0, 0]
 expect share(7, []).is_empty()
 
-test "what one taker can't hold goes to the others" {
+test "what one taker can't take goes to the others" {
   expect share(100, [Taker { weight: 9, limit: 10 }] + unlimited([1, 2])) == [10, 30, 60]
 }
 
