@@ -138,7 +138,7 @@ pub fn Job.run_batch(self) -> Batch uses nothing {
 }
 
 fn widths_per_batch(plan: Plan) -> Size {
-  words = plan.labels.sum(label => label?.words?.size else 0)
+  words = plan.labels.sum(label => label?.words_to_break() else 0)
   boxes_per_batch.ceil_div(plan.screen.nodes.size + words / words_per_box)
 }
 

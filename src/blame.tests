@@ -34,10 +34,10 @@ fn resized(box: Element, id: Str, axis: Axis, pixels: Int) -> Element {
     size = size_of(name)
     (wider, taller) = if axis is :horizontal { (pixels, 0) } else { (0, pixels) }
     height = max(size.height + taller, 0)
-    changed = if size.words is some(words) and size.space is some(space) {
-      phrase(id, words.map(word => Pixels(max(word + wider, 0))), space, height)
-    } else {
-      label(id, max((size.width else panic("not a size")) + wider, 0), height)
+    changed = match size.form {
+      :whole(width) => label(id, max(width + wider, 0), height)
+      :in_words(words, space) =>
+        phrase(id, words.map(word => Pixels(max(word + wider, 0))), space, height)
     }
 
     return Element { ..box, label: changed.label }

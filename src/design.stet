@@ -1,6 +1,7 @@
 // A screen as the designers' tool sends it. Each value's range is checked as it's read, and
 // screen.stet checks that the values make sense together.
 import json { Json }
+import ./label_size { LabelSize }
 
 pub type Name = Text where 1 <= it.size <= 200
 pub type Pixels = Int where 0 <= it <= 100_000
@@ -49,19 +50,6 @@ pub data Element {
   align: Align = :stretch,
   never_mirror: Bool = false,
 }
-
-// A label is measured whole, by its `width`, or by its `words` and the `space` between them.
-// `height` is that of one line.
-pub data LabelSize {
-  width: Pixels? = none,
-  words: Words? = none,
-  space: Pixels? = none,
-  height: Pixels,
-}
-  where (width is none) != (words is none) and (words is none) == (space is none),
-    "needs either width, or words and space"
-
-pub fn LabelSize.word_count(self) -> Size { @words?.size else 1 }
 
 pub type Direction = ltr | rtl
 

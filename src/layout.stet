@@ -1,8 +1,9 @@
 // Lays out one edition of a screen at one size. Each list here has an item for each of its nodes.
 import ./aligning { Frame, Line, is_aligned }
 import ./breaking { greedy, has_each_word_once }
-import ./design { Direction, Edition, Element, LabelSize, Pixels }
+import ./design { Direction, Edition, Element, Pixels }
 import ./flex { Demand, Extent }
+import ./label_size { LabelSize }
 import ./measure { Contents, speaks_for }
 import ./mirror { is_inside_mark }
 import ./place { is_filled, keeps_limits }
@@ -26,7 +27,7 @@ pub type Plan {
   claim @labels.size == @screen.nodes.size and @label_widths.size == @labels.size
   claim every i, node in @screen.nodes {
     if @labels[i] is some(label) {
-      @label_widths[i] is some(width) and measure.is_least_width(width.least, label, node)
+      @label_widths[i] is some(width) and label.is_least_width(width.least, node.max_lines)
     }
   }
 
@@ -69,7 +70,7 @@ fn widths_of(labels: [LabelSize?], nodes: [Node]) -> List<Contents?> {
 fn breakable_boxes(labels: [LabelSize?], nodes: [Node]) -> List<Size> {
   var boxes = List<Size>()
   for at, node in nodes {
-    if node.max_lines > 1 and labels[at]?.words is not none { boxes.push(at) }
+    if node.max_lines > 1 and labels[at]?.form is some(:in_words(_, _)) { boxes.push(at) }
   }
 
   boxes
@@ -148,7 +149,7 @@ pub fn Plan.rectangles(self, viewport: Viewport) -> List<Rectangle> {
 
   // Every word is on exactly one line, and there are never more lines than the box allows.
   claim every i, node in @screen.nodes {
-    if @labels[i] is some(label) and label.words is some(words) and label.space is some(space) {
+    if @labels[i] is some(label) and label.form is :in_words(words, space) {
       result[i].lines is some(lines)
         and has_each_word_once(lines, words)
         and lines.size <= node.sent.max_lines
@@ -193,7 +194,9 @@ pub fn Plan.rectangles(self, viewport: Viewport) -> List<Rectangle> {
 }
 
 fn Plan.lines(self, at: Size, width: Int) -> List<Size>? {
-  measure.label_lines(try @labels[at], @screen.nodes[at], width)
+  label = try @labels[at]
+  node = @screen.nodes[at]
+  label.lines(node.max_lines, room: width - node.horizontal.padding())
 }
 
 // The same rectangles, with the place of each line in every box that has a label.
@@ -215,11 +218,14 @@ pub fn Plan.rectangles_with_text(self, viewport: Viewport) -> List<Rectangle> {
   boxes
 }
 
+// The lines of a label that's measured whole.
+const one_word: List<Size> = [1]
+
 fn Plan.placed_lines(self, at: Size, box: Rectangle, is_mirrored: Bool) -> List<Line>? {
   label = try @labels[at]
   frame = Frame { across: Extent { start: box.x, size: box.width }, top: box.y, is_mirrored }
   aligning.place_lines(
-    measure.line_widths(label, box.lines),
+    label.line_widths(box.lines else one_word),
     label.height,
     @screen.nodes[at],
     frame,
@@ -234,7 +240,7 @@ spec fn Plan.has_its_text(self, at: Int, box: Rectangle) -> Bool {
     @direction is :rtl and not node.never_mirror and not is_inside_mark(@screen.value, at)
   frame = Frame { across: Extent { start: box.x, size: box.width }, top: box.y, is_mirrored }
   text.size == (box.lines?.size else 1) and every number, line in text {
-    measure.width_of_line(label, box.lines, number) is some(width)
+    label.width_of_line(number, box.lines else [1]) is some(width)
       and is_aligned(line, width, node, frame)
       and line.y == box.y + node.vertical.padding_before + number * label.height
       and line.height == label.height

@@ -1,7 +1,7 @@
 // Works out what each box asks for on one axis, from the labels up to the root.
-import ./breaking
-import ./design { LabelSize, Pixels }
+import ./design { Pixels }
 import ./flex { Demand, Held }
+import ./label_size { LabelSize }
 import ./screen { Axis, Node, Sizing }
 import ./wrapping { WrappedRows }
 
@@ -50,48 +50,9 @@ pub fn demands(
   measured
 }
 
-pub spec fn is_least_width(least: Int, label: LabelSize, node: Node) -> Bool {
-  if label.words is some(words) and label.space is some(space) {
-    breaking.is_least_room(least, words, space, node.max_lines)
-  } else {
-    label.width is some(width) and least == width
-  }
-}
-
 // Text would like to be one line, but can break into as many as its box allows.
 pub fn label_width(label: LabelSize, node: Node) -> Contents {
-  claim is_least_width(result.least, label, node)
-
-  if label.words is some(words) and label.space is some(space) {
-    least = breaking.least_room(words, space, node.max_lines)
-    return Contents { least, preferred: breaking.line_width(words, space) }
-  }
-
-  width = label.width else panic("a label that has no words has a width")
-  Contents { least: width, preferred: width }
-}
-
-// The number of words on each line, when the box is this wide. It's none for a label that was
-// measured whole.
-pub fn label_lines(label: LabelSize, node: Node, width: Int) -> List<Size>? {
-  room = width - node.horizontal.padding()
-  breaking.lines(try label.words, try label.space, node.max_lines, room)
-}
-
-pub spec fn width_of_line(label: LabelSize, lines: List<Size>?, number: Int) -> Int? {
-  if label.width is some(width) { return width }
-  breaking.width_of_line(number, try lines, try label.words, try label.space)
-}
-
-// The width of each line, given what `label_lines` returned.
-pub fn line_widths(label: LabelSize, lines: List<Size>?) -> List<Size> {
-  claim every number, width in result { width_of_line(label, lines, number) == width }
-
-  if label.words is some(words) and label.space is some(space) and lines is some(counts) {
-    return breaking.line_widths(words, space, counts)
-  }
-
-  [label.width else panic("a label that has no words has a width")]
+  Contents { least: label.least_width(node.max_lines), preferred: label.full_width() }
 }
 
 pub fn label_height(label: LabelSize, line_count: Size) -> Contents {

@@ -24,12 +24,15 @@ data Wording { words: List<Int>, space: Int, line_height: Int, is_whole: Bool }
 
 fn wording_of(box: Element) -> Wording? {
   size = size_of(try box.label)
-  if size.width is some(width) {
-    return Wording { words: [width], space: 0, line_height: size.height, is_whole: true }
+  match size.form {
+    :whole(width) => Wording { words: [width], space: 0, line_height: size.height, is_whole: true }
+    :in_words(words, space) => Wording {
+      words: words.map(word => Int(word)),
+      space,
+      line_height: size.height,
+      is_whole: false,
+    }
   }
-
-  words = (try size.words).map(word => Int(word))
-  Wording { words, space: try size.space, line_height: size.height, is_whole: false }
 }
 
 // Tries every way to break the words, and returns the best one's widest line.

@@ -250,8 +250,7 @@ pub proof fn text_overflows_only_if_it_must(
   spec box = plan.screen.nodes[at].sent
 
   claim if plan.labels[at] is some(label)
-      and label.words is some(words)
-      and label.space is some(space)
+      and label.form is :in_words(words, space)
       and plan.rectangles(viewport) returns drawn
       and find(plan, viewport, with_cuts) returns overflows {
     room = drawn[at].width - box.padding.start - box.padding.end
@@ -266,8 +265,7 @@ pub proof fn text_overflows_only_if_it_must(
   }
 
   if plan.labels[at] is some(label)
-      and label.words is some(words)
-      and label.space is some(space)
+      and label.form is :in_words(words, space)
       and plan.label_widths[at] is some(width)
       and plan.rectangles(viewport) returns drawn {
     room = drawn[at].width - box.padding.start - box.padding.end

@@ -1,8 +1,9 @@
 // Screens for the other tests to use.
 import random
 import ./design {
-  Align, Direction, Edition, Element, Flow, Justify, LabelSize, Name, Padding, Pixels, TextAlign,
+  Align, Direction, Edition, Element, Flow, Justify, Name, Padding, Pixels, TextAlign,
 }
+import ./label_size { LabelSize }
 import ./layout { Plan }
 import ./screen { Screen }
 
@@ -33,12 +34,11 @@ pub fn size_of(name: Str) -> LabelSize {
   (across, height) = name.cut('x')
   (words, space) = across.cut('+')
   if space is none {
-    return LabelSize { width: pixels_in(words), height: pixels_in(height) }
+    return LabelSize { form: :whole(pixels_in(words)), height: pixels_in(height) }
   }
 
   LabelSize {
-    words: words.split(',').map(word => pixels_in(word)),
-    space: pixels_in(space),
+    form: :in_words(words.split(',').map(word => pixels_in(word)), pixels_in(space)),
     height: pixels_in(height),
   }
 }

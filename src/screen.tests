@@ -1,5 +1,5 @@
 import json
-import ./design { LabelSize }
+import ./label_size { LabelSize }
 import ./samples { row }
 
 fn read_screen(root: Str, editions: Str = `{"en":{"direction":"ltr"}}`) -> Screen {
@@ -51,9 +51,9 @@ test "a screen can have 10,000 boxes and no more" {
 }
 
 test "each edition can show 100,000 words, and a label that's measured whole is one" {
-  long = LabelSize { words: List.filled(1000, 1), space: 1, height: 1 }
-  labels =
-    Map<Text, LabelSize>.of_pairs([("long", long), ("whole", LabelSize { width: 1, height: 1 })])
+  long = LabelSize { form: :in_words(List.filled(1000, 1), 1), height: 1 }
+  whole = LabelSize { form: :whole(1), height: 1 }
+  labels = Map<Text, LabelSize>.of_pairs([("long", long), ("whole", whole)])
   edition = Edition { direction: :ltr, labels }
   editions = Map<Text, Edition>.of_pairs([("en", edition), ("fr", edition)])
   var root = row("root", List.filled_by(100, i => Element { id: "{i}", label: "long" }))

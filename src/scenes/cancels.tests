@@ -1,7 +1,8 @@
 // What a cancel stops, and what its reply says was still open.
 import json
 import server/scenarios
-import /src/design { Element, LabelSize, Pixels }
+import /src/design { Element, Pixels }
+import /src/label_size { LabelSize }
 import /src/layout { Plan, Viewport }
 import /src/main { with_server }
 import /src/overflow
@@ -96,12 +97,8 @@ test "a span that has been sent isn't open, and an open cut says that it's one" 
 fn wordy_screen(seed: u64) -> protocol.Put {
   tree = random_tree(seed)
   var editions = plan_of(tree).screen.editions
-  editions["sample"].labels["filler"] = LabelSize {
-    words: List.filled(1000, 0),
-    space: 0,
-    height: 0,
-  }
-
+  words = List.filled(1000, Pixels(0))
+  editions["sample"].labels["filler"] = LabelSize { form: :in_words(words, 0), height: 0 }
   filler = List.filled_by(60, i => Element { id: "f{i}", label: "filler" })
   root = samples.column("page", [tree] + filler)
   protocol.Put { screen: "home", root, editions }
