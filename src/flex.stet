@@ -7,18 +7,9 @@ pub data Extent { start: Int, size: Int }
 
 pub fn Extent.end(self) -> Int { @start + @size }
 
-// When a box is held, which means that its contents and padding ask for more than its maximum.
-pub type Held = not_at_all | unless_squeezed | even_if_squeezed
-
 // What a box asks for on one axis, counting its contents.
-pub data Demand {
-  minimum: Size,
-  preferred: Size,
-  maximum: Size?,
-  grow: Weight,
-  shrink: Weight,
-  held: Held = :not_at_all,
-} where minimum <= preferred <= (maximum else preferred)
+pub data Demand { minimum: Size, preferred: Size, maximum: Size?, grow: Weight, shrink: Weight }
+  where minimum <= preferred <= (maximum else preferred)
 
 // The least that a box will take along its parent.
 pub fn Demand.smallest(self) -> Size {

@@ -2,9 +2,9 @@
 import ./aligning { Frame, Line, is_aligned }
 import ./breaking { greedy, has_each_word_once }
 import ./design { Direction, Edition, Element, Pixels }
-import ./flex { Demand, Extent }
+import ./flex { Extent }
 import ./label_size { LabelSize }
-import ./measure { Contents, speaks_for }
+import ./measure { Contents, Measures, speaks_for }
 import ./mirror { is_inside_mark }
 import ./place { is_filled, keeps_limits }
 import ./refusal { Refusal }
@@ -16,18 +16,14 @@ pub type Plan {
   pub readonly screen: Frozen<Screen>,
   pub readonly direction: Direction,
   pub readonly labels: List<LabelSize?>,
-  pub readonly label_widths: List<Contents?>,
-  pub readonly widths: List<Demand>,
-
-  // Only the boxes in `breakable` have labels whose height depends on their width.
-  unbroken_heights: List<Contents?>,
-  breakable: List<Size>,
+  pub readonly widths: Measures,
 }
-  claim speaks_for(@widths, @screen.nodes, :horizontal)
-  claim @labels.size == @screen.nodes.size and @label_widths.size == @labels.size
+  claim speaks_for(@widths.demands, @screen.nodes, :horizontal)
+  claim @labels.size == @screen.nodes.size and @widths.contents.size == @labels.size
+  claim every i, node in @screen.nodes { (@labels[i] is none) == (node.label is none) }
   claim every i, node in @screen.nodes {
     if @labels[i] is some(label) {
-      @label_widths[i] is some(width) and label.is_least_width(width.least, node.max_lines)
+      label.is_least_width(@widths.contents[i].least, node.max_lines)
     }
   }
 
@@ -49,43 +45,24 @@ pub fn Plan.new(screen: Frozen<Screen>, edition_name: Str) -> Plan {
   edition = screen.editions.get(edition_name)
     else fail Refusal(:no_such_edition, "the screen has no edition {edition_name}")
   labels = screen.nodes.map(node => node.label.map(label => edition.labels[label]))
-  label_widths = widths_of(labels, screen.nodes)
-  widths = measure.demands(screen.nodes, label_widths, :horizontal, Map())
-  unbroken_heights = labels.map(size => size.map(label => measure.label_height(label, 1)))
-  Plan {
-    screen,
-    direction: edition.direction,
-    labels,
-    label_widths,
-    widths,
-    unbroken_heights,
-    breakable: breakable_boxes(labels, screen.nodes),
-  }
-}
+  widths = measure.boxes(screen.nodes, :horizontal, Map(), at => {
+    measure.label_width(try labels[at], screen.nodes[at])
+  })
 
-fn widths_of(labels: [LabelSize?], nodes: [Node]) -> List<Contents?> {
-  List.filled_by(nodes.size, at => labels[at].map(label => measure.label_width(label, nodes[at])))
-}
-
-fn breakable_boxes(labels: [LabelSize?], nodes: [Node]) -> List<Size> {
-  var boxes = List<Size>()
-  for at, node in nodes {
-    if node.max_lines > 1 and labels[at]?.form is some(:in_words(_, _)) { boxes.push(at) }
-  }
-
-  boxes
+  Plan { screen, direction: edition.direction, labels, widths }
 }
 
 // With no height, the screen scrolls, and so it's as tall as it needs to be.
 pub data Viewport { width: Pixels, height: Pixels? = none }
 
-// Where the boxes go when they're read from left to right.
+// Where the boxes go when they're read from left to right. `broken` has the boxes whose text is
+// taller than it would be on one line.
 pub data Layout {
   horizontal: List<Extent>,
   vertical: List<Extent>,
-  label_heights: List<Contents?>,
-  heights: List<Demand>,
+  heights: Measures,
   wrapped: WrappedRows,
+  broken: List<Size>,
 }
 
 pub fn Plan.lay_out(self, viewport: Viewport) -> Layout {
@@ -94,35 +71,36 @@ pub fn Plan.lay_out(self, viewport: Viewport) -> Layout {
 
   // No pixel is lost in any row or column.
   claim every at in 0..@screen.nodes.size {
-    is_filled(at, result.horizontal, @screen.nodes, @widths, :horizontal, result.wrapped)
-      and is_filled(at, result.vertical, @screen.nodes, result.heights, :vertical, result.wrapped)
+    is_filled(at, result.horizontal, @screen.nodes, @widths.demands, :horizontal, result.wrapped)
+      and is_filled(
+        at, result.vertical, @screen.nodes, result.heights.demands, :vertical, result.wrapped,
+      )
   }
 
-  claim speaks_for(result.heights, @screen.nodes, :vertical)
+  claim speaks_for(result.heights.demands, @screen.nodes, :vertical)
   claim has_the_children(result.wrapped, @screen.nodes)
 
   nodes = @screen.nodes
   var wrapped: WrappedRows = Map()
-  horizontal = place.extents(nodes, @widths, :horizontal, viewport.width, edit wrapped)
-  label_heights = @label_heights(horizontal)
-  heights = measure.demands(nodes, label_heights, :vertical, wrapped)
-  vertical = place.extents(nodes, heights, :vertical, viewport.height, edit wrapped)
-  Layout { horizontal, vertical, label_heights, heights, wrapped }
+  horizontal = place.extents(nodes, @widths.demands, :horizontal, viewport.width, edit wrapped)
+  var broken = List<Size>()
+  heights = measure.boxes(nodes, :vertical, wrapped, at => {
+    label = try @labels[at]
+    line_count = @line_count(at, label, horizontal[at].size)
+
+    // Blame looks for the height that breaking adds, and lines with no height add none.
+    if line_count > 1 and label.height > 0 { broken.push(at) }
+    measure.label_height(label, line_count)
+  })
+
+  vertical = place.extents(nodes, heights.demands, :vertical, viewport.height, edit wrapped)
+  Layout { horizontal, vertical, heights, wrapped, broken }
 }
 
-fn Plan.label_heights(self, horizontal: [Extent]) -> List<Contents?> {
-  var heights = @unbroken_heights
-  for at in @breakable {
-    lines = @lines(at, horizontal[at].size) else panic("a breakable label has words")
-    heights[at] = @labels[at].map(label => measure.label_height(label, lines.size))
-  }
-
-  heights
-}
-
-// The boxes whose text is taller than one line, given a layout's `label_heights`.
-pub fn Plan.broken_boxes(self, label_heights: [Contents?]) -> List<Size> {
-  @breakable.filter(at => label_heights[at] != @unbroken_heights[at])
+fn Plan.line_count(self, at: Size, label: LabelSize, width: Int) -> Size {
+  // This runs at every width of a sweep, and most labels can't break.
+  if label.form is :whole(_) or @screen.nodes[at].max_lines == 1 { return 1 }
+  @lines(at, width)?.size else 1
 }
 
 // x and y are measured from the screen's top left corner. `lines` has the number of words on each
@@ -308,7 +286,7 @@ pub proof fn a_growing_child_leaves_nothing_over(
   if plan.rectangles(viewport) returns drawn and plan.lay_out(viewport) returns laid {
     if box.flow is :row and nodes[grower].sent.max_width is none {
       place.grower_takes_the_rest(
-        at, grower, laid.horizontal, nodes, plan.widths, :horizontal, laid.wrapped,
+        at, grower, laid.horizontal, nodes, plan.widths.demands, :horizontal, laid.wrapped,
       )
       prove every child in nodes[at].children {
         drawn.get(child)?.width == laid.horizontal.get(child)?.size
@@ -317,7 +295,7 @@ pub proof fn a_growing_child_leaves_nothing_over(
 
     if box.flow is :column and nodes[grower].sent.max_height is none {
       place.grower_takes_the_rest(
-        at, grower, laid.vertical, nodes, laid.heights, :vertical, laid.wrapped,
+        at, grower, laid.vertical, nodes, laid.heights.demands, :vertical, laid.wrapped,
       )
     }
   }

@@ -1,12 +1,15 @@
 // Works out what each box asks for on one axis, from the labels up to the root.
 import ./design { Pixels }
-import ./flex { Demand, Held }
+import ./flex { Demand }
 import ./label_size { LabelSize }
-import ./screen { Axis, Node, Sizing }
+import ./screen { Axis, Node }
 import ./wrapping { WrappedRows }
 
 // The room that a box's contents would like, and the least that they fit in.
 pub data Contents { least: Int, preferred: Int }
+
+// For each node, the size of its label or its children, and what the box asks for as a result.
+pub data Measures { contents: List<Contents>, demands: List<Demand> }
 
 // Each box's demand has the designer's weights and limits. Its contents can only raise the minimum.
 pub spec fn speaks_for(demands: [Demand], nodes: [Node], axis: Axis) -> Bool {
@@ -18,36 +21,40 @@ pub spec fn speaks_for(demands: [Demand], nodes: [Node], axis: Axis) -> Bool {
   }
 }
 
-// `labels` has an item for each node, and so does the result. Heights depend on how the rows have
+// `label_at` gives the size of the label in a box that has one. Heights depend on how the rows have
 // wrapped, so the widths have to be settled first.
-pub fn demands(
+pub fn boxes(
   nodes: [Node],
-  labels: [Contents?],
   axis: Axis,
   wrapped: WrappedRows,
-) -> List<Demand> {
-  claim speaks_for(result, nodes, axis)
-
-  unmeasured = Demand { minimum: 0, preferred: 0, maximum: none, grow: 0, shrink: 0 }
-  var measured = List.filled(nodes.size, unmeasured)
-  for at in reverse 0..nodes.size {
-    node = nodes[at]
-    contents = if labels[at] is some(label) {
-      if node.cuts_short(axis) { Contents { ..label, least: 0 } } else { label }
-    } else if node.flow is :wrap and axis is :horizontal {
-      wrapping_row(node.children.map(child => measured[child]), node.gap)
-    } else if node.runs_along(axis) {
-      end_to_end(node.children.map(child => measured[child]), node.gap)
-    } else if node.flow is :wrap and wrapped.get(at) is some(bands) {
-      end_to_end(band_heights(bands, nodes, measured), node.gap)
-    } else {
-      side_by_side(node.children, nodes, measured, axis)
-    }
-
-    measured[at] = demand(node, axis, contents)
+  label_at: fn(Size) -> Contents?,
+) -> Measures {
+  claim speaks_for(result.demands, nodes, axis) and result.contents.size == nodes.size
+  claim every at, size in result.contents {
+    if label_at(at) is some(label) { size == label }
   }
 
-  measured
+  unmeasured = Demand { minimum: 0, preferred: 0, maximum: none, grow: 0, shrink: 0 }
+  var demands = List.filled(nodes.size, unmeasured)
+  var contents = List.filled(nodes.size, Contents { least: 0, preferred: 0 })
+  for at in reverse 0..nodes.size {
+    node = nodes[at]
+    contents[at] = if label_at(at) is some(label) {
+      label
+    } else if node.flow is :wrap and axis is :horizontal {
+      wrapping_row(node.children.map(child => demands[child]), node.gap)
+    } else if node.runs_along(axis) {
+      end_to_end(node.children.map(child => demands[child]), node.gap)
+    } else if node.flow is :wrap and wrapped.get(at) is some(bands) {
+      end_to_end(band_heights(bands, nodes, demands), node.gap)
+    } else {
+      side_by_side(node.children, nodes, demands, axis)
+    }
+
+    demands[at] = demand(node, axis, contents[at])
+  }
+
+  Measures { contents, demands }
 }
 
 // Text would like to be one line, but can break into as many as its box allows.
@@ -65,26 +72,18 @@ pub fn least_across(node: Node, demand: Demand, axis: Axis) -> Int {
   node.sizing(axis).stated else demand.minimum
 }
 
+// The least room that a box needs for its contents. A label that's cut short needs none.
+pub fn least_inside(node: Node, axis: Axis, contents: Contents) -> Int {
+  if node.cuts_short(axis) { 0 } else { contents.least }
+}
+
 // A box stops shrinking when its contents would stop fitting, so that its neighbors give way first.
 fn demand(node: Node, axis: Axis, contents: Contents) -> Demand {
   sizing = node.sizing(axis)
   preferred = sizing.resolve(contents.preferred + sizing.padding())
-  minimum = max(sizing.minimum, min(contents.least + sizing.padding(), preferred))
-  Demand {
-    minimum,
-    preferred,
-    maximum: sizing.maximum,
-    grow: node.grow,
-    shrink: node.shrink,
-    held: when_held(sizing, contents),
-  }
-}
-
-fn when_held(sizing: Sizing, contents: Contents) -> Held {
-  maximum = sizing.maximum else return :not_at_all
-  room = maximum - sizing.padding()
-  if contents.least > room { return :even_if_squeezed }
-  if contents.preferred > room { :unless_squeezed } else { :not_at_all }
+  least = least_inside(node, axis, contents) + sizing.padding()
+  minimum = max(sizing.minimum, min(least, preferred))
+  Demand { minimum, preferred, maximum: sizing.maximum, grow: node.grow, shrink: node.shrink }
 }
 
 // The bands of a wrapped row share its height equally, as far as their boxes allow.
@@ -110,11 +109,11 @@ fn wrapping_row(parts: [Demand], gap: Pixels) -> Contents {
   Contents { ..end_to_end(parts, gap), least }
 }
 
-fn side_by_side(boxes: [Size], nodes: [Node], measured: [Demand], axis: Axis) -> Contents {
+fn side_by_side(children: [Size], nodes: [Node], demands: [Demand], axis: Axis) -> Contents {
   var least = 0, preferred = 0
-  for at in boxes {
-    least = max(least, least_across(nodes[at], measured[at], axis))
-    preferred = max(preferred, measured[at].preferred)
+  for at in children {
+    least = max(least, least_across(nodes[at], demands[at], axis))
+    preferred = max(preferred, demands[at].preferred)
   }
 
   Contents { least, preferred }

@@ -2,10 +2,10 @@
 // fits, so this works on the left-to-right layout, where things only ever run past the far edge.
 import ./breaking { all_fit }
 import ./layout { Layout, Plan, Viewport }
-import ./measure { Contents }
+import ./measure { Measures }
 import ./place
 import ./screen { Axis, Node, has_its_children }
-import ./flex { Demand, Extent }
+import ./flex { Extent }
 import ./wrapping { WrappedRows }
 
 // `box` is responsible for something not fitting in `container`, which is none for the screen
@@ -17,13 +17,12 @@ pub data Fault { box: Size, container: Size?, axis: Axis, is_cut: Bool = false }
 pub data Overflow { fault: Fault, pixels: Int }
 
 pub fn find(plan: Plan, viewport: Viewport, with_cuts: Bool = false) -> List<Overflow> {
-  Layout { horizontal, vertical, label_heights, heights, wrapped } = plan.lay_out(viewport)
+  Layout { horizontal, vertical, heights, wrapped, broken } = plan.lay_out(viewport)
   nodes = plan.screen.nodes
   wide = Side {
     axis: :horizontal,
     nodes,
-    labels: plan.label_widths,
-    demands: plan.widths,
+    measures: plan.widths,
     extents: horizontal,
     wrapped,
     has_breaks: List.filled(nodes.size, false),
@@ -32,11 +31,10 @@ pub fn find(plan: Plan, viewport: Viewport, with_cuts: Bool = false) -> List<Ove
   tall = Side {
     axis: :vertical,
     nodes,
-    labels: label_heights,
-    demands: heights,
+    measures: heights,
     extents: vertical,
     wrapped,
-    has_breaks: at_or_around(plan.broken_boxes(label_heights) + wrapped.keys(), nodes),
+    has_breaks: at_or_around(broken + wrapped.keys(), nodes),
   }
 
   wide.overflows(viewport.width, with_cuts) + tall.overflows(viewport.height, with_cuts)
@@ -61,8 +59,7 @@ fn at_or_around(boxes: [Size], nodes: [Node]) -> List<Bool> {
 type Side {
   axis: Axis,
   nodes: [Node],
-  labels: [Contents?],
-  demands: [Demand],
+  measures: read Measures,
   extents: [Extent],
   wrapped: read WrappedRows,
   has_breaks: List<Bool>,
@@ -94,8 +91,8 @@ fn Side.overflows(self, screen_size: Int?, with_cuts: Bool) -> List<Overflow> {
 
   for at, node in @nodes {
     room = place.room_inside(@extents[at], node.sizing(@axis))
-    if @labels[at] is some(label) {
-      excess = label.least - room.size
+    if node.label is not none {
+      excess = @measures.contents[at].least - room.size
       is_cut = node.cuts_short(@axis)
       if excess > 0 and (with_cuts or not is_cut) { found.push(@overflow(at, at, excess, is_cut)) }
     } else if @has_wrapped(at) or @is_end_to_end(at) or room.size < 0 {
@@ -218,15 +215,17 @@ fn Side.gives_way(self, parent: Node, child: Size) -> Bool {
 }
 
 fn Side.needed(self, at: Size, is_squeezed: Bool) -> Int {
-  if is_squeezed { @demands[at].minimum } else { @demands[at].preferred }
+  if is_squeezed { @measures.demands[at].minimum } else { @measures.demands[at].preferred }
 }
 
+// Whether the box's contents and padding ask for more than its maximum.
 fn Side.is_held(self, at: Size, is_squeezed: Bool) -> Bool {
-  match @demands[at].held {
-    :not_at_all => false
-    :unless_squeezed => not is_squeezed
-    :even_if_squeezed => true
-  }
+  node = @nodes[at]
+  sizing = node.sizing(@axis)
+  maximum = sizing.maximum else return false
+  contents = @measures.contents[at]
+  asked = if is_squeezed { measure.least_inside(node, @axis, contents) } else { contents.preferred }
+  asked + sizing.padding() > maximum
 }
 
 // False if the box would be this size even with nothing in it.
@@ -266,10 +265,10 @@ pub proof fn text_overflows_only_if_it_must(
 
   if plan.labels[at] is some(label)
       and label.form is :in_words(words, space)
-      and plan.label_widths[at] is some(width)
       and plan.rectangles(viewport) returns drawn {
     room = drawn[at].width - box.padding.start - box.padding.end
-    breaking.fits_if_any_way_does(words, space, box.max_lines, room, width.least, way)
+    least = plan.widths.contents[at].least
+    breaking.fits_if_any_way_does(words, space, box.max_lines, room, least, way)
   }
 }
 
@@ -336,14 +335,15 @@ proof fn padding_adds_up(box: Size, child: Size, parent: Size, nodes: [Node], ax
 spec fn Side.label_overflow(self, at: Int, with_cuts: Bool) -> Int? {
   node = @nodes.get(at) else return none
   extent = @extents.get(at) else return none
-  some(some(label)) = @labels.get(at) else return none
+  if node.label is none { return none }
+  label = @measures.contents.get(at) else return none
   pixels = label.least - (extent.size - node.sizing(@axis).padding())
   if pixels > 0 and (with_cuts or not node.cuts_short(@axis)) { pixels } else { none }
 }
 
 spec fn Side.is_true_of_label(self, found: Overflow, with_cuts: Bool) -> Bool {
   at = found.fault.container else return true
-  if @labels.get(at) is some(some(_)) {
+  if @nodes.get(at)?.label is not none {
     @label_overflow(at, with_cuts) == found.pixels
   } else {
     true
