@@ -68,6 +68,9 @@ pub fn Node.runs_along(self, axis: Axis) -> Bool {
   }
 }
 
+// Whether all of the children have to fit end to end, which they needn't in a row that may wrap.
+pub fn Node.is_end_to_end(self, axis: Axis) -> Bool { @runs_along(axis) and @flow is not :wrap }
+
 // Whether a label that doesn't fit on this axis is cut short, and so doesn't overflow.
 pub fn Node.cuts_short(self, axis: Axis) -> Bool { @ellipsis and axis is :horizontal }
 
