@@ -2,10 +2,11 @@ import ./design { Direction, Element, Padding, TextAlign }
 import ./layout { Viewport }
 import ./overflow
 import ./samples { column, label, phrase, plan_of, random_tree }
+import ./typeset
 
 // The x and the width of each line in the last box.
 fn placed(root: Element, direction: Direction, width: Pixels) -> List<(Int, Int)> {
-  boxes = plan_of(root, direction).rectangles_with_text(Viewport { width })
+  boxes = typeset.rectangles_with_text(plan_of(root, direction), Viewport { width })
   text = boxes.last()?.text else panic("the last box has no text")
   text.map(line => (line.x, line.width))
 }

@@ -10,6 +10,7 @@ import ./protocol { Message, Request }
 import ./refusal { Refusal }
 import ./screen { Screen, as_written }
 import ./sweep { Sweep }
+import ./typeset
 
 pub fn run(request: Request, edit sweeps: Background) -> Message {
   claim sweeps.follows(old sweeps)
@@ -61,7 +62,12 @@ fn preview(asked: protocol.Preview) -> protocol.Layout {
     cut: protocol.cut_field(found.fault),
   })
 
-  boxes = if asked.text { plan.rectangles_with_text(viewport) } else { plan.rectangles(viewport) }
+  boxes = if asked.text {
+    typeset.rectangles_with_text(plan, viewport)
+  } else {
+    plan.rectangles(viewport)
+  }
+
   protocol.Layout { version, boxes, overflows }
 }
 

@@ -1,5 +1,5 @@
 // Lays out one edition of a screen at one size. Each list here has an item for each of its nodes.
-import ./aligning { Frame, Line, is_aligned }
+import ./aligning { Line }
 import ./breaking { greedy, has_each_word_once }
 import ./design { Direction, Edition, Element, Pixels }
 import ./flex { Extent }
@@ -9,6 +9,7 @@ import ./mirror { is_inside_mark }
 import ./place { is_filled, keeps_limits }
 import ./refusal { Refusal }
 import ./screen { Node, Screen, as_written }
+import ./typeset
 import ./wrapping { WrappedRows, has_the_children }
 
 // The part of the work that's the same at every size.
@@ -104,7 +105,7 @@ fn Plan.line_count(self, at: Size, label: LabelSize, width: Int) -> Size {
 }
 
 // x and y are measured from the screen's top left corner. `lines` has the number of words on each
-// line, if the box has a label that's measured in words. Only `rectangles_with_text` sets `text`.
+// line, if the box has a label that's measured in words. Only typeset.stet sets `text`.
 pub data Rectangle {
   id: Text,
   x: Int,
@@ -177,54 +178,6 @@ fn Plan.lines(self, at: Size, width: Int) -> List<Size>? {
   label.lines(node.max_lines, room: width - node.horizontal.padding())
 }
 
-// The same rectangles, with the place of each line in every box that has a label.
-pub fn Plan.rectangles_with_text(self, viewport: Viewport) -> List<Rectangle> {
-  // Asking for text changes nothing else about a box, and each line is where the rules put it.
-  claim result.size == @screen.nodes.size
-  claim if @rectangles(viewport) returns plain {
-    every i, box in result { box == Rectangle { ..plain[i], text: box.text } }
-  }
-
-  claim every i, box in result { @has_its_text(i, box) }
-
-  is_protecting = mirror.protecting(@screen.value)
-  var boxes = @rectangles(viewport)
-  for at, edit box in boxes {
-    box.text = @placed_lines(at, box, is_mirrored: @direction is :rtl and not is_protecting[at])
-  }
-
-  boxes
-}
-
-// The lines of a label that's measured whole.
-const one_word: List<Size> = [1]
-
-fn Plan.placed_lines(self, at: Size, box: Rectangle, is_mirrored: Bool) -> List<Line>? {
-  label = try @labels[at]
-  frame = Frame { across: Extent { start: box.x, size: box.width }, top: box.y, is_mirrored }
-  aligning.place_lines(
-    label.line_widths(box.lines else one_word),
-    label.height,
-    @screen.nodes[at],
-    frame,
-  )
-}
-
-spec fn Plan.has_its_text(self, at: Int, box: Rectangle) -> Bool {
-  node = @screen.nodes.get(at) else return false
-  some(some(label)) = @labels.get(at) else return box.text is none
-  text = box.text else return false
-  is_mirrored =
-    @direction is :rtl and not node.never_mirror and not is_inside_mark(@screen.value, at)
-  frame = Frame { across: Extent { start: box.x, size: box.width }, top: box.y, is_mirrored }
-  text.size == (box.lines?.size else 1) and every number, line in text {
-    label.width_of_line(number, box.lines else [1]) is some(width)
-      and is_aligned(line, width, node, frame)
-      and line.y == box.y + node.vertical.padding_before + number * label.height
-      and line.height == label.height
-  }
-}
-
 // A line that's no wider than its room never reaches into the padding on either side, and a box
 // with an ellipsis draws nothing there.
 pub proof fn text_keeps_out_of_the_padding(plan: Plan, viewport: Viewport, at: Size) {
@@ -233,7 +186,8 @@ pub proof fn text_keeps_out_of_the_padding(plan: Plan, viewport: Viewport, at: S
   spec box = plan.screen.nodes[at].sent
   spec is_mirrored =
     plan.direction is :rtl and not box.never_mirror and not is_inside_mark(plan.screen.value, at)
-  claim if plan.rectangles_with_text(viewport) returns drawn and drawn[at].text is some(text) {
+  claim if typeset.rectangles_with_text(plan, viewport) returns drawn
+      and drawn[at].text is some(text) {
     left = drawn[at].x + if is_mirrored { box.padding.end } else { box.padding.start }
     right = drawn[at].x
       + drawn[at].width
@@ -345,8 +299,8 @@ pub proof fn text_is_mirrored_too(ltr: Plan, rtl: Plan, viewport: Viewport, at: 
   spec is_protected = ltr.screen.nodes[at].sent.never_mirror or is_inside_mark(ltr.screen.value, at)
   claim if ltr.rectangles(viewport) returns _
       and rtl.rectangles(viewport) returns _
-      and ltr.rectangles_with_text(viewport) returns left
-      and rtl.rectangles_with_text(viewport) returns right
+      and typeset.rectangles_with_text(ltr, viewport) returns left
+      and typeset.rectangles_with_text(rtl, viewport) returns right
       and left[at].text is some(text) {
     right[at].text is some(mirrored) and mirrored.size == text.size and every i, line in text {
       mirrored[i] == Line { ..line, x: mirrored[i].x }

@@ -4,6 +4,7 @@ import ./design { Direction, Element, Pixels }
 import ./layout { Rectangle, Viewport }
 import ./overflow
 import ./samples { path_to, plan_of, random_tree, size_of }
+import ./typeset
 import ./wording
 
 // One axis of a box, or the height of a band.
@@ -64,7 +65,7 @@ fn broken(box: Element, text: Wording, width: Int) -> List<Size> {
 }
 
 // Where each line goes, in a box that has been drawn.
-fn typeset(box: Element, text: Wording, at: Rectangle, is_mirrored: Bool) -> List<Line> {
+fn placed_lines(box: Element, text: Wording, at: Rectangle, is_mirrored: Bool) -> List<Line> {
   left = at.x + if is_mirrored { box.padding.end } else { box.padding.start }
   right = at.x + at.width - if is_mirrored { box.padding.start } else { box.padding.end }
   var lines = List<Line>(), rest = text.words[..], y = at.y + box.padding.top
@@ -344,7 +345,7 @@ fn Drawing.draw(edit self, box: Element, at: Rectangle, is_parent_mirrored: Bool
   if wording_of(box) is some(text) {
     counts = broken(box, text, at.width)
     if not text.is_whole { @boxes[@boxes.size - 1].lines = counts }
-    @boxes[@boxes.size - 1].text = typeset(box, text, at, is_mirrored)
+    @boxes[@boxes.size - 1].text = placed_lines(box, text, at, is_mirrored)
     missing = narrowest(text.words, text.space, box.max_lines) - inner_width
     @note(box.id, box.id, true, missing, is_cut: box.ellipsis)
     @note(box.id, box.id, false, counts.size * text.line_height - inner_height)
@@ -418,7 +419,7 @@ fn drawing_of(root: Element, viewport: Viewport, is_mirrored: Bool) -> Drawing {
 fn compare_with_model(root: Element, direction: Direction, viewport: Viewport) {
   plan = plan_of(root, direction)
   expected = drawing_of(root, viewport, is_mirrored: direction is :rtl)
-  expect plan.rectangles_with_text(viewport) == expected.boxes
+  expect typeset.rectangles_with_text(plan, viewport) == expected.boxes
   expect plan.rectangles(viewport) == expected.boxes.map(box => Rectangle { ..box, text: none })
 
   all = overflow.find(plan, viewport, with_cuts: true)
