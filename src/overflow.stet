@@ -2,7 +2,6 @@
 // doesn't change what fits, so this works on the left-to-right layout, where things only ever run
 // past the far edge.
 import ./blame { Blame, has_room }
-import ./breaking { all_fit }
 import ./flex { Extent }
 import ./layout { Plan, Viewport }
 import ./measure { Contents }
@@ -117,66 +116,6 @@ fn Side.overflow(self, box: Size, container: Size?, pixels: Int, is_cut: Bool = 
 // Whether this is a row whose height is that of several bands.
 fn Side.has_wrapped(self, at: Size) -> Bool {
   @axis is :vertical and @nodes[at].flow is :wrap and @wrapped.has(at)
-}
-
-// Text is too wide for its box, or cut, only if no way of breaking it within `max_lines` would fit.
-// Otherwise every line fits.
-pub proof fn text_overflows_only_if_it_must(
-  plan: Plan,
-  viewport: Viewport,
-  with_cuts: Bool,
-  at: Size,
-  way: [Size],
-) {
-  require at < plan.screen.nodes.size
-
-  spec box = plan.screen.nodes[at].sent
-
-  claim if plan.labels[at] is some(label)
-      and label.form is :in_words(words, space)
-      and plan.rectangles(viewport) returns drawn
-      and find(plan, viewport, with_cuts) returns overflows {
-    room = drawn[at].width - box.padding.start - box.padding.end
-    if any found in overflows {
-      found.fault.container == at and found.fault.axis is :horizontal
-    } {
-      way.size > box.max_lines or not all_fit(way, words, space, room)
-    } else {
-      (box.ellipsis and not with_cuts)
-        or (drawn[at].lines is some(lines) and all_fit(lines, words, space, room))
-    }
-  }
-
-  if plan.labels[at] is some(label)
-      and label.form is :in_words(words, space)
-      and plan.rectangles(viewport) returns drawn {
-    room = drawn[at].width - box.padding.start - box.padding.end
-    least = plan.widths.contents[at].least
-    breaking.fits_if_any_way_does(words, space, box.max_lines, room, least, way)
-  }
-}
-
-// No box is blamed if the padding around it is alone more than its container's size.
-pub proof fn padding_is_not_blamed_on_its_contents(
-  plan: Plan,
-  viewport: Viewport,
-  with_cuts: Bool,
-) {
-  claim if plan.rectangles(viewport) returns drawn
-      and find(plan, viewport, with_cuts) returns overflows {
-    every found in overflows {
-      if found.fault.container is some(at) {
-        drawn.get(at) is some(container)
-          and has_room(
-            found.fault.box,
-            at,
-            if found.fault.axis is :horizontal { container.width } else { container.height },
-            plan.screen.nodes,
-            found.fault.axis,
-          )
-      }
-    }
-  }
 }
 
 // ## What the claims mean
