@@ -118,7 +118,8 @@ pub fn Background.next_job(self) -> Job? {
   @jobs.first()
 }
 
-// A job after its turn, and the spans that ended during it. `before` is the job before its turn.
+// A job after its turn, and the spans that ended during it. `before` is the job before its turn,
+// whose version and plan it keeps.
 pub type Batch { job: Job, spans: List<Span>, pub readonly before: ProofOnly<Job> }
   claim @job.number == @before.number and @job.version == @before.version
   claim identical(@job.sweep.scope, @before.sweep.scope)
@@ -126,9 +127,6 @@ pub type Batch { job: Job, spans: List<Span>, pub readonly before: ProofOnly<Job
 
 pub fn Job.run_batch(self) -> Batch uses nothing {
   claim identical(result.before, self)
-
-  // A job keeps the version that it began with.
-  claim result.job.version == @version and identical(result.job.sweep.scope.plan, @sweep.scope.plan)
   claim @sweep.is_done() or result.job.sweep.next_width > @sweep.next_width
 
   var sweep = @sweep

@@ -45,9 +45,9 @@ pub spec fn is_packed(boxes: [Extent], start: Int, gap: Pixels) -> Bool {
   }
 }
 
-// No pixel is lost or invented. The boxes fill the room exactly, unless they all have grown as far
-// as they may and leave some of it empty, or all have shrunk as far as they may and run past its
-// end.
+// No pixel is lost or invented, and neighbors never overlap. The boxes fill the room exactly,
+// unless they all have grown as far as they may and leave some of it empty, or all have shrunk as
+// far as they may and run past its end.
 pub spec fn fills(boxes: [Extent], demands: [Demand], start: Int, end: Int, gap: Pixels) -> Bool {
   opaque
   if boxes.size != demands.size { return false }
@@ -70,22 +70,7 @@ pub fn gaps(count: Size, gap: Pixels) -> Int { max(count - 1, 0) * gap }
 pub fn arrange(demands: [Demand], room: Extent, gap: Pixels, justify: Justify) -> List<Extent> {
   claim result.size == demands.size
   claim every i in 0..demands.size { demands[i].allows(result[i].size) }
-
   claim fills(result, demands, room.start, room.start + room.size, gap)
-
-  // Neighbors never overlap.
-  claim every i in 1..result.size {
-    result[i].start >= result[i - 1].start + result[i - 1].size + gap
-  }
-
-  // Boxes that can fill the room go from its first pixel to its last, with just the gaps between.
-  claim if demands.size > 0 and can_fill(demands, room.size - (demands.size - 1) * gap) {
-    result[0].start == room.start
-      and result[result.size - 1].start + result[result.size - 1].size == room.start + room.size
-      and every i in 1..result.size {
-        result[i].start == result[i - 1].start + result[i - 1].size + gap
-      }
-  }
 
   available = room.size - gaps(demands.size, gap)
   sizes = flexed_sizes(demands, available)
