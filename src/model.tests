@@ -20,6 +20,8 @@ fn Want.squeezed(self) -> Int {
   if @shrink > 0 { @least } else { @preferred }
 }
 
+// ## Text
+
 // A label that's measured whole is one word.
 data Wording { words: List<Int>, space: Int, line_height: Int, is_whole: Bool }
 
@@ -94,6 +96,14 @@ fn placed_lines(box: Element, text: Wording, at: Rectangle, is_mirrored: Bool) -
 
   lines
 }
+
+fn with_text(box: Element, at: Rectangle, is_mirrored: Bool) -> Rectangle {
+  text = wording_of(box) else return at
+  lines = if text.is_whole { none } else { some(broken(box, text, at.width)) }
+  Rectangle { ..at, lines, text: placed_lines(box, text, at, is_mirrored) }
+}
+
+// ## Sizes
 
 fn padding_of(box: Element, is_width: Bool) -> Int {
   if is_width { box.padding.start + box.padding.end } else { box.padding.top + box.padding.bottom }
@@ -251,6 +261,54 @@ fn flexed(wants: [Want], room: Int, parent: Element) -> List<(Int, Int)> {
   })
 }
 
+// ## Placing
+
+// A box's size, and its offset inside its parent's padding, from where reading begins and the top.
+data Placed { box: Element, x: Int, y: Int, width: Int, height: Int, children: List<Placed> }
+
+fn placed_root(root: Element, viewport: Viewport) -> Placed {
+  width = limited(root, true, viewport.width)
+  screen_height = viewport.height.map(n => Int(n)) else height_wanted(root, width).preferred
+  placed(root, 0, 0, width, limited(root, false, screen_height))
+}
+
+fn placed(box: Element, x: Int, y: Int, width: Int, height: Int) -> Placed {
+  inner_height = height - padding_of(box, false)
+  bands = bands_of(box, width)
+  var band_rooms = flexed(bands.map(band => band_wanted(box, band)), inner_height, box)
+  if box.flow is not :column and bands.size == 1 { band_rooms = [(0, inner_height)] }
+
+  var children = List<Placed>()
+  for number, band in bands {
+    (top, band_height) = band_rooms[number]
+    for slot in band {
+      (drop, child_height) = if box.flow is :column {
+        (0, band_height)
+      } else {
+        preferred = height_wanted(slot.child, slot.width).preferred
+        aligned(box, slot.child, false, preferred, band_height)
+      }
+
+      children.push(placed(slot.child, slot.x, top + drop, slot.width, child_height))
+    }
+  }
+
+  Placed { box, x, y, width, height, children }
+}
+
+// The rectangles of this box and all those inside it, given its own top left corner on the screen.
+fn Placed.rectangles(self, x: Int, y: Int, is_parent_mirrored: Bool) -> List<Rectangle> {
+  is_mirrored = is_parent_mirrored and not @box.never_mirror
+  at = Rectangle { id: @box.id, x, y, width: @width, height: @height }
+  [with_text(@box, at, is_mirrored)] + @children.flat_map(child => {
+    inset = @box.padding.start + child.x
+    left = if is_mirrored { x + @width - inset - child.width } else { x + inset }
+    child.rectangles(left, y + @box.padding.top + child.y, is_mirrored)
+  })
+}
+
+// ## Blame
+
 fn wanted(box: Element, is_width: Bool, width: Int) -> Want {
   if is_width { width_wanted(box) } else { height_wanted(box, width) }
 }
@@ -270,15 +328,18 @@ fn is_held(box: Element, is_width: Bool, width: Int, is_squeezed: Bool) -> Bool 
   wanted(unlimited, is_width, width).size(is_squeezed) > limits(box, is_width).1
 }
 
-// `group` is 1 for the height of broken text or of a wrapped row, 2 for any other label, and 3 for
-// the rest. A held box has the group of what's inside it.
-data Blamed { id: Text, group: Int }
+// In the order that they're blamed, where sizes add up. Only a height can come from `breaking`,
+// which covers broken text and a wrapped row.
+type Group = breaking | other_label | fixed
+
+// A held box has the group of what's inside it.
+data Blamed { id: Text, group: Group }
 
 // The box that makes this one as large as it is, which is itself if it's held, or if emptying it
 // would change nothing.
 fn culprit(box: Element, is_width: Bool, width: Int, is_squeezed: Bool) -> Blamed {
   if wanted(box, is_width, width).size(is_squeezed) == want(box, is_width, 0, 0).size(is_squeezed) {
-    return Blamed { id: box.id, group: 3 }
+    return Blamed { id: box.id, group: :fixed }
   }
 
   Blamed { id, group } = culprit_inside(box, is_width, width, is_squeezed)
@@ -288,12 +349,13 @@ fn culprit(box: Element, is_width: Bool, width: Int, is_squeezed: Bool) -> Blame
 fn culprit_inside(box: Element, is_width: Bool, width: Int, is_squeezed: Bool) -> Blamed {
   if wording_of(box) is some(text) {
     has_broken = broken(box, text, width).size > 1
-    return Blamed { id: box.id, group: if has_broken and not is_width { 1 } else { 2 } }
+    group: Group = if has_broken and not is_width { :breaking } else { :other_label }
+    return Blamed { id: box.id, group }
   }
 
   bands = bands_of(box, width)
   if box.flow is :wrap and not is_width and bands.size > 1 {
-    return Blamed { id: box.id, group: 1 }
+    return Blamed { id: box.id, group: :breaking }
   }
 
   is_along = (box.flow is :column) != is_width
@@ -307,7 +369,7 @@ fn culprit_inside(box: Element, is_width: Bool, width: Int, is_squeezed: Bool) -
   // A wrapping row that's squeezed has each box in its own band.
   is_end_to_end = is_along and not (is_squeezed and box.flow is :wrap)
   suspects = sized.sorted_by(((_, size)) => -size).map(((blamed, _)) => blamed)
-  if is_end_to_end { suspects.sorted_by(each => each.group)[0] } else { suspects[0] }
+  if is_end_to_end { suspects.sorted_by(each => Int(each.group))[0] } else { suspects[0] }
 }
 
 // The first box on the way down to `blamed` whose padding doesn't fit, or else `blamed` itself.
@@ -321,110 +383,91 @@ fn unless_padding(blamed: Str, container: Element, is_width: Bool, size: Int) ->
   blamed
 }
 
-data Drawing { boxes: List<Rectangle> = [], overflows: List<Text> = [] }
+// ## Overflows
 
-fn Drawing.note(
-  edit self,
+// An overflow in words, if there's any excess.
+fn noted(
   box: Str,
   container: Str?,
   is_width: Bool,
-  pixels: Int,
+  excess: Int,
   is_cut: Bool = false,
-) {
+) -> List<Text> {
   axis = if is_width { "horizontal" } else { "vertical" }
-  if pixels > 0 {
-    @overflows.push(wording.of_parts(box, container, pixels, axis, is_cut))
-  }
+  if excess > 0 { [wording.of_parts(box, container, excess, axis, is_cut)] } else { [] }
 }
 
-fn Drawing.draw(edit self, box: Element, at: Rectangle, is_parent_mirrored: Bool) {
-  @boxes.push(at)
-  is_mirrored = is_parent_mirrored and not box.never_mirror
-  inner_width = at.width - box.padding.start - box.padding.end
-  inner_height = at.height - box.padding.top - box.padding.bottom
-  if wording_of(box) is some(text) {
-    counts = broken(box, text, at.width)
-    if not text.is_whole { @boxes[@boxes.size - 1].lines = counts }
-    @boxes[@boxes.size - 1].text = placed_lines(box, text, at, is_mirrored)
-    missing = narrowest(text.words, text.space, box.max_lines) - inner_width
-    @note(box.id, box.id, true, missing, is_cut: box.ellipsis)
-    @note(box.id, box.id, false, counts.size * text.line_height - inner_height)
+fn Placed.size(self, is_width: Bool) -> Int {
+  if is_width { @width } else { @height }
+}
+
+fn Placed.room(self, is_width: Bool) -> Int { @size(is_width) - padding_of(@box, is_width) }
+
+fn Placed.end(self, is_width: Bool) -> Int {
+  if is_width { @x + @width } else { @y + @height }
+}
+
+fn Placed.screen_overflows(self, viewport: Viewport) -> List<Text> {
+  too_wide = noted(@box.id, none, true, @width - viewport.width)
+  screen_height = viewport.height else return too_wide
+  too_wide + noted(@box.id, none, false, @height - screen_height)
+}
+
+// Every overflow and cut in this box, or in one inside it.
+fn Placed.overflows(self) -> List<Text> {
+  @text_overflows()
+    + @child_overflows(is_width: true)
+    + @child_overflows(is_width: false)
+    + @children.flat_map(child => child.overflows())
+}
+
+fn Placed.text_overflows(self) -> List<Text> {
+  text = wording_of(@box) else return []
+  too_wide = narrowest(text.words, text.space, @box.max_lines) - @room(true)
+  too_tall = broken(@box, text, @width).size * text.line_height - @room(false)
+  noted(@box.id, @box.id, true, too_wide, is_cut: @box.ellipsis)
+    + noted(@box.id, @box.id, false, too_tall)
+}
+
+// Children that are end to end overflow together, and others each overflow by themselves.
+fn Placed.child_overflows(self, is_width: Bool) -> List<Text> {
+  if @children.is_empty() { return [] }
+  room = @room(is_width)
+  is_stack = @box.flow is :column or bands_of(@box, @width).size > 1
+  if room < 0 or (if is_width { @box.flow is :row } else { is_stack }) {
+    inside = culprit_inside(@box, is_width, @width, is_squeezed: true).id
+    blamed = unless_padding(inside, @box, is_width, @size(is_width))
+    furthest = largest(@children.map(child => child.end(is_width)))
+    return noted(blamed, @box.id, is_width, furthest - room)
   }
 
-  bands = bands_of(box, at.width)
-  var band_rooms = flexed(bands.map(band => band_wanted(box, band)), inner_height, box)
-  if box.flow is not :column and bands.size == 1 { band_rooms = [(0, inner_height)] }
-
-  // Children that are end to end overflow together, and others each overflow by themselves.
-  is_one_row = box.flow is :row
-  is_stack = box.flow is :column or bands.size > 1
-  var right = 0, bottom = 0
-  for number, band in bands {
-    (top, band_height) = band_rooms[number]
-    for slot in band {
-      Slot { child, x: offset, width } = slot
-      (drop, height) = if box.flow is :column {
-        (0, band_height)
-      } else {
-        aligned(box, child, false, height_wanted(child, width).preferred, band_height)
-      }
-
-      right = max(right, offset + width)
-      bottom = max(bottom, top + drop + height)
-      if not is_one_row and inner_width >= 0 {
-        blamed = if box.flow is :wrap {
-          unless_padding(culprit(child, true, width, child.shrink > 0).id, box, true, at.width)
-        } else {
-          child.id
-        }
-
-        @note(blamed, box.id, true, offset + width - inner_width)
-      }
-
-      if not is_stack and inner_height >= 0 {
-        @note(child.id, box.id, false, drop + height - inner_height)
-      }
-
-      inset = box.padding.start + offset
-      x = if is_mirrored { at.x + at.width - inset - width } else { at.x + inset }
-      y = at.y + box.padding.top + top + drop
-      @draw(child, Rectangle { id: child.id, x, y, width, height }, is_mirrored)
+  @children.flat_map(child => {
+    blamed = if is_width and @box.flow is :wrap {
+      inside = culprit(child.box, true, child.width, child.box.shrink > 0).id
+      unless_padding(inside, @box, true, @width)
+    } else {
+      child.box.id
     }
-  }
 
-  if bands.is_empty() { return }
-  if is_one_row or inner_width < 0 {
-    blamed = culprit_inside(box, true, at.width, is_squeezed: true).id
-    @note(unless_padding(blamed, box, true, at.width), box.id, true, right - inner_width)
-  }
-
-  if is_stack or inner_height < 0 {
-    blamed = culprit_inside(box, false, at.width, is_squeezed: true).id
-    @note(unless_padding(blamed, box, false, at.height), box.id, false, bottom - inner_height)
-  }
+    noted(blamed, @box.id, is_width, child.end(is_width) - room)
+  })
 }
 
-fn drawing_of(root: Element, viewport: Viewport, is_mirrored: Bool) -> Drawing {
-  var drawing = Drawing {}
-  width = limited(root, true, viewport.width)
-  screen_height = viewport.height.map(n => Int(n)) else height_wanted(root, width).preferred
-  height = limited(root, false, screen_height)
-  drawing.note(root.id, none, true, width - viewport.width)
-  drawing.note(root.id, none, false, height - screen_height)
-  x = if is_mirrored { viewport.width - width } else { 0 }
-  drawing.draw(root, Rectangle { id: root.id, x, y: 0, width, height }, is_mirrored)
-  drawing
-}
+// ## The comparison
 
 fn compare_with_model(root: Element, direction: Direction, viewport: Viewport) {
   plan = plan_of(root, direction)
-  expected = drawing_of(root, viewport, is_mirrored: direction is :rtl)
-  expect typeset.rectangles_with_text(plan, viewport) == expected.boxes
-  expect plan.rectangles(viewport) == expected.boxes.map(box => Rectangle { ..box, text: none })
+  model = placed_root(root, viewport)
+  is_mirrored = direction is :rtl
+  boxes =
+    model.rectangles(if is_mirrored { viewport.width - model.width } else { 0 }, 0, is_mirrored)
+  expect typeset.rectangles_with_text(plan, viewport) == boxes
+  expect plan.rectangles(viewport) == boxes.map(box => Rectangle { ..box, text: none })
 
   all = overflow.find(plan, viewport, with_cuts: true)
   expect overflow.find(plan, viewport) == all.filter(found => not found.fault.is_cut)
-  expect all.map(found => wording.of_overflow(found, plan)).sorted() == expected.overflows.sorted()
+  expect all.map(found => wording.of_overflow(found, plan)).sorted()
+    == (model.screen_overflows(viewport) + model.overflows()).sorted()
 }
 
 test "rectangles, overflows and blame agree with the model" (
