@@ -1,16 +1,19 @@
 # Screen Layout Sweeps
 
-A TCP server that lays out nested boxes from left to right or from right to left, and sweeps through screen widths to find where translated labels stop fitting.
+This is a layout server for designers who are preparing a screen in another language, such as an Arabic edition of an app. Translated labels are often longer, and may stop fitting at widths that nobody thought to look at.
 
-    stet build
-    tmp/main --listen 127.0.0.1:7400
-
-Screens are kept only in memory, and there's no sign-in, so listen only where you trust everyone. To limit the server's memory, set `STET_MEMORY`, as in `STET_MEMORY=1G`. The largest screens need 256M or more. A connection that needs more memory than is left may be reset. The client can then connect again, and repeat any request that had no reply and any sweep that had no `done`.
-
-The server allows one connection for each whole 8M of its memory limit, so 32 at `256M` and 128 at `1G`. Idle connections count, and the next gets a `goodbye` with `full`. Without `STET_MEMORY`, the limit is the container's, or else the machine's memory. Connections also can't take more than three quarters of the process's file descriptors.
+A designer's tool connects over TCP, and sends the screen as nested rows and columns of boxes, with the measured size of each label in each edition. It can then ask for a *preview*, which lays the screen out at one width, from left to right or from right to left. Or it can start a *sweep*, which tries every width in a range, and reports each *span* of widths where something overflows, naming the box that's responsible.
 
 ## An example
-Each message is one line of JSON, and ends with a newline. This stores a toolbar in English and Arabic, then previews and sweeps the Arabic:
+Run these commands in one bash shell, from the top of the project. First build the server and start it:
+
+```bash
+stet build
+tmp/main --listen 127.0.0.1:7400 &
+sleep 1
+```
+
+It prints `listening on 127.0.0.1:7400`. Now send it three requests. The first stores a toolbar that has a logo and a title, in English and Arabic. The second previews the Arabic at 400 pixels, and the third sweeps it from 320 to 1,920.
 
 ```bash
 exec 3<>/dev/tcp/127.0.0.1/7400
@@ -21,6 +24,9 @@ cat >&3 <<'END'
 END
 head -n 5 <&3
 ```
+
+The server replies:
+
 ```json
 {"type":"stored","screen":"home","version":1}
 {"type":"layout","version":1,"boxes":[{"id":"bar","x":0,"y":0,"width":400,"height":24},{"id":"logo","x":360,"y":0,"width":40,"height":24},{"id":"title","x":0,"y":0,"width":352,"height":24}],"overflows":[]}
@@ -28,10 +34,18 @@ head -n 5 <&3
 {"type":"span","sweep":1,"from":320,"to":347,"box":"title","container":"bar","axis":"horizontal","pixels":28}
 {"type":"done","sweep":1,"version":1,"spans":1}
 ```
-So from 320 to 347 pixels, the title makes the bar overflow, by up to 28.
+
+The `span` is what the sweep found. At every width from 320 to 347 pixels, the Arabic `title` makes `bar` overflow, by up to 28 pixels. It's the only span, so the toolbar fits at all the other widths.
+
+To finish, close the connection and stop the server:
+
+```bash
+exec 3>&-
+kill $!
+```
 
 ## The protocol
-Each request gets one reply, in order. When a client closes its sending side, any bytes after its last newline are one more request, so a file can be piped in without a final newline. An unfinished line isn't carried out if it's the server that ends the connection.
+Each message is one line of JSON, and ends with a newline. Each request gets one reply, in order. When a client closes its sending side, any bytes after its last newline are one more request, so a file can be piped in without a final newline. An unfinished line isn't carried out if it's the server that ends the connection.
 
 A line that's empty, or has only spaces, tabs and carriage returns, is skipped with no reply, even if it's the last and has no newline. Like a request, it keeps the connection from being idle, never stops a sweep, and is subject to the limit on a line's length.
 
@@ -103,38 +117,54 @@ An overflow is anything that reaches into or past its `container`'s padding, on 
 - On its way down, the blame also stops at a box that's *held*, such as a paragraph that's capped at a `max_width`. A box is held on an axis if its contents and padding ask for more than its maximum: by the least that they need if it's squeezed, and by what they prefer if it isn't. Being held doesn't change which sibling is chosen, and a container's own maximum doesn't affect the blame for its own overflow.
 - The blame also stops where padding doesn't fit. Start with the container's size, and take away its padding, and then that of each box on the way down. The box whose padding takes this below zero is responsible, and exactly zero fits. This doesn't change which sibling is chosen either.
 
-## What's proved
-- **A screen that's accepted is the one that was sent:** the same boxes, with the same settings, in the same tree and order. It's filed under its name and its version's number, and storing or deleting it changes no other screen. That a valid screen is accepted is only tested.
-- **Every box keeps to the minimum and maximum that it was sent with,** on both axes and in both directions.
-- **No pixel is lost** along any row, any column, or any band of a wrapped row. Its children never overlap, and fill the room inside the padding exactly, with just the gaps between. They leave some empty only if each one that may grow is at its maximum, and run past the end only if each is as small as it may get. The rest of the layout is only tested: what a box prefers and needs, how the root fits the screen, `justify` and `align`, where a row breaks, and how its bands share its height.
-- **Every word is on exactly one line,** in order, and there are never more lines than `max_lines`. A box's `lines` follow the rule for breaking, at the width that it has.
-- **A label that's measured in words is reported as too wide for its box, or as cut, only if no way of breaking it would fit.** If it isn't reported, every line fits, unless the box has an ellipsis and `cuts` weren't asked for. The report's `pixels`, whether it's marked as a cut, and the height that the box asks for are only tested.
-- **No box is blamed if the padding of the boxes around it, up to and including the container, is alone more than the container's size.** The box that's named is always the container or inside it. That the blame stops no sooner than it should is only tested.
-- **Each line in a box's `text` has the size and the place that [Text](#text) describes.** Every box with a label gets `text`, and no other does. Adding `text` changes nothing else about a box.
-- **A line that's no wider than its room never reaches into the padding** on either side.
-- **Right-to-left is the exact mirror image** of left-to-right, for boxes and for lines of text, if two editions measure their labels alike. The exception is a `never_mirror` box: it moves, but its text and everything inside it keep their places within it.
-- **A sweep keeps its version.** Every width is tried on the version that `started` names, whatever requests are answered meanwhile, and `done` names the same one.
-- **A cancel stops no sweep but the one that it names.**
-- **A finished sweep has missed nothing and invented nothing.** Its spans cover exactly the widths at which the server finds that overflow, with cuts if it asked for them. Each span is as long as it can be, has the worst `pixels`, and becomes one message. `done` comes only after the last width, and counts them. Finding the overflows at one width, and the box responsible for each, is only tested, apart from the rules for labels and padding above.
-- **Nor has a canceled sweep, up to its last `progress`.** Its spans, with its `open` ones, cover exactly the widths at which the server finds that overflow. Each open one ends at that `progress`'s width, has the worst `pixels` up to there, and is in the reply once. That the `progress` and the spans are written before the reply is only tested.
+## Running a server
+Screens are kept only in memory, so a restart loses them. There's no sign-in, and any client can replace or delete any screen, so listen only where you trust everyone.
 
-These rules share three gaps:
-- Reading and writing JSON is only tested.
-- It's only tested that a preview or a sweep uses the edition that it names, that a preview's reply is the layout for the screen, size and options that it names, and that a cancel or a delete takes effect.
-- It isn't proved that the work finishes. Arithmetic and indexes are checked at run time, and a failed check ends that connection.
+To limit the server's memory, set `STET_MEMORY`, as in `STET_MEMORY=1G`. Without it, the limit is the container's, or else the machine's memory. The largest screens need 256M or more. A connection that needs more memory than is left may be reset, even for a preview. The client can then connect again, and repeat any request that had no reply and any sweep that had no `done`.
 
-## What's only tested
-- Rectangles, lines and their places, every overflow or cut and its responsible box agree with a slow, separate model, on random screens. Asking for `cuts` changes no other overflow or span.
-- `text_align` changes no box's rectangle, `lines`, overflow or span. A preview has `text` only if it asks, and asking changes no overflow.
-- On random screens, a fixed box isn't blamed for a row or a column where a shorter label would help, though a box with a label inside may be if it's held or its padding doesn't fit. A label on one line isn't blamed for a column's height if broken text adds to it. If every box may shrink, a label that has room to spare isn't blamed.
-- On random screens, no overflow names a box inside a held one, unless its container is that held box or lies inside it.
-- Shares follow the weights, and one more pixel to share never costs a box a pixel.
-- A request gets the latest version, in the edition that it names, and a preview's reply has the rectangles and overflows that were worked out.
-- A sweep that isn't canceled finishes, and its messages are all written. It takes turns with its connection's requests, so neither holds up the other.
-- A client that closes its sending side gets the same replies with or without a final newline.
-- Blank lines between requests change no reply, and lose no span. That's tested for short runs of them, since a sweep carries on while a long one is read.
-- The rest of the protocol, including uploads, deletions and cancels in the middle of a sweep, several clients at once, a client that stops reading, and the largest screens.
-- The refusals when memory is short, both simulated and on a real server that's limited to 256 MB.
-- The number of connections at `256M` and at `1G`.
+The server allows one connection for each whole 8M of its memory limit, so 32 at `256M` and 128 at `1G`. Idle connections count, and the next gets a `goodbye` with `full`. Connections also can't take more than three quarters of the process's file descriptors.
 
 Sweeping from 320 to 1,920 pixels took 0.07 s for 300 boxes, 2.5 s for 10,000, and 0.2 s for 100 boxes of 1,000 words each. A preview of 300 boxes took 1 to 2 ms while 200 clients were sweeping. One of 10,000 boxes with the `text` of 100,000 lines took 0.04 s, and its reply was 18 MB.
+
+## What's proved
+`stet prove` proves these rules for every screen, at every size. They're about the server's own values, between reading a request's JSON and writing its reply, and about work that finishes.
+
+- **A screen that's accepted is the one that was sent.** It has the same boxes, with the same settings, in the same tree and order. It's filed under its name and its version's number, and storing or deleting it changes no other screen.
+- **Every box keeps to the minimum and maximum that it was sent with,** on both axes and in both directions.
+- **No pixel is lost** along any row, any column, or any band of a wrapped row. Its children never overlap, and fill the room inside the padding exactly, with just the gaps between. They leave some empty only if each one that may grow is at its maximum, and run past the end only if each is as small as it may get.
+- **Every word is on exactly one line,** in order, and there are never more lines than `max_lines`. A box's `lines` follow the rule for breaking, at the width that it has.
+- **A label that's measured in words is reported as too wide for its box, or as cut, only if no way of breaking it would fit.** If it isn't reported, every line fits, unless the box has an ellipsis and `cuts` weren't asked for.
+- **No box is blamed if the padding of the boxes around it, up to and including the container, is alone more than the container's size.** The box that's named is always the container or inside it.
+- **Each line in a box's `text` has the size and the place that [Text](#text) describes.** Every box with a label gets `text`, and no other does. Adding `text` changes nothing else about a box.
+- **A line that's no wider than its room never reaches into the padding** on either side.
+- **Right-to-left is the exact mirror image** of left-to-right, for boxes and for lines of text, if two editions measure their labels alike. A `never_mirror` box moves too, but its text and everything inside it keep their places within it.
+- **A sweep keeps its version.** Every width is tried on the version that `started` names, whatever requests are answered meanwhile, and `done` names the same one.
+- **A cancel stops no sweep but the one that it names.**
+- **A finished sweep has missed nothing and invented nothing.** Its spans cover exactly the widths at which the server finds that overflow, with cuts if it asked for them. Each span is as long as it can be, has the worst `pixels`, and becomes one message. `done` comes only after the last width, and counts them.
+- **A canceled sweep has missed nothing and invented nothing, up to its last `progress`.** Its spans, with its `open` ones, cover exactly the widths at which the server finds that overflow. Each open one ends at that `progress`'s width, has the worst `pixels` up to there, and is in the reply once.
+
+## What's only tested
+`stet test --scripts` tests everything else. It isn't proved that the work finishes. Arithmetic and indexes are checked at run time, and a failed check ends that connection.
+
+**The rest of the layout** is compared with a slow, separate model on random screens. That covers:
+- What a box prefers and needs, including the height of its text, how the root fits the screen, `justify` and `align`, where a row wraps, and how its bands share its height.
+- Finding the overflows at one width, apart from the rule for labels above. That includes each one's `pixels`, and whether it's marked as a cut.
+- Which box is responsible for each, apart from the rule for padding above. That includes that the blame stops no sooner than it should.
+
+**Other tests on random input** check these rules:
+- A fixed box isn't blamed for a row or a column where a shorter label would help, though a box with a label inside may be if it's held or its padding doesn't fit. A label on one line isn't blamed for a column's height if broken text adds to it. If every box may shrink, a label that has room to spare isn't blamed.
+- No overflow names a box inside a held one, unless its container is that held box or lies inside it.
+- Asking for `cuts` changes no other overflow or span, and `text_align` changes no box's rectangle, `lines` or overflow.
+- Shares follow the weights, and one more pixel to share never costs a box a pixel.
+
+**The protocol** is tested on the whole server, both simulated and built:
+- JSON is read and written correctly, a valid screen is accepted, and an invalid one is refused.
+- A preview or a sweep gets the latest version, in the edition that it names. A preview's reply has the rectangles and overflows for the screen, size and options that it names.
+- A preview has `text` only if it asks, and asking changes no overflow. `text_align` changes no span.
+- A cancel or a delete takes effect, and a sweep's `progress` and spans are written before its cancel's reply.
+- A sweep that isn't canceled finishes, and its messages are all written. It takes turns with its connection's requests, so neither holds up the other.
+- A client that closes its sending side gets the same replies with or without a final newline.
+- Short runs of blank lines between requests change no reply, and lose no span. A sweep carries on while a long run is read, so a cancel behind one may find it further on, or done.
+- The server copes with uploads, deletions and cancels in the middle of a sweep, several clients at once, a client that stops reading, and the largest screens.
+- Uploads and sweeps are refused when memory is short, both in a simulation and on a real server that's limited to 256 MB.
+- The number of connections is as given above, at `256M` and at `1G`.

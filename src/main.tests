@@ -12,6 +12,14 @@ pub fn with_server(scenario: fn()) {
   scenarios.run(main, settings: ["--listen", "127.0.0.1:8090"], scenario)
 }
 
+const readme: [u8] = embed "../README.md"
+
+test "the example in README.md gets the replies that it shows" {
+  messages =
+    readme.utf8_lossy().lines().filter(line => line.starts_with(`{"type":`)).map(line => copy line)
+  with_server(() => { expect send("a", messages[..3]) == messages[3..] })
+}
+
 test "a client isn't idle until its sweeps are done" {
   with_server(() => {
     start_paused_sweep("a")
