@@ -33,6 +33,23 @@ pub fn lines(words: Words, space: Pixels, max_lines: LineLimit, room: Int) -> Li
   counts
 }
 
+// How many lines that makes. A sweep needs only this, and counts them without building the list.
+pub fn line_count(words: Words, space: Pixels, max_lines: LineLimit, room: Int) -> Size {
+  claim result == greedy(words, space, max_lines, room).size
+
+  var start = 0
+  for count in 1..max_lines {
+    invariant start < words.size
+    invariant count - 1 + greedy(words[start..], space, max_lines - count + 1, room).size
+      == greedy(words, space, max_lines, room).size
+
+    start += max(fitting(words[start..], space, room), 1)
+    if start == words.size { return count }
+  }
+
+  max_lines
+}
+
 // The width of each line, given the number of words on each.
 pub fn line_widths(words: [Pixels], space: Pixels, counts: [Size]) -> List<Size> {
   claim result.size == counts.size

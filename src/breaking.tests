@@ -62,6 +62,7 @@ test "the lines fit unless no way of breaking the words would" (
   for room in -1..=line_width(words, space) + 1 {
     chosen = lines(words, space, max_lines, room)
     expect ways.has(chosen)
+    expect line_count(words, space, max_lines, room) == chosen.size
     expect (widest_line(chosen, words, space) <= room) == (room >= least)
   }
 }

@@ -1,4 +1,5 @@
-// Lays out one edition of a screen at one size. Each list here has an item for each of its nodes.
+// Lays out one edition of a screen at one size. Labels, measures and extents are listed in the
+// order of its nodes.
 import ./aligning { Line }
 import ./breaking { greedy, has_each_word_once }
 import ./design { Direction, Pixels }
@@ -103,8 +104,10 @@ pub fn Plan.lay_out(self, viewport: Viewport) -> Layout {
 
 fn Plan.line_count(self, at: Size, label: LabelSize, width: Int) -> Size {
   // This runs at every width of a sweep, and most labels can't break.
-  if label.form is :whole(_) or @screen.nodes[at].max_lines == 1 { return 1 }
-  @lines(at, width)?.size else 1
+  :in_words(words, space) = label.form else return 1
+  node = @screen.nodes[at]
+  if node.max_lines == 1 { return 1 }
+  breaking.line_count(words, space, node.max_lines, room: width - node.horizontal.padding())
 }
 
 // x and y are measured from the screen's top left corner. `lines` has the number of words on each

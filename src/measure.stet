@@ -6,7 +6,7 @@ import ./screen { Axis, Node }
 import ./wrapping { WrappedRows }
 
 // The room that a box's contents would like, and the least that they fit in.
-pub data Contents { least: Int, preferred: Int }
+pub data Contents { least: Size, preferred: Size }
 
 // For each node, the size of its label or its children, and what the box asks for as a result.
 pub data Measures { contents: List<Contents>, demands: List<Demand> }
@@ -22,8 +22,9 @@ pub spec fn speaks_for(demands: [Demand], nodes: [Node], axis: Axis) -> Bool {
 }
 
 // `label_at` gives the size of the label in a box that has one. Heights depend on how the rows have
-// wrapped, so the widths have to be settled first.
-pub fn boxes(
+// wrapped, so the widths have to be settled first. It's inline so that each axis gets its own loop,
+// which speeds up a sweep.
+pub inline fn boxes(
   nodes: [Node],
   axis: Axis,
   wrapped: WrappedRows,
@@ -39,7 +40,7 @@ pub fn boxes(
   var contents = List.filled(nodes.size, Contents { least: 0, preferred: 0 })
   for at in reverse 0..nodes.size {
     node = nodes[at]
-    contents[at] = if label_at(at) is some(label) {
+    size = if label_at(at) is some(label) {
       label
     } else if node.flow is :wrap and axis is :horizontal {
       wrapping_row(node.children.map(child => demands[child]), node.gap)
@@ -51,7 +52,8 @@ pub fn boxes(
       side_by_side(node.children, nodes, demands, axis)
     }
 
-    demands[at] = demand(node, axis, contents[at])
+    demands[at] = demand(node, axis, size)
+    contents[at] = size
   }
 
   Measures { contents, demands }
@@ -73,16 +75,16 @@ pub fn least_across(node: Node, demand: Demand, axis: Axis) -> Int {
 }
 
 // The least room that a box needs for its contents. A label that's cut short needs none.
-pub fn least_inside(node: Node, axis: Axis, contents: Contents) -> Int {
+pub fn least_inside(node: Node, axis: Axis, contents: Contents) -> Size {
   if node.cuts_short(axis) { 0 } else { contents.least }
 }
 
 // A box stops shrinking when its contents would stop fitting, so that its neighbors give way first.
 fn demand(node: Node, axis: Axis, contents: Contents) -> Demand {
   sizing = node.sizing(axis)
-  preferred = sizing.resolve(contents.preferred + sizing.padding())
-  least = least_inside(node, axis, contents) + sizing.padding()
-  minimum = max(sizing.minimum, min(least, preferred))
+  padding = sizing.padding()
+  preferred = sizing.resolve(contents.preferred + padding)
+  minimum = max(sizing.minimum, min(least_inside(node, axis, contents) + padding, preferred))
   Demand { minimum, preferred, maximum: sizing.maximum, grow: node.grow, shrink: node.shrink }
 }
 

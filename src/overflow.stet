@@ -77,10 +77,14 @@ fn Side.overflows(self, screen_size: Int?, with_cuts: Bool) -> List<Overflow> {
 
   for at, node in @nodes {
     room = place.room_inside(@extents[at], node.sizing(@axis))
+
+    // Nothing overflows a box that has the least room that its contents need.
+    missing = @contents[at].least - room.size
+    if missing <= 0 { continue }
+
     if node.label is not none {
-      excess = @contents[at].least - room.size
       is_cut = node.cuts_short(@axis)
-      if excess > 0 and (with_cuts or not is_cut) { found.push(@overflow(at, at, excess, is_cut)) }
+      if with_cuts or not is_cut { found.push(@overflow(at, at, missing, is_cut)) }
     } else if room.size < 0 {
       // The box's own padding doesn't fit, so no child is at fault.
       excess = @furthest_past(node.children, room) else continue

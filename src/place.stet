@@ -28,13 +28,13 @@ pub spec fn is_filled(
   start = extent.start + node.sizing(axis).padding_before
   end = extent.start + extent.size - node.sizing(axis).padding_after
   if node.flow is :wrap and wrapped.get(at) is some(bands) {
-    every band in bands { fill_room(band, placed, demands, start, end, node.gap) }
+    every band in bands { is_room_filled(band, placed, demands, start, end, node.gap) }
   } else {
-    fill_room(node.children, placed, demands, start, end, node.gap)
+    is_room_filled(node.children, placed, demands, start, end, node.gap)
   }
 }
 
-pub spec fn fill_room(
+pub spec fn is_room_filled(
   boxes: [Size],
   placed: [Extent],
   demands: [Demand],
@@ -158,7 +158,7 @@ fn along_bands(
   }
 
   claim every band in bands {
-    fill_room(band, placed, demands, room.start, room.start + room.size, parent.gap)
+    is_room_filled(band, placed, demands, room.start, room.start + room.size, parent.gap)
   }
 
   proof bands_are_apart(bands)
@@ -173,7 +173,7 @@ fn along(boxes: [Size], room: Extent, parent: Node, demands: [Demand], edit plac
     placed[i] == (old placed)[i] or demands[i].allows(placed[i].size)
   }
 
-  claim fill_room(boxes, placed, demands, room.start, room.start + room.size, parent.gap)
+  claim is_room_filled(boxes, placed, demands, room.start, room.start + room.size, parent.gap)
 
   arranged = flex.arrange(boxes.map(at => demands[at]), room, parent.gap, parent.justify)
   for position, at in boxes { placed[at] = arranged[position] }
