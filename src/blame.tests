@@ -27,7 +27,7 @@ test "a column's widest row is followed, though another has a longer label" {
   expect reports(row("page", [card]), 105) == ["no in page: 5 horizontal"]
 }
 
-test "a squeezed column is held open by what can't wrap" {
+test "a squeezed column is kept wide by what can't wrap" {
   words = wrapping_row("words", [label("a", 50), label("b", 60)])
   card = column("card", [words, label("heading", 80)])
   expect reports(row("page", [card]), 70) == ["b in page: 40 horizontal"]
@@ -43,7 +43,7 @@ test "a label that keeps its button from shrinking is blamed, though the button 
   expect reports(row("bar", [label("back", 20), translated]), 90) == ["text in bar: 30 horizontal"]
 }
 
-test "a squeezed column is held open by what can't wrap, even at its maximum" {
+test "a squeezed column is kept wide by what can't wrap, even at its maximum" {
   words = wrapping_row("words", [label("a", 50), label("b", 60)])
   card = Element { ..column("card", [words, label("heading", 100)]), max_width: 100, shrink: 1 }
   expect reports(row("page", [card]), 70) == ["heading in page: 30 horizontal"]
