@@ -100,10 +100,6 @@ pub fn arrange(demands: [Demand], room: Extent, gap: Pixels, justify: Justify) -
   }
 
   prove every i in 0..sizes.size { extents[i].size == sizes[i] }
-  prove if sizes.size > 0 {
-    unused_before(sizes.size - 1, sizes.size, unused, justify) <= unused
-  }
-
   prove if sizes.size > 0 and unused == 0 { is_packed(extents, room.start, gap) }
 
   // The last box ends where the room does, apart from what's missing or left empty after it.

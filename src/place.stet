@@ -129,6 +129,7 @@ fn place_children(
   } else if node.flow is :wrap and wrapped.get(at) is some(bands) {
     band_rooms = flex.arrange(measure.band_heights(bands, nodes, demands), room, node.gap, :start)
     for number, band in bands {
+      // Each band moves only some of this row's children, and keeps them within their limits.
       invariant keeps_limits(placed, nodes, axis) and moves_only(node.children, old placed, placed)
 
       across(band, band_rooms[number], node.align, nodes, demands, axis, edit placed)

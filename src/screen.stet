@@ -187,6 +187,7 @@ fn flatten(element: Element, parent: Size?, edit nodes: List<Node>) fails Refusa
   check_box(element)
   nodes.push(Node(element, parent))
   for position, child in element.children {
+    // Adding a child changes nothing about this box but its list of children.
     invariant nodes[index].parent == parent
       and nodes[index].sent == element
       and nodes[index].is_as_sent()
